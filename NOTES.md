@@ -1,0 +1,16 @@
+# Notes
+
+## Open questions about the spec
+- **Does an interrupt silence the programme?** The spec says that a feed "cuts into" a programme
+  mix, and also that a talk key never removes a source. Both hold only if the programme stays
+  audible, so an interrupt dims the programme and doesn't cut it off.
+- **Which way does sound cross a nested party line?** The spec doesn't say. An inner line is a member
+  of the outer one, as a port is, so sound goes both ways. `listen` wires one way only.
+
+## Rules that must always hold
+1. A port hears exactly the sources that its wiring brings to it, however deep the lines nest.
+2. The closure and the walk give every port the same set.
+3. A port never hears itself unless its loopback is switched on.
+4. A listen-only port is in no other port's set.
+5. Pressing one more talk key or joining one more party line never takes a source away from anyone.
+6. Every source in a set is printed with a path that's really wired.
