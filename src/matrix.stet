@@ -1,0 +1,60 @@
+// The routing graph. Party lines and interrupt feeds are both buses here: a bus passes on all that
+// is wired into it, and a port passes on nothing that it hears.
+
+pub type Node = port(Size) | bus(Size)
+
+// The ports and buses that are wired into something.
+pub data Inputs { ports: List<Size> = [], buses: List<Size> = [] }
+
+pub data Port { is_listen_only: Bool = false, has_loopback: Bool = false }
+
+pub type Matrix {
+  pub readonly ports: List<Port> = [],
+  pub readonly port_inputs: List<Inputs> = [],
+  pub readonly bus_inputs: List<Inputs> = [],
+}
+
+pub fn Matrix.new() -> Matrix { Matrix {} }
+
+pub fn Matrix.has(self, node: Node) -> Bool {
+  match node {
+    :port(port) => port < @ports.size
+    :bus(bus) => bus < @bus_inputs.size
+  }
+}
+
+pub fn Matrix.add_port(edit self, port: Port) -> Size {
+  @ports.push(port)
+  @port_inputs.push(Inputs {})
+  @ports.size - 1
+}
+
+pub fn Matrix.add_bus(edit self) -> Size {
+  @bus_inputs.push(Inputs {})
+  @bus_inputs.size - 1
+}
+
+// Wires sound one way, as a talk key does.
+pub fn Matrix.connect(edit self, from: Node, to: Node) {
+  require @has(from), @has(to)
+
+  match to {
+    :port(port) => @port_inputs[port].add(from)
+    :bus(bus) => @bus_inputs[bus].add(from)
+  }
+}
+
+// Makes a port or a nested line a member of a party line, so that it both talks and listens.
+pub fn Matrix.join(edit self, member: Node, line: Size) {
+  require @has(member), line < @bus_inputs.size
+
+  @connect(member, :bus(line))
+  @connect(:bus(line), member)
+}
+
+fn Inputs.add(edit self, from: Node) {
+  match from {
+    :port(port) => @ports.push(port)
+    :bus(bus) => @buses.push(bus)
+  }
+}

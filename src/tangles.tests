@@ -1,0 +1,69 @@
+// Matrices that are wired at random, and a slow model of what their ports hear.
+import random
+import ./bit_rows { BitRows }
+import ./matrix { Matrix, Node, Port }
+
+pub data Wire { from: Node, to: Node }
+pub data Tangle { ports: List<Port>, buses: Size, wires: List<Wire> }
+
+// Most are small. One in eight has more ports than fit in a word. Any node may be wired to any
+// other, to itself, or twice over.
+pub fn tangle(seed: Int) -> Tangle {
+  var rng = random.new(seed)
+  port_count = if rng.chance(0.125) { rng.between(63, 70) } else { rng.below(8) }
+  ports = List.filled_by(port_count, _ => {
+    Port { is_listen_only: rng.chance(0.2), has_loopback: rng.chance(0.3) }
+  })
+
+  var tangle = Tangle { ports, buses: rng.below(10), wires: [] }
+  if ports.size + tangle.buses == 0 { return tangle }
+  for _ in 0..rng.below(ports.size + 5 * tangle.buses + 1) {
+    tangle.wires.push(Wire { from: tangle.any_node(edit rng), to: tangle.any_node(edit rng) })
+  }
+
+  tangle
+}
+
+pub fn Tangle.any_node(self, edit rng: random.Rng) -> Node {
+  is_port = @buses == 0 or (@ports.size > 0 and rng.chance(0.4))
+  if is_port { :port(rng.below(@ports.size)) } else { :bus(rng.below(@buses)) }
+}
+
+pub fn Tangle.matrix(self) -> Matrix {
+  var matrix = Matrix.new()
+  for port in @ports { _ = matrix.add_port(port) }
+  for _ in 0..@buses { _ = matrix.add_bus() }
+  for wire in @wires { matrix.connect(wire.from, wire.to) }
+  matrix
+}
+
+// The fewest wires that a source's sound crosses to each node that it reaches. Unlike both of the
+// program's methods, this follows one source forward.
+pub fn Tangle.distances(self, source: Size) -> Map<Node, Int> {
+  var distances = Map<Node, Int>(), front: List<Node> = [:port(source)], distance = 0
+  while not front.is_empty() {
+    distance += 1
+    reached = @wires.filter(wire => front.has(wire.from) and not distances.has(wire.to))
+    for wire in reached { distances[wire.to] = distance }
+    front = reached.map(wire => wire.to).filter(node => node is :bus(_))
+  }
+
+  distances
+}
+
+pub fn Tangle.expected_sets(self) -> List<List<Size>> {
+  var sets = List.filled(@ports.size, List<Size>())
+  for source, port in @ports {
+    if port.has_loopback { sets[source].push(source) }
+    if port.is_listen_only { continue }
+    for node, _ in @distances(source) {
+      if node is :port(listener) and listener != source { sets[listener].push(source) }
+    }
+  }
+
+  sets
+}
+
+pub fn listed(sets: BitRows) -> List<List<Size>> {
+  List.filled_by(sets.rows, row => sets.members(row))
+}
