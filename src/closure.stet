@@ -2,6 +2,7 @@
 // along the wires, a word at a time.
 import ./bit_rows { BitRows }
 import ./matrix { Inputs, Matrix }
+import ./schedule
 
 // Row n of the result is the set of sources that port n hears.
 pub simd fn audible_sets(matrix: Matrix) -> BitRows {
@@ -21,6 +22,8 @@ fn carried_sets(matrix: Matrix) -> BitRows {
   var carried = BitRows.new(matrix.bus_inputs.size, matrix.ports.size)
   for bus, inputs in matrix.bus_inputs { add_talkers(edit carried, bus, matrix, inputs) }
 
+  // The first sweep does the work. The next finds nothing to add, which shows that it's all done.
+  _ = sweep(edit carried, matrix, schedule.sweep_order(matrix))
   every_bus = List.filled_by(matrix.bus_inputs.size, bus => Size(bus))
   while sweep(edit carried, matrix, every_bus) {}
   carried
