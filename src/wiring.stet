@@ -1,0 +1,138 @@
+// Reads a wiring description, a line at a time, into a matrix and the names of its parts.
+import ./matrix { Matrix, Node, Port }
+
+pub type Kind = port | line | feed
+
+data Part { kind: Kind, index: Size }
+
+pub type Wiring {
+  pub readonly matrix: Matrix = Matrix.new(),
+  pub readonly port_names: List<Text> = [],
+  pub readonly bus_names: List<Text> = [],
+  parts: Map<Text, Part> = Map(),
+
+  // For each interrupt feed's bus, the ports that have a key pressed to it and can talk.
+  interrupters: Map<Size, Set<Size>> = Map(),
+}
+
+pub table Statement | form: Str {
+  port              | "port NAME [listen-only] [loopback]"
+  line              | "line NAME"
+  feed              | "feed NAME from PROGRAMME to PORT..."
+  join              | "join MEMBER LINE"
+  listen            | "listen LISTENER LINE"
+  key               | "key PORT TARGET"
+}
+
+pub type Mistake =
+  | not_utf8
+  | unprintable
+  | unknown_statement(Text)
+  | malformed(Statement)
+  | declared_twice(Text)
+  | undeclared(Text)
+  | wrong_kind(name: Text, kind: Kind, allowed: List<Kind>)
+
+pub fn Mistake.message(self) -> Text {
+  match self {
+    :not_utf8 => "the line isn't UTF-8"
+    :unprintable => "the line has a control character"
+    :unknown_statement(word) =>
+      "\"{word}\" isn't one of {Statement.all.map(statement => statement.name).join(", ")}"
+    :malformed(statement) => "expected \"{statement.form}\""
+    :declared_twice(name) => "\"{name}\" is already declared"
+    :undeclared(name) => "\"{name}\" hasn't been declared"
+    :wrong_kind(name, kind, allowed) =>
+      "\"{name}\" is a {kind.name}, not a {allowed.map(other => other.name).join(" or a ")}"
+  }
+}
+
+pub fn Wiring.new() -> Wiring { Wiring {} }
+
+pub fn Wiring.read_line(edit self, line: [u8]) {
+  (code, _) = line.cut('#')
+  text = code.utf8() else fail Mistake.not_utf8
+  words = text.words().list()
+  if words.any(word => word.chars.any(char => char.is_unsafe_to_print())) {
+    fail Mistake.unprintable
+  }
+
+  keyword = words.first() else return
+  statement = Statement.from_name(keyword) else fail Mistake.unknown_statement(keyword)
+  match (statement, words[1..]) {
+    (:port, [name, ..]) => @add_port(name, words[2..])
+    (:line, [name]) => _ = @add_bus(name, :line)
+    (:feed, [name, "from", programme, "to", _, ..]) => @add_feed(name, programme, words[5..])
+    (:join, [member, party_line]) =>
+      @matrix.join(@find(member, [:port, :line]).node(), @find(party_line, [:line]).index)
+    (:listen, [listener, party_line]) => {
+      to = @find(listener, [:port, :line]).node()
+      @matrix.connect(@find(party_line, [:line]).node(), to)
+    }
+    (:key, [talker, target]) => @press(@find(talker, [:port]).index, @find(target, Kind.all))
+    else => fail Mistake.malformed(statement)
+  }
+}
+
+pub fn Wiring.port_named(self, name: Str) -> Size { @find(name, [:port]).index }
+
+// Whether sound that goes from this node into this bus is a programme under an interrupt.
+pub fn Wiring.is_dimmed(self, from: Node, bus: Size) -> Bool {
+  talkers = @interrupters.get(bus) else return false
+  not (from is :port(port) and talkers.has(port))
+}
+
+fn Wiring.add_port(edit self, name: Str, switches: [Str]) {
+  var port = Port {}
+  for switch in switches {
+    match switch {
+      "listen-only" => port.is_listen_only = true
+      "loopback" => port.has_loopback = true
+      else => fail Mistake.malformed(:port)
+    }
+  }
+
+  @check_unused(name)
+  @parts[name] = Part { kind: :port, index: @matrix.add_port(port) }
+  @port_names.push(name)
+}
+
+fn Wiring.add_bus(edit self, name: Str, kind: Kind) -> Size {
+  @check_unused(name)
+  bus = @matrix.add_bus()
+  @parts[name] = Part { kind, index: bus }
+  @bus_names.push(name)
+  bus
+}
+
+fn Wiring.add_feed(edit self, name: Str, programme_name: Str, presenter_names: [Str]) {
+  programme = @find(programme_name, [:port, :line]).node()
+  presenters = presenter_names.map(presenter => @port_named(presenter))
+  feed = @add_bus(name, :feed)
+  @matrix.connect(programme, :bus(feed))
+  for presenter in presenters { @matrix.connect(:bus(feed), :port(presenter)) }
+}
+
+fn Wiring.press(edit self, talker: Size, target: Part) {
+  @matrix.connect(:port(talker), target.node())
+  if target.kind is :feed and not @matrix.ports[talker].is_listen_only {
+    @interrupters.get_or_insert(target.index, Set()).add(talker)
+  }
+}
+
+fn Wiring.check_unused(self, name: Str) {
+  if @parts.has(name) { fail Mistake.declared_twice(name) }
+}
+
+fn Wiring.find(self, name: Str, allowed: [Kind]) -> Part {
+  part = @parts.get(name) else fail Mistake.undeclared(name)
+  if not allowed.has(part.kind) { fail Mistake.wrong_kind(name, part.kind, allowed) }
+  part
+}
+
+fn Part.node(self) -> Node {
+  match @kind {
+    :port => :port(@index)
+    :line | :feed => :bus(@index)
+  }
+}

@@ -1,0 +1,100 @@
+import ./closure
+import ./tangles { listed }
+
+const parts = "port a\nport b\nport c\nline one\nline two\n"
+
+fn wired(statements: Str) -> Wiring {
+  var wiring = Wiring.new()
+  for line in (parts + statements).lines() { wiring.read_line(line) }
+  wiring
+}
+
+// What a, b and c hear, and then any further ports.
+fn heard(statements: Str) -> List<Text> {
+  wiring = wired(statements)
+  listed(closure.audible_sets(wiring.matrix))
+    .map(set => set.map(source => wiring.port_names[source]).join(" "))
+}
+
+fn complaint(statements: Str) -> Text {
+  _ = wired(statements) catch mistake { return mistake.message() }
+  "accepted"
+}
+
+test "a key talks one way" {
+  expect heard("key a b") == ["", "a", ""]
+  expect heard("key a one\njoin b one") == ["", "a", ""]
+  expect heard("key a a") == ["", "", ""]
+}
+
+test "joining goes both ways, and listening one way" {
+  expect heard("join a one\njoin b one\nlisten c one") == ["b", "a", "a b"]
+  expect heard("join a one\njoin b two\njoin one two") == ["b", "a", ""]
+  expect heard("join a one\njoin b two\nlisten one two") == ["b", "", ""]
+}
+
+test "a port's switches" {
+  expect heard("port d listen-only\nkey d a\nkey a d") == ["", "", "", "a"]
+  expect heard("port d loopback") == ["", "", "", "d"]
+  expect heard("port d loopback listen-only\nkey d a") == ["", "", "", "d"]
+}
+
+test "an interrupt adds its talker to the programme" {
+  feed = "key a one\nkey b one\nfeed ear from one to b\n"
+  expect heard(feed) == ["", "a", ""]
+  expect heard(feed + "key c ear") == ["", "a c", ""]
+  expect heard("feed ear from a to b c") == ["", "a", "a"]
+}
+
+test "only an interrupted feed's programme is dimmed" {
+  feed = "port d listen-only\nfeed ear from a to b\n"
+  expect not wired(feed).is_dimmed(:port(0), 2)
+  expect not wired(feed + "key d ear").is_dimmed(:port(0), 2)
+  expect wired(feed + "key c ear").is_dimmed(:port(0), 2)
+  expect not wired(feed + "key c ear").is_dimmed(:port(2), 2)
+  expect not wired("key a one\nkey c one").is_dimmed(:bus(1), 0)
+}
+
+test "comments, blank lines and spacing are ignored" {
+  expect heard("\n  # key b a\n\tkey  a\tb# now\n") == ["", "a", ""]
+  expect heard("port zoë\nkey zoë a") == ["zoë", "", "", ""]
+}
+
+test "each mistake is explained" {
+  expect complaint("patch a b") == `"patch" isn't one of port, line, feed, join, listen, key`
+  expect complaint("port") == `expected "port NAME [listen-only] [loopback]"`
+  expect complaint("port d loud") == `expected "port NAME [listen-only] [loopback]"`
+  expect complaint("feed ear from one to") == `expected "feed NAME from PROGRAMME to PORT..."`
+  expect complaint("key a b c") == `expected "key PORT TARGET"`
+  expect complaint(each("line a", "port a", "feed a from b to c")) == `"a" is already declared`
+  expect complaint("key a z") == `"z" hasn't been declared`
+  expect complaint("key one a") == `"one" is a line, not a port`
+  expect complaint("join a b") == `"b" is a port, not a line`
+  expect complaint("feed ear from a to b\njoin ear one") == `"ear" is a feed, not a port or a line`
+  expect complaint("port \u{1b}[2J") == "the line has a control character"
+
+  var wiring = Wiring.new()
+  expect wiring.read_line([0xff]) fails :not_utf8
+}
+
+table Word | text: Str {
+  a        | "a"
+  b        | "b"
+  one      | "one"
+  ear      | "ear"
+  from     | "from"
+  to       | "to"
+  loopback | "loopback"
+}
+
+test "a line is accepted, or changes nothing" (lines: List<(Statement, List<Word>)>) {
+  var wiring = wired("")
+  for (statement, words) in lines {
+    before = copy wiring
+    wiring.read_line("{statement.name} {words.map(word => word.text).join(" ")}") catch _ {
+      expect wiring == before
+    }
+  }
+
+  expect closure.audible_sets(wiring.matrix).rows == wiring.port_names.size
+}
