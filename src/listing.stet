@@ -1,0 +1,32 @@
+// Words what a port hears.
+import ./matrix { Node }
+import ./paths { Paths }
+import ./wiring { Wiring }
+
+// A line with the port's set, and then a line with the path of each source in it.
+pub fn describe(wiring: Wiring, listener: Size, sources: [Size]) -> Text {
+  name = wiring.port_names[listener]
+  if sources.is_empty() { return "{name} hears no sources\n" }
+
+  source_names = sources.map(source => wiring.port_names[source][..]).join(", ")
+  var text = "{name} hears {sources.size.with_noun("source", "sources")}: {source_names}\n"
+  paths = Paths.to(wiring.matrix, listener)
+  for source in sources {
+    if source == listener {
+      text.add("  {name} -> {name} (loopback)\n")
+      continue
+    }
+
+    text.add("  {wiring.port_names[source]}")
+    var from = Node.port(source)
+    for bus in paths.buses_from(source) {
+      text.add(" -> {wiring.bus_names[bus]}")
+      if wiring.is_dimmed(from, bus) { text.add(" (dimmed)") }
+      from = :bus(bus)
+    }
+
+    text.add(" -> {name}\n")
+  }
+
+  text
+}

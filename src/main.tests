@@ -1,0 +1,60 @@
+// These tests run the real main on a simulated machine.
+import server/scenarios { CommandResult, run_command }
+
+const studio: [u8] = embed "../examples/studio.wiring"
+
+fn with_tool(scene: fn()) {
+  scenarios.run(main, autostart: false, () => {
+    scenarios.write_file("studio", studio)
+    scene()
+  })
+}
+
+test "show prints each port's set and paths" with scenarios {
+  expected = """
+    director hears 3 sources: camera-1, camera-2, anna
+      camera-1 -> cameras -> production -> director
+      camera-2 -> cameras -> production -> director
+      anna -> director
+    camera-1 hears 2 sources: director, camera-2
+      director -> production -> cameras -> camera-1
+      camera-2 -> cameras -> camera-1
+    camera-2 hears 2 sources: director, camera-1
+      director -> production -> cameras -> camera-2
+      camera-1 -> cameras -> camera-2
+    anna hears 2 sources: director, guest
+      director -> anna-ear -> anna
+      guest -> programme -> anna-ear (dimmed) -> anna
+    guest hears 1 source: guest
+      guest -> guest (loopback)
+    green-room hears 2 sources: anna, guest
+      anna -> programme -> green-room
+      guest -> programme -> green-room
+
+    """
+  with_tool(() => {
+    expect run_command("show studio") == CommandResult { stdout: expected }
+  })
+}
+
+test "show reads standard input, and can pick ports" with scenarios {
+  with_tool(() => {
+    expect run_command("show - -p c --port a", input: "port a\r\nport b\r\nport c\r\nkey b c")
+      == CommandResult { stdout: "c hears 1 source: b\n  b -> c\na hears no sources\n" }
+    expect run_command("show -", input: "") == CommandResult {}
+  })
+}
+
+test "show prints nothing but the reason when it can't answer" with scenarios {
+  with_tool(() => {
+    expect run_command("show -", input: "port a\n\nkey a b\n")
+      == CommandResult { exit_code: 1, stderr: "reach: line 3: \"b\" hasn't been declared\n" }
+    expect run_command("show studio -p anna -p cameras") == CommandResult {
+      exit_code: 2,
+      stderr: "reach: --port: \"cameras\" is a line, not a port\n",
+    }
+
+    expect run_command("show x")
+      == CommandResult { exit_code: 2, stderr: "reach: \"x\": no such file or folder\n" }
+  })
+}
