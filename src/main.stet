@@ -1,6 +1,7 @@
 import cli
 import io
 import system
+import ./bench
 import ./closure
 import ./listing
 import ./wiring { Mistake, Wiring }
@@ -10,16 +11,24 @@ data Options { command: Command }
 
 type Command =
   | show(file: cli.FileOrDash, Show)  // print what each port hears, and by which paths
+  | bench(Bench)                      // time the closure against the walk, on generated matrices
 
 data Show {
-  ports: List<Text>,  // print only this port (may be repeated)
+  ports: List<Text>,  // print only this port
+}
+
+data Bench {
+  sizes: List<bench.PortCount>,  // time N ports, and not 64, 256, 1024 and 4096
+  seed: Int = 1,                 // chooses the matrices
+  time: Duration = 500ms,        // how long to time each method at each size
 }
 
 Options is cli.Cli { command as "COMMAND" }
 Show is cli.Cli { ports as "-p --port NAME" }
+Bench is cli.Cli { sizes as "-n --ports N" }
 
 // Why a run stopped. The code is 1 for a mistake in the wiring, 2 for an argument that can't be
-// used, and 3 for lost output.
+// used, 3 for lost output, and 4 if the two methods differ.
 data Failure { exit_code: u8, message: Text }
 
 fn read_wiring(file: cli.FileOrDash) -> Wiring {
@@ -56,14 +65,33 @@ fn show(file: cli.FileOrDash, options: Show) {
       add(listing.describe(wiring, listener, sets.members(listener)))
     }
   }) catch e {
-    fail Failure { exit_code: 3, message: "the output is incomplete: {e}" }
+    fail lost_output(e)
   }
+}
+
+fn run_bench(options: Bench) {
+  sizes: List<bench.PortCount> = if options.sizes.is_empty() {
+    [64, 256, 1024, 4096]
+  } else {
+    options.sizes
+  }
+
+  measurements = sizes.map(ports => bench.measure(ports, options.seed, options.time)) catch e {
+    fail Failure { exit_code: 4, message: "the two methods differ at {e.ports} ports" }
+  }
+
+  io.with_stdout(add => add(bench.summary(measurements))) catch e { fail lost_output(e) }
+}
+
+fn lost_output(error: io.Error) -> Failure {
+  Failure { exit_code: 3, message: "the output is incomplete: {error}" }
 }
 
 fn main() -> u8 {
   options = cli.read<Options>("reach") catch e { return cli.report(e) }
   match options.command {
     :show(file, show_options) => show(file, show_options)
+    :bench(bench_options) => run_bench(bench_options)
   } catch failure {
     return io.report(failure.exit_code, "reach: {system.unquoted_line(failure.message)}")
   }
