@@ -1,9 +1,28 @@
 // A table of bits, packed 64 to a word. Each row is a set of sources.
+part proofs/bit_rows
 
 pub type BitRows { pub readonly rows: Size, pub readonly row_words: Size, words: List<u64> }
+  claim @words.size == @rows * @row_words
+
+// Whether a bit is on. Those outside the table are off.
+pub spec fn BitRows.is_on(self, row: Int, column: Int) -> Bool {
+  opaque
+  0 <= row < @rows
+    and 0 <= column < @row_words * 64
+    and has_bit(@words.get(row * @row_words + column / 64) else 0, column % 64)
+}
+
+pub spec fn BitRows.has_shape_of(self, other: BitRows) -> Bool {
+  @rows == other.rows and @row_words == other.row_words
+}
 
 // An empty table with room for at least this many columns.
 pub fn BitRows.new(rows: Size, columns: Size) -> BitRows {
+  claim result.rows == rows and result.row_words == columns.ceil_div(64)
+  claim every r: Int {
+    every c: Int { not result.is_on(r, c) }
+  }
+
   row_words = columns.ceil_div(64)
   BitRows { rows, row_words, words: List.filled(rows * row_words, u64(0)) }
 }
@@ -13,12 +32,19 @@ pub fn BitRows.width(self) -> Int { @row_words * 64 }
 
 pub fn BitRows.has(self, row: Size, column: Size) -> Bool {
   require row < @rows, column < @width()
+  claim result == @is_on(row, column)
 
   (@words[row * @row_words + column / 64] >> (column % 64)) & 1 == 1
 }
 
 pub fn BitRows.set(edit self, row: Size, column: Size, is_on: Bool) {
   require row < @rows, column < @width()
+  claim @has_shape_of(old self)
+  claim every r: Int {
+    every c: Int {
+      @is_on(r, c) == if r == row and c == column { is_on } else { (old self).is_on(r, c) }
+    }
+  }
 
   bit = u64(1) << (column % 64)
   edit word = @words[row * @row_words + column / 64]
@@ -28,48 +54,93 @@ pub fn BitRows.set(edit self, row: Size, column: Size, is_on: Bool) {
 // The columns that are on in a row, in order.
 pub fn BitRows.members(self, row: Size) -> List<Size> {
   require row < @rows
+  claim every column: Size { result.has(column) == @is_on(row, column) }
 
   var found = List<Size>()
   for column in 0..@width() {
+    invariant every c: Size { found.has(c) == (c < column and @is_on(row, c)) }
+
     if @has(row, column) { found.push(column) }
   }
 
   found
 }
 
+// This table is `before`, with a row of `other` added to one of its rows.
+pub spec fn BitRows.is_union(
+  self,
+  before: BitRows,
+  row: Int,
+  other: BitRows,
+  other_row: Int,
+) -> Bool {
+  @has_shape_of(before) and every r: Int {
+    every c: Int {
+      @is_on(r, c) == (before.is_on(r, c) or (r == row and other.is_on(other_row, c)))
+    }
+  }
+}
+
 // Adds a row of another table to a row of this one.
 pub inline fn BitRows.add_row(edit self, row: Size, other: BitRows, other_row: Size) {
   require row < @rows, other_row < other.rows, other.row_words == @row_words
+  claim @is_union(old self, row, other, other_row)
 
   size = @row_words
   _ = add_words(edit @words[row * size..][..size], other.words[other_row * size..][..size])
+  proof words_make_union(self, old self, row, other, other_row)
 }
 
 // Adds row `from` to row `into`. Returns whether that turned on any bit.
 pub inline fn BitRows.merge(edit self, into: Size, from: Size) -> Bool {
   require into < @rows, from < @rows
+  claim @is_union(old self, into, old self, from)
+  claim result == (self != old self)
 
   if into == from { return false }
 
   size = @row_words
   into_at = into * size
   from_at = from * size
-  if into < from {
+  has_gained = if into < from {
     add_words(edit @words[..from_at][into_at..][..size], @words[from_at..][..size])
   } else {
     add_words(edit @words[into_at..][..size], @words[..into_at][from_at..][..size])
   }
+
+  proof words_make_union(self, old self, into, old self, from)
+  has_gained
 }
 
 // The hot loop. It has no branch, so that it becomes vector code in a `simd` caller.
 inline fn add_words(edit into: [u64], from: [u64]) -> Bool {
   require into.size == from.size
+  claim every at in 0..into.size { into[at] == (old into)[at] | from[at] }
+  claim result == any at in 0..into.size { into[at] != (old into)[at] }
 
   var gained: u64 = 0
   for at in 0..into.size {
+    invariant every i in 0..into.size {
+      into[i] == if i < at { (old into)[i] | from[i] } else { (old into)[i] }
+    }
+
+    invariant (gained != 0) == any i in 0..at { into[i] != (old into)[i] }
+
     gained |= from[at] & ~into[at]
     into[at] |= from[at]
   }
 
   gained != 0
+}
+
+// Tables with the same bits are equal.
+pub proof fn same_bits_are_equal(a: BitRows, b: BitRows) {
+  require a.has_shape_of(b)
+  require every r in 0..a.rows {
+    every c in 0..a.row_words * 64 { a.is_on(r, c) == b.is_on(r, c) }
+  }
+
+  claim a == b
+
+  prove every at in 0..a.words.size { a.words[at] == b.words[at] } by { same_word(a, b, at) }
 }
