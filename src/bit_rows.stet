@@ -16,6 +16,13 @@ pub spec fn BitRows.has_shape_of(self, other: BitRows) -> Bool {
   @rows == other.rows and @row_words == other.row_words
 }
 
+// Whether two tables differ in one row at most.
+pub spec fn BitRows.matches_outside(self, other: BitRows, row: Int) -> Bool {
+  @has_shape_of(other) and every r: Int {
+    every c: Int { r == row or @is_on(r, c) == other.is_on(r, c) }
+  }
+}
+
 // An empty table with room for at least this many columns.
 pub fn BitRows.new(rows: Size, columns: Size) -> BitRows {
   claim result.rows == rows and result.row_words == columns.ceil_div(64)

@@ -13,6 +13,15 @@ pub type Matrix {
   pub readonly port_inputs: List<Inputs> = [],
   pub readonly bus_inputs: List<Inputs> = [],
 }
+  claim @port_inputs.size == @ports.size
+
+  // Every wire comes from a port or a bus that exists.
+  claim every inputs in @port_inputs { inputs.are_within(@ports.size, @bus_inputs.size) }
+  claim every inputs in @bus_inputs { inputs.are_within(@ports.size, @bus_inputs.size) }
+
+pub spec fn Inputs.are_within(self, port_count: Int, bus_count: Int) -> Bool {
+  (every port in @ports { port < port_count }) and every bus in @buses { bus < bus_count }
+}
 
 pub fn Matrix.new() -> Matrix { Matrix {} }
 

@@ -1,0 +1,60 @@
+// What it means for a port to hear a source. None of this runs: both methods are proved against it.
+part proofs/hearing
+
+import ./bit_rows { BitRows }
+import ./matrix { Matrix }
+
+// Whether there's a wire from one bus straight into another.
+pub spec fn is_linked(matrix: Matrix, from: Int, to: Int) -> Bool {
+  0 <= to < matrix.bus_inputs.size and any input in matrix.bus_inputs[to].buses { input == from }
+}
+
+spec data Route { buses: List<Int> }
+
+spec fn is_route(matrix: Matrix, route: Route, from: Int, to: Int) -> Bool {
+  route.buses.size > 0
+    and route.buses[0] == from
+    and route.buses[route.buses.size - 1] == to
+    and every at in 1..route.buses.size { is_linked(matrix, route.buses[at - 1], route.buses[at]) }
+}
+
+// Whether a chain of wires, which may be empty, leads from one bus to another.
+pub spec fn flows(matrix: Matrix, from: Int, to: Int) -> Bool {
+  opaque
+  any route: Route { is_route(matrix, route, from, to) }
+}
+
+// Whether a source is one of these ports, and isn't listen-only.
+pub spec fn talks_among(matrix: Matrix, source: Int, ports: [Size]) -> Bool {
+  0 <= source < matrix.ports.size
+    and not matrix.ports[source].is_listen_only
+    and any port in ports { port == source }
+}
+
+// Whether a source talks into this bus, or into one that flows to it.
+pub spec fn carries(matrix: Matrix, bus: Int, source: Int) -> Bool {
+  opaque
+  any first in 0..matrix.bus_inputs.size {
+    talks_among(matrix, source, matrix.bus_inputs[first].ports) and flows(matrix, first, bus)
+  }
+}
+
+pub spec fn hears(matrix: Matrix, listener: Int, source: Int) -> Bool {
+  if not (0 <= listener < matrix.ports.size) { return false }
+  if source == listener { return matrix.ports[listener].has_loopback }
+
+  inputs = matrix.port_inputs[listener]
+  talks_among(matrix, source, inputs.ports)
+    or any bus in inputs.buses { carries(matrix, bus, source) }
+}
+
+// The right answer for a matrix: each port's row has the sources that it hears, and no others.
+pub spec fn are_audible_sets(sets: BitRows, matrix: Matrix) -> Bool {
+  sets.rows == matrix.ports.size
+    and sets.row_words == matrix.ports.size.ceil_div(64)
+    and every listener: Int {
+      every source: Int {
+        sets.is_on(listener, source) == hears(matrix, listener, source)
+      }
+    }
+}
