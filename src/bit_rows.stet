@@ -23,6 +23,15 @@ pub spec fn BitRows.matches_outside(self, other: BitRows, row: Int) -> Bool {
   }
 }
 
+// Whether this table has every bit that another has.
+pub spec fn BitRows.includes(self, other: BitRows) -> Bool {
+  @has_shape_of(other) and every r: Int {
+    every c: Int {
+      if other.is_on(r, c) { @is_on(r, c) }
+    }
+  }
+}
+
 // An empty table with room for at least this many columns.
 pub fn BitRows.new(rows: Size, columns: Size) -> BitRows {
   claim result.rows == rows and result.row_words == columns.ceil_div(64)

@@ -9,6 +9,8 @@ import ./matrix { Matrix }
 
 // Each bus appears once or twice.
 pub fn sweep_order(matrix: Matrix) -> List<Size> {
+  claim every bus in result { bus < matrix.bus_inputs.size }
+
   outputs = Outputs.of(matrix)
   var order = List<Size>(), group = List<Size>()
   var is_grouped = List.filled(matrix.bus_inputs.size, false)
@@ -59,6 +61,8 @@ fn inputs_first(matrix: Matrix) -> List<Size> {
 
 // Fills `group` with a root and the ungrouped buses that it reaches, each after one of its inputs.
 fn find_group(edit group: List<Size>, edit is_grouped: [Bool], outputs: Outputs, root: Size) {
+  claim every bus in group { bus < is_grouped.size }
+
   group.clear()
   group.push(root)
   is_grouped[root] = true

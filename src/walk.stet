@@ -1,7 +1,8 @@
 // The plain method: from each port, walk the routing graph back against the flow of sound.
 import ./bit_rows { BitRows }
 import ./hearing { are_audible_sets, carries, flows, hears, talks_among }
-import ./matrix { Inputs, Matrix }
+import ./matrix { Matrix }
+import ./talkers { add_talkers }
 
 // Row n of the result is the set of sources that port n hears.
 pub fn audible_sets(matrix: Matrix) -> BitRows {
@@ -45,24 +46,6 @@ fn fill_row(edit sets: BitRows, matrix: Matrix, listener: Size) {
   }
 
   sets.set(listener, listener, matrix.ports[listener].has_loopback)
-}
-
-fn add_talkers(edit sets: BitRows, listener: Size, matrix: Matrix, inputs: Inputs) {
-  claim sets.matches_outside(old sets, listener)
-  claim every source: Int {
-    sets.is_on(listener, source)
-      == ((old sets).is_on(listener, source) or talks_among(matrix, source, inputs.ports))
-  }
-
-  for at, source in inputs.ports {
-    invariant sets.matches_outside(old sets, listener)
-    invariant every port: Int {
-      sets.is_on(listener, port)
-        == ((old sets).is_on(listener, port) or talks_among(matrix, port, inputs.ports[..at]))
-    }
-
-    if not matrix.ports[source].is_listen_only { sets.set(listener, source, true) }
-  }
 }
 
 // Whether a bus flows to one that's wired into a port.

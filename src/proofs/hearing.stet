@@ -42,3 +42,50 @@ pub proof fn upstream_is_within(matrix: Matrix, buses: [Size], from: Int, to: In
     }
   }
 }
+
+pub proof fn carries_its_talkers(matrix: Matrix, bus: Int, source: Int) {
+  require 0 <= bus < matrix.bus_inputs.size,
+    talks_among(matrix, source, matrix.bus_inputs[bus].ports)
+  claim carries(matrix, bus, source)
+
+  flows_to_itself(matrix, bus)
+}
+
+pub proof fn carries_along(matrix: Matrix, from: Int, to: Int, source: Int) {
+  require is_linked(matrix, from, to), carries(matrix, from, source)
+  claim carries(matrix, to, source)
+
+  prove every first in 0..matrix.bus_inputs.size {
+    every route: Route {
+      if is_route(matrix, route, first, from) { flows(matrix, first, to) }
+    }
+  } by {
+    prove is_route(matrix, Route { buses: route.buses + [to] }, first, to)
+  }
+}
+
+// Rows that have their buses' own talkers, and all that's in their inputs' rows, miss nothing.
+pub proof fn settled_rows_are_full(matrix: Matrix, rows: BitRows, bus: Int, source: Int) {
+  require every first in 0..matrix.bus_inputs.size {
+    if talks_among(matrix, source, matrix.bus_inputs[first].ports) { rows.is_on(first, source) }
+  }
+
+  require every to in 0..matrix.bus_inputs.size {
+    every from in matrix.bus_inputs[to].buses {
+      if rows.is_on(from, source) { rows.is_on(to, source) }
+    }
+  }
+
+  require carries(matrix, bus, source)
+  claim rows.is_on(bus, source)
+
+  prove every first in 0..matrix.bus_inputs.size {
+    every route: Route {
+      if is_route(matrix, route, first, bus) and rows.is_on(first, source) {
+        rows.is_on(bus, source)
+      }
+    }
+  } by {
+    prove every at in 0..route.buses.size { rows.is_on(route.buses[at], source) }
+  }
+}

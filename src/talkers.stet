@@ -1,0 +1,22 @@
+import ./bit_rows { BitRows }
+import ./hearing { talks_among }
+import ./matrix { Inputs, Matrix }
+
+// Adds the ports among these inputs to a row, apart from those that are listen-only.
+pub fn add_talkers(edit sets: BitRows, row: Size, matrix: Matrix, inputs: Inputs) {
+  claim sets.matches_outside(old sets, row)
+  claim every source: Int {
+    sets.is_on(row, source)
+      == ((old sets).is_on(row, source) or talks_among(matrix, source, inputs.ports))
+  }
+
+  for at, source in inputs.ports {
+    invariant sets.matches_outside(old sets, row)
+    invariant every port: Int {
+      sets.is_on(row, port)
+        == ((old sets).is_on(row, port) or talks_among(matrix, port, inputs.ports[..at]))
+    }
+
+    if not matrix.ports[source].is_listen_only { sets.set(row, source, true) }
+  }
+}
