@@ -58,3 +58,12 @@ pub spec fn are_audible_sets(sets: BitRows, matrix: Matrix) -> Bool {
       }
     }
 }
+
+// Whether every port still hears all that it did.
+pub spec fn loses_no_source(before: Matrix, after: Matrix) -> Bool {
+  every listener: Int {
+    every source: Int {
+      if hears(before, listener, source) { hears(after, listener, source) }
+    }
+  }
+}

@@ -1,4 +1,5 @@
 // Reads a wiring description, a line at a time, into a matrix and the names of its parts.
+import ./hearing
 import ./matrix { Matrix, Node, Port }
 
 pub type Kind = port | line | feed
@@ -50,6 +51,11 @@ pub fn Mistake.message(self) -> Text {
 pub fn Wiring.new() -> Wiring { Wiring {} }
 
 pub fn Wiring.read_line(edit self, line: [u8]) {
+  // No statement takes a source away from anyone, whether it's a key, a join or any other.
+  claim hearing.loses_no_source(old @matrix, @matrix) by {
+    hearing.growing_loses_no_source(old @matrix, @matrix)
+  }
+
   (code, _) = line.cut('#')
   text = code.utf8() else fail Mistake.not_utf8
   words = text.words().list()
@@ -83,6 +89,8 @@ pub fn Wiring.is_dimmed(self, from: Node, bus: Size) -> Bool {
 }
 
 fn Wiring.add_port(edit self, name: Str, switches: [Str]) {
+  claim @matrix.has_all_of(old @matrix)
+
   var port = Port {}
   for switch in switches {
     match switch {
@@ -98,6 +106,8 @@ fn Wiring.add_port(edit self, name: Str, switches: [Str]) {
 }
 
 fn Wiring.add_bus(edit self, name: Str, kind: Kind) -> Size {
+  claim @matrix.has_all_of(old @matrix)
+
   @check_unused(name)
   bus = @matrix.add_bus()
   @parts[name] = Part { kind, index: bus }
@@ -106,14 +116,22 @@ fn Wiring.add_bus(edit self, name: Str, kind: Kind) -> Size {
 }
 
 fn Wiring.add_feed(edit self, name: Str, programme_name: Str, presenter_names: [Str]) {
+  claim @matrix.has_all_of(old @matrix)
+
   programme = @find(programme_name, [:port, :line]).node()
   presenters = presenter_names.map(presenter => @port_named(presenter))
   feed = @add_bus(name, :feed)
   @matrix.connect(programme, :bus(feed))
-  for presenter in presenters { @matrix.connect(:bus(feed), :port(presenter)) }
+  for presenter in presenters {
+    invariant @matrix.has_all_of(old @matrix)
+
+    @matrix.connect(:bus(feed), :port(presenter))
+  }
 }
 
 fn Wiring.press(edit self, talker: Size, target: Part) {
+  claim @matrix.has_all_of(old @matrix)
+
   @matrix.connect(:port(talker), target.node())
   if target.kind is :feed and not @matrix.ports[talker].is_listen_only {
     @interrupters.get_or_insert(target.index, Set()).add(talker)

@@ -89,3 +89,29 @@ pub proof fn settled_rows_are_full(matrix: Matrix, rows: BitRows, bus: Int, sour
     prove every at in 0..route.buses.size { rows.is_on(route.buses[at], source) }
   }
 }
+
+pub proof fn growing_loses_no_source(before: Matrix, after: Matrix) {
+  require after.has_all_of(before)
+  claim loses_no_source(before, after)
+
+  prove every bus: Int {
+    every source: Int {
+      if carries(before, bus, source) { carries(after, bus, source) }
+    }
+  } by {
+    growing_keeps_carrying(before, after, bus, source)
+  }
+}
+
+proof fn growing_keeps_carrying(before: Matrix, after: Matrix, bus: Int, source: Int) {
+  require after.has_all_of(before), carries(before, bus, source)
+  claim carries(after, bus, source)
+
+  prove every first in 0..before.bus_inputs.size {
+    every route: Route {
+      if is_route(before, route, first, bus) { flows(after, first, bus) }
+    }
+  } by {
+    prove is_route(after, route, first, bus)
+  }
+}
