@@ -74,8 +74,6 @@ pub fn BitRows.members(self, row: Size) -> List<Size> {
 
   var found = List<Size>()
   for column in 0..@width() {
-    invariant every c: Size { found.has(c) == (c < column and @is_on(row, c)) }
-
     if @has(row, column) { found.push(column) }
   }
 
@@ -104,7 +102,6 @@ pub inline fn BitRows.add_row(edit self, row: Size, other: BitRows, other_row: S
 
   size = @row_words
   _ = add_words(edit @words[row * size..][..size], other.words[other_row * size..][..size])
-  proof words_make_union(self, old self, row, other, other_row)
 }
 
 // Adds row `from` to row `into`. Returns whether that turned on any bit.
@@ -124,7 +121,6 @@ pub inline fn BitRows.merge(edit self, into: Size, from: Size) -> Bool {
     add_words(edit @words[into_at..][..size], @words[..into_at][from_at..][..size])
   }
 
-  proof words_make_union(self, old self, into, old self, from)
   has_gained
 }
 
@@ -136,10 +132,6 @@ inline fn add_words(edit into: [u64], from: [u64]) -> Bool {
 
   var gained: u64 = 0
   for at in 0..into.size {
-    invariant every i in 0..into.size {
-      into[i] == if i < at { (old into)[i] | from[i] } else { (old into)[i] }
-    }
-
     invariant (gained != 0) == any i in 0..at { into[i] != (old into)[i] }
 
     gained |= from[at] & ~into[at]

@@ -14,7 +14,6 @@ pub simd fn audible_sets(matrix: Matrix) -> BitRows {
   carried = carried_sets(matrix)
   var sets = BitRows.new(matrix.ports.size, matrix.ports.size)
   for listener in 0..matrix.ports.size {
-    invariant sets.rows == matrix.ports.size and sets.row_words == matrix.ports.size.ceil_div(64)
     invariant every row: Int {
       every source: Int {
         sets.is_on(row, source) == (row < listener and hears(matrix, row, source))
@@ -43,7 +42,6 @@ inline fn fill_row(edit sets: BitRows, matrix: Matrix, carried: BitRows, listene
 
   inputs = matrix.port_inputs[listener]
   for at, bus in inputs.buses {
-    invariant sets.matches_outside(old sets, listener)
     invariant every source: Int {
       sets.is_on(listener, source) == any i in 0..at { carries(matrix, inputs.buses[i], source) }
     }
@@ -101,17 +99,7 @@ fn talker_sets(matrix: Matrix) -> BitRows {
   }
 
   var sets = BitRows.new(matrix.bus_inputs.size, matrix.ports.size)
-  for at, inputs in matrix.bus_inputs {
-    invariant sets.rows == matrix.bus_inputs.size
-    invariant every bus: Int {
-      every source: Int {
-        sets.is_on(bus, source)
-          == (0 <= bus < at and talks_among(matrix, source, matrix.bus_inputs[bus].ports))
-      }
-    }
-
-    add_talkers(edit sets, at, matrix, inputs)
-  }
+  for at, inputs in matrix.bus_inputs { add_talkers(edit sets, at, matrix, inputs) }
 
   sets
 }

@@ -37,13 +37,9 @@ pub fn plain_sweep(edit carried: BitRows, matrix: Matrix, order: [Size]) -> Bool
   for at, bus in order {
     invariant carried.includes(old carried)
     invariant if is_sound(old carried, matrix) { is_sound(carried, matrix) }
-    invariant if not has_gained {
-      carried == old carried and every i in 0..at { is_settled(carried, matrix, order[i]) }
-    }
 
     inputs = matrix.bus_inputs[bus].buses
     for wire, input in inputs {
-      invariant carried.includes(old carried)
       invariant if is_sound(old carried, matrix) { is_sound(carried, matrix) }
       invariant if not has_gained {
         carried == old carried and every i in 0..at { is_settled(carried, matrix, order[i]) }
@@ -78,19 +74,12 @@ fn pass_each_source(edit carried: BitRows, into: Size, from: Size) -> Bool {
 
   var has_gained = false
   for source in 0..carried.width() {
-    invariant carried.has_shape_of(old carried)
     invariant every r: Int {
       every c: Int {
         carried.is_on(r, c)
           == ((old carried).is_on(r, c)
             or (r == into and c < source and (old carried).is_on(from, c)))
       }
-    }
-
-    invariant if has_gained {
-      any c in 0..source { carried.is_on(into, c) and not (old carried).is_on(into, c) }
-    } else {
-      carried == old carried
     }
 
     if carried.has(from, source) and not carried.has(into, source) {
@@ -109,6 +98,7 @@ pub simd fn sweep(edit carried: BitRows, matrix: Matrix, order: [Size]) -> Bool 
 
   var has_gained = false
   for at, bus in order {
+    // After each wire, the rows are just what the plain sweep has after that wire.
     invariant carried == plain_sweep.after(at).carried
       and has_gained == plain_sweep.after(at).has_gained
 

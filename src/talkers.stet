@@ -10,13 +10,7 @@ pub fn add_talkers(edit sets: BitRows, row: Size, matrix: Matrix, inputs: Inputs
       == ((old sets).is_on(row, source) or talks_among(matrix, source, inputs.ports))
   }
 
-  for at, source in inputs.ports {
-    invariant sets.matches_outside(old sets, row)
-    invariant every port: Int {
-      sets.is_on(row, port)
-        == ((old sets).is_on(row, port) or talks_among(matrix, port, inputs.ports[..at]))
-    }
-
+  for source in inputs.ports {
     if not matrix.ports[source].is_listen_only { sets.set(row, source, true) }
   }
 }

@@ -10,7 +10,6 @@ pub fn audible_sets(matrix: Matrix) -> BitRows {
 
   var sets = BitRows.new(matrix.ports.size, matrix.ports.size)
   for listener in 0..matrix.ports.size {
-    invariant sets.rows == matrix.ports.size and sets.row_words == matrix.ports.size.ceil_div(64)
     invariant every row: Int {
       every source: Int {
         sets.is_on(row, source) == (row < listener and hears(matrix, row, source))
@@ -34,7 +33,6 @@ fn fill_row(edit sets: BitRows, matrix: Matrix, listener: Size) {
   add_talkers(edit sets, listener, matrix, matrix.port_inputs[listener])
   buses = buses_heard(matrix, listener)
   for at, bus in buses {
-    invariant sets.matches_outside(old sets, listener)
     invariant every source: Int {
       sets.is_on(listener, source)
         == (talks_among(matrix, source, matrix.port_inputs[listener].ports) or any i in 0..at {
@@ -103,6 +101,7 @@ pub fn buses_heard(matrix: Matrix, listener: Size) -> List<Size> {
   found
 }
 
+// Whether the buses that are marked are just those in the list.
 spec fn marks(is_found: [Bool], found: [Size]) -> Bool {
   (every bus in found { bus < is_found.size and is_found[bus] }) and every bus in 0..is_found.size {
     if is_found[bus] { found.has(bus) }
@@ -114,11 +113,8 @@ fn add_new(edit found: List<Size>, edit is_found: [Bool], buses: [Size]) {
   claim marks(is_found, found) and (old found).is_prefix_of(found)
   claim every bus in 0..is_found.size { is_found[bus] == ((old is_found)[bus] or buses.has(bus)) }
 
-  for at, bus in buses {
+  for bus in buses {
     invariant marks(is_found, found) and (old found).is_prefix_of(found)
-    invariant every other in 0..is_found.size {
-      is_found[other] == ((old is_found)[other] or buses[..at].has(other))
-    }
 
     if not is_found[bus] {
       is_found[bus] = true

@@ -122,11 +122,7 @@ fn Wiring.add_feed(edit self, name: Str, programme_name: Str, presenter_names: [
   presenters = presenter_names.map(presenter => @port_named(presenter))
   feed = @add_bus(name, :feed)
   @matrix.connect(programme, :bus(feed))
-  for presenter in presenters {
-    invariant @matrix.has_all_of(old @matrix)
-
-    @matrix.connect(:bus(feed), :port(presenter))
-  }
+  for presenter in presenters { @matrix.connect(:bus(feed), :port(presenter)) }
 }
 
 fn Wiring.press(edit self, talker: Size, target: Part) {

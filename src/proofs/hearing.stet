@@ -36,10 +36,6 @@ pub proof fn upstream_is_within(matrix: Matrix, buses: [Size], from: Int, to: In
     prove every back in 0..route.buses.size {
       any bus in buses { bus == route.buses[route.buses.size - 1 - back] }
     }
-
-    prove any bus in buses {
-      bus == route.buses[route.buses.size - 1 - (route.buses.size - 1)]
-    }
   }
 }
 
@@ -111,7 +107,5 @@ proof fn growing_keeps_carrying(before: Matrix, after: Matrix, bus: Int, source:
     every route: Route {
       if is_route(before, route, first, bus) { flows(after, first, bus) }
     }
-  } by {
-    prove is_route(after, route, first, bus)
   }
 }
