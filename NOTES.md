@@ -14,3 +14,16 @@
 4. A listen-only port is in no other port's set.
 5. Pressing one more talk key or joining one more party line never takes a source away from anyone.
 6. Every source in a set is printed with a path that's really wired.
+
+## Other rules that a user would notice
+- Ports, and the sources in a set, are printed in the order they were declared. With `--port`, ports
+  are printed in the order asked for.
+- A source that arrives by several paths is printed with one shortest path. `(dimmed)` is about that
+  path alone, so the source may also arrive undimmed by another.
+- Ports, lines and feeds share one set of names. Case matters, and control characters are refused.
+- A listen-only port may have keys and join lines, but sends nothing and dims nothing. With loopback
+  it still hears itself.
+- A port that's a feed's programme and also keys that feed counts as cutting in, and isn't dimmed.
+- Lines may nest in a loop. A repeated key or join, a key from a port to itself and a line that joins
+  itself are accepted, and change no set.
+- Reading stops at the first mistake, and then no sets are printed.
