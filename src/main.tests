@@ -1,5 +1,7 @@
 // These tests run the real main on a simulated machine.
 import server/scenarios { CommandResult, run_command }
+import ./descriptions { any_description }
+import ./plain
 
 const studio: [u8] = embed "../examples/studio.wiring"
 
@@ -57,4 +59,23 @@ test "show prints nothing but the reason when it can't answer" with scenarios {
     expect run_command("show x")
       == CommandResult { exit_code: 2, stderr: "reach: \"x\": no such file or folder\n" }
   })
+}
+
+fn expect_plain_answer(description: [u8]) {
+  answer = plain.show(description)
+  with_tool(() => {
+    scenarios.write_file("wiring", description)
+    expect run_command("show wiring")
+      == if answer.starts_with("line ") {
+        CommandResult { exit_code: 1, stderr: "reach: {answer}\n" }
+      } else {
+        CommandResult { stdout: answer }
+      }
+  })
+}
+
+test "show matches the plain version on the studio" with scenarios { expect_plain_answer(studio) }
+
+test "show matches the plain version on any description" (seed: Int) with scenarios {
+  expect_plain_answer(any_description(seed))
 }

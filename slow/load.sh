@@ -1,0 +1,24 @@
+#!/bin/bash
+# Times the three jobs of a large broadcast centre: PROGRAM=tmp/reach slow/load.sh
+set -eu -o pipefail
+
+here=$(dirname "$0")
+work=$(mktemp -d)
+trap 'rm -r "$work"' EXIT
+awk -f "$here/centre.awk" > "$work/wiring"
+awk -f "$here/centre.awk" -v presses=1000 > "$work/presses"
+
+TIMEFORMAT='%R s for the full report, 10 times, into /dev/null'
+time for _ in {1..10}; do "$PROGRAM" show "$work/wiring" > /dev/null; done
+
+TIMEFORMAT='%R s for the full report, 10 times, into a pipe'
+time for _ in {1..10}; do "$PROGRAM" show "$work/wiring" | cat > /dev/null; done
+
+TIMEFORMAT='%R s for one port, after each of 1,000 key presses'
+time while read -r key talker listener; do
+  echo "$key $talker $listener" >> "$work/wiring"
+  "$PROGRAM" show "$work/wiring" --port "$listener" > /dev/null
+done < "$work/presses"
+
+"$PROGRAM" bench --ports 4096 --time 1s |
+  awk 'NR == 2 { printf "%.3f s for the closure of 4,096 ports, 10,000 times\n", $4 / 100 }'

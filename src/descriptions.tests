@@ -1,0 +1,74 @@
+// Wiring descriptions that are written at random, in all the ways that the format allows.
+import random
+
+type Author {
+  rng: random.Rng,
+  is_tidy: Bool,
+  ports: List<Text> = [],
+  lines: List<Text> = [],
+  feeds: List<Text> = [],
+}
+
+// One in three is then damaged in a place or two, which usually makes a mistake.
+pub fn any_description(seed: Int) -> List<u8> {
+  var author = Author { rng: random.new(seed), is_tidy: seed % 2 == 0 }
+  var text = if author.rng.chance(0.1) { "\u{feff}" } else { "" }
+  for _ in 0..author.rng.below(100) { text.add(author.laid_out(author.statement())) }
+
+  var bytes = text.into_bytes()
+  if author.rng.chance(0.2) { _ = bytes.pop() }
+  while not bytes.is_empty() and author.rng.chance(0.33) {
+    damage = " \n#ab01\0\u{b}\u{7f}é".bytes
+    bytes[author.rng.below(bytes.size)] = damage[author.rng.below(damage.size)]
+  }
+
+  bytes
+}
+
+fn Author.statement(edit self) -> List<Text> {
+  kind = @rng.below(if @ports.is_empty() { 2 } else if @lines.is_empty() { 4 } else { 14 })
+  match kind {
+    0 | 1 => {
+      @ports.push(@new_name())
+      var words: List<Text> = ["port", @ports[@ports.size - 1]]
+      while @rng.chance(0.3) { words.push(@pick(["listen-only", "loopback"])) }
+      words
+    }
+    2 | 3 => {
+      @lines.push(@new_name())
+      ["line", @lines[@lines.size - 1]]
+    }
+    4 => {
+      @feeds.push(@new_name())
+      programme = @pick(@ports + @lines)
+      ["feed", @feeds[@feeds.size - 1], "from", programme, "to"]
+        + List.filled_by(@rng.between(1, 3), _ => @pick(copy @ports))
+    }
+    5..=7 => [@pick(["join", "join", "listen"]), @pick(copy @ports), @pick(copy @lines)]
+    8..=10 => [@pick(["join", "join", "listen"]), @pick(copy @lines), @pick(copy @lines)]
+    11 | 12 if not @feeds.is_empty() => ["key", @pick(copy @ports), @pick(copy @feeds)]
+    else => ["key", @pick(copy @ports), @pick(@ports + @lines)]
+  }
+}
+
+// Names come in every length around a word's or a vector's, and often differ only in the middle.
+fn Author.new_name(edit self) -> Text {
+  number = @ports.size + @lines.size + @feeds.size
+  if @is_tidy {
+    return "{"a".repeat(@rng.below(10))}{number}{"b".repeat(@rng.below(10))}"
+  }
+
+  longest = if @rng.chance(0.1) { 200 } else { 20 }
+  "{@pick(["a", "b", "é", "key"]).repeat(@rng.below(longest))}{number}{"b".repeat(@rng.below(12))}"
+}
+
+fn Author.laid_out(edit self, words: [Text]) -> Text {
+  if @is_tidy { return "{words.join(" ")}\n" }
+
+  var line = @pick(["", "", "", " ", "\t", "\n", "# port\n", " ".repeat(60)])
+  line.add(words.join(@pick([" ", " ", " ", "  ", "\t", "\r", " \u{c}"])))
+  line.add(@pick(["", "", "", " ", "#", " # \u{1b} #é", "#".repeat(70)]))
+  line + @pick(["\n", "\r\n"])
+}
+
+fn Author.pick(edit self, choices: [Text]) -> Text { choices[@rng.below(choices.size)] }

@@ -1,0 +1,135 @@
+// The plain version of `show`, which the tuned one has to match byte for byte. It shares nothing
+// with the program but the wording of mistakes.
+import ./wiring { Kind, Mistake, Statement }
+
+data Part {
+  name: Text,
+  kind: Kind,
+  is_listen_only: Bool = false,
+  has_loopback: Bool = false,
+  inputs: List<Size> = [],
+  interrupters: List<Size> = [],
+}
+
+type Studio { parts: List<Part> = [], positions: Map<Text, Size> = Map() }
+
+// The report of every port, or else the first mistake.
+pub fn show(description: [u8]) -> Text {
+  var studio = Studio {}
+  for at, line in (description.strip_prefix("\u{feff}") else description).lines() {
+    studio.read_line(line) catch mistake { return "line {at + 1}: {mistake.message()}" }
+  }
+
+  var report = ""
+  for listener, part in studio.parts {
+    if part.kind is :port { report.add(studio.describe(listener)) }
+  }
+
+  report
+}
+
+fn Studio.read_line(edit self, line: [u8]) {
+  (code, _) = line.cut('#')
+  text = code.utf8() else fail Mistake.not_utf8
+  words = text.words().list()
+  if words.any(word => word.chars.any(char => char.is_unsafe_to_print())) {
+    fail Mistake.unprintable
+  }
+
+  keyword = words.first() else return
+  statement = Statement.from_name(keyword) else fail Mistake.unknown_statement(keyword)
+  match (statement, words[1..]) {
+    (:port, [name, ..]) => {
+      switches = words[2..]
+      if not switches.all(word => word is "listen-only" | "loopback") {
+        fail Mistake.malformed(:port)
+      }
+
+      is_listen_only = switches.has("listen-only")
+      @declare(Part { name, kind: :port, is_listen_only, has_loopback: switches.has("loopback") })
+    }
+    (:line, [name]) => @declare(Part { name, kind: :line })
+    (:feed, [name, "from", programme_name, "to", _, ..]) => {
+      programme = @find(programme_name, [:port, :line])
+      presenters = words[5..].map(presenter => @find(presenter, [:port]))
+      @declare(Part { name, kind: :feed, inputs: [programme] })
+      for presenter in presenters { @parts[presenter].inputs.push(@parts.size - 1) }
+    }
+    (:join | :listen, [member_name, line_name]) => {
+      member = @find(member_name, [:port, :line])
+      party_line = @find(line_name, [:line])
+      if statement is :join { @parts[party_line].inputs.push(member) }
+      @parts[member].inputs.push(party_line)
+    }
+    (:key, [talker_name, target_name]) => {
+      talker = @find(talker_name, [:port])
+      target = @find(target_name, Kind.all)
+      @parts[target].inputs.push(talker)
+      if @parts[target].kind is :feed and not @parts[talker].is_listen_only {
+        @parts[target].interrupters.push(talker)
+      }
+    }
+    else => fail Mistake.malformed(statement)
+  }
+}
+
+fn Studio.declare(edit self, take part: Part) {
+  if @positions.has(part.name) { fail Mistake.declared_twice(part.name) }
+  @positions[part.name] = @parts.size
+  @parts.push(part)
+}
+
+fn Studio.find(self, name: Str, allowed: [Kind]) -> Size {
+  at = @positions.get(name) else fail Mistake.undeclared(name)
+  if not allowed.has(@parts[at].kind) { fail Mistake.wrong_kind(name, @parts[at].kind, allowed) }
+  at
+}
+
+// Where the sound of each part that reaches a listener goes next. The nearest are met first.
+fn Studio.next_hops(self, listener: Size) -> Map<Size, Size> {
+  var next_hops = Map<Size, Size>(), met: List<Size> = [listener], next = 0
+  while next < met.size {
+    to = met[next]
+    for input in @parts[to].inputs {
+      if next_hops.has(input) { continue }
+      next_hops[input] = to
+      if @parts[input].kind is not :port { met.push(input) }
+    }
+
+    next += 1
+  }
+
+  next_hops
+}
+
+fn Studio.describe(self, listener: Size) -> Text {
+  name = @parts[listener].name
+  next_hops = @next_hops(listener)
+  var sources = List<Str>(), paths = ""
+  for source, part in @parts {
+    if source == listener {
+      if not part.has_loopback { continue }
+      paths.add("  {name} -> {name} (loopback)\n")
+    } else {
+      if part.kind is not :port or part.is_listen_only or not next_hops.has(source) { continue }
+      paths.add("  {part.name}")
+      var from = source
+      while from != listener {
+        to = @parts[next_hops[from]]
+        paths.add(" -> {to.name}")
+        if not to.interrupters.is_empty() and not to.interrupters.has(from) {
+          paths.add(" (dimmed)")
+        }
+
+        from = next_hops[from]
+      }
+
+      paths.add("\n")
+    }
+
+    sources.push(part.name)
+  }
+
+  if sources.is_empty() { return "{name} hears no sources\n" }
+  "{name} hears {sources.size.with_noun("source", "sources")}: {sources.join(", ")}\n{paths}"
+}
