@@ -24,7 +24,7 @@ pub fn measure(ports: PortCount, seed: Int, time_per_method: Duration) -> Measur
   for matrix in matrices {
     sets = closure.audible_sets(matrix)
     if sets != walk.audible_sets(matrix) { fail MethodsDiffer { ports } }
-    buses += matrix.bus_inputs.size
+    buses += matrix.bus_count
     for listener in 0..ports { sources += sets.members(listener).size }
   }
 

@@ -2,11 +2,11 @@
 part proofs/hearing
 
 import ./bit_rows { BitRows }
-import ./matrix { Matrix }
+import ./matrix { Matrix, Wire, is_wired }
 
 // Whether there's a wire from one bus straight into another.
 pub spec fn is_linked(matrix: Matrix, from: Int, to: Int) -> Bool {
-  0 <= to < matrix.bus_inputs.size and any input in matrix.bus_inputs[to].buses { input == from }
+  is_wired(matrix.links, from, to)
 }
 
 spec data Route { buses: List<Int> }
@@ -24,18 +24,18 @@ pub spec fn flows(matrix: Matrix, from: Int, to: Int) -> Bool {
   any route: Route { is_route(matrix, route, from, to) }
 }
 
-// Whether a source is one of these ports, and isn't listen-only.
-pub spec fn talks_among(matrix: Matrix, source: Int, ports: [Size]) -> Bool {
+// Whether one of these wires goes from a source to `to`, and the source isn't listen-only.
+pub spec fn talks_to(matrix: Matrix, wires: [Wire], source: Int, to: Int) -> Bool {
   0 <= source < matrix.ports.size
     and not matrix.ports[source].is_listen_only
-    and any port in ports { port == source }
+    and is_wired(wires, source, to)
 }
 
 // Whether a source talks into this bus, or into one that flows to it.
 pub spec fn carries(matrix: Matrix, bus: Int, source: Int) -> Bool {
   opaque
-  any first in 0..matrix.bus_inputs.size {
-    talks_among(matrix, source, matrix.bus_inputs[first].ports) and flows(matrix, first, bus)
+  any first in 0..matrix.bus_count {
+    talks_to(matrix, matrix.talks, source, first) and flows(matrix, first, bus)
   }
 }
 
@@ -43,9 +43,8 @@ pub spec fn hears(matrix: Matrix, listener: Int, source: Int) -> Bool {
   if not (0 <= listener < matrix.ports.size) { return false }
   if source == listener { return matrix.ports[listener].has_loopback }
 
-  inputs = matrix.port_inputs[listener]
-  talks_among(matrix, source, inputs.ports)
-    or any bus in inputs.buses { carries(matrix, bus, source) }
+  talks_to(matrix, matrix.keys, source, listener)
+    or any wire in matrix.listens { wire.to == listener and carries(matrix, wire.from, source) }
 }
 
 // The right answer for a matrix: each port's row has the sources that it hears, and no others.

@@ -1,16 +1,17 @@
 // Words what a port hears.
+import ./graph { Graph }
 import ./matrix { Node }
 import ./paths { Paths }
 import ./wiring { Wiring }
 
 // A line with the port's set, and then a line with the path of each source in it.
-pub fn describe(wiring: Wiring, listener: Size, sources: [Size]) -> Text {
+pub fn describe(wiring: Wiring, graph: Graph, listener: Size, sources: [Size]) -> Text {
   name = wiring.port_names[listener]
   if sources.is_empty() { return "{name} hears no sources\n" }
 
   source_names = sources.map(source => wiring.port_names[source][..]).join(", ")
   var text = "{name} hears {sources.size.with_noun("source", "sources")}: {source_names}\n"
-  paths = Paths.to(wiring.matrix, listener)
+  paths = Paths.to(wiring.matrix, graph, listener)
   for source in sources {
     if source == listener {
       text.add("  {name} -> {name} (loopback)\n")

@@ -3,6 +3,7 @@ import io
 import system
 import ./bench
 import ./closure
+import ./graph { Graph }
 import ./listing
 import ./wiring { Mistake, Wiring }
 
@@ -60,9 +61,10 @@ fn show(file: cli.FileOrDash, options: Show) {
   }
 
   sets = closure.audible_sets(wiring.matrix)
+  graph = Graph.of(wiring.matrix)
   io.with_stdout(add => {
     for listener in listeners {
-      add(listing.describe(wiring, listener, sets.members(listener)))
+      add(listing.describe(wiring, graph, listener, sets.members(listener)))
     }
   }) catch e {
     fail lost_output(e)

@@ -1,54 +1,57 @@
-// The routing graph. Party lines and interrupt feeds are both buses here: a bus passes on all that
-// is wired into it, and a port passes on nothing that it hears.
+// The wires of an intercom. Party lines and interrupt feeds are both buses here: a bus passes on
+// all that is wired into it, and a port passes on nothing that it hears.
 
 pub type Node = port(Size) | bus(Size)
 
-// The ports and buses that are wired into something.
-pub data Inputs { ports: List<Size> = [], buses: List<Size> = [] }
-
 pub data Port { is_listen_only: Bool = false, has_loopback: Bool = false }
 
+// The list that a wire is in says whether each of its ends is a port or a bus.
+pub data Wire { from: u32, to: u32 }
+
+// Each list has its wires in the order that they were made.
 pub type Matrix {
   pub readonly ports: List<Port> = [],
-  pub readonly port_inputs: List<Inputs> = [],
-  pub readonly bus_inputs: List<Inputs> = [],
+  pub readonly bus_count: Size = 0,
+  pub readonly keys: List<Wire> = [],     // from a port to a port
+  pub readonly talks: List<Wire> = [],    // from a port to a bus
+  pub readonly links: List<Wire> = [],    // from a bus to a bus
+  pub readonly listens: List<Wire> = [],  // from a bus to a port
 }
-  claim @port_inputs.size == @ports.size
+  // Every wire is between ports or buses that exist.
+  claim are_within(@keys, @ports.size, @ports.size)
+  claim are_within(@talks, @ports.size, @bus_count)
+  claim are_within(@links, @bus_count, @bus_count)
+  claim are_within(@listens, @bus_count, @ports.size)
 
-  // Every wire comes from a port or a bus that exists.
-  claim every inputs in @port_inputs { inputs.are_within(@ports.size, @bus_inputs.size) }
-  claim every inputs in @bus_inputs { inputs.are_within(@ports.size, @bus_inputs.size) }
+  // No wire leaves a listen-only port.
+  claim every wire in @keys { not @ports[wire.from].is_listen_only }
+  claim every wire in @talks { not @ports[wire.from].is_listen_only }
 
-pub spec fn Inputs.are_within(self, port_count: Int, bus_count: Int) -> Bool {
-  (every port in @ports { port < port_count }) and every bus in @buses { bus < bus_count }
+pub spec fn are_within(wires: [Wire], from_count: Int, to_count: Int) -> Bool {
+  every wire in wires { wire.from < from_count and wire.to < to_count }
+}
+
+pub spec fn is_wired(wires: [Wire], from: Int, to: Int) -> Bool {
+  any wire in wires { wire.from == from and wire.to == to }
 }
 
 pub spec fn Matrix.has_wire(self, from: Node, to: Node) -> Bool {
-  match to {
-    :port(port) => port < @port_inputs.size and @port_inputs[port].has(from)
-    :bus(bus) => bus < @bus_inputs.size and @bus_inputs[bus].has(from)
-  }
-}
-
-spec fn Inputs.has(self, from: Node) -> Bool {
-  match from {
-    :port(port) => @ports.has(port)
-    :bus(bus) => @buses.has(bus)
+  match (from, to) {
+    (:port(talker), :port(listener)) => is_wired(@keys, talker, listener)
+    (:port(talker), :bus(bus)) => is_wired(@talks, talker, bus)
+    (:bus(input), :bus(bus)) => is_wired(@links, input, bus)
+    (:bus(bus), :port(listener)) => is_wired(@listens, bus, listener)
   }
 }
 
 // Whether this matrix has every port, bus and wire of an earlier one.
 pub spec fn Matrix.has_all_of(self, earlier: Matrix) -> Bool {
   earlier.ports.is_prefix_of(@ports)
-    and have_all_of(@port_inputs, earlier.port_inputs)
-    and have_all_of(@bus_inputs, earlier.bus_inputs)
-}
-
-pub spec fn have_all_of(later: [Inputs], earlier: [Inputs]) -> Bool {
-  earlier.size <= later.size and every at in 0..earlier.size {
-    earlier[at].ports.is_prefix_of(later[at].ports)
-      and earlier[at].buses.is_prefix_of(later[at].buses)
-  }
+    and earlier.bus_count <= @bus_count
+    and earlier.keys.is_prefix_of(@keys)
+    and earlier.talks.is_prefix_of(@talks)
+    and earlier.links.is_prefix_of(@links)
+    and earlier.listens.is_prefix_of(@listens)
 }
 
 pub fn Matrix.new() -> Matrix { Matrix {} }
@@ -56,54 +59,59 @@ pub fn Matrix.new() -> Matrix { Matrix {} }
 pub fn Matrix.has(self, node: Node) -> Bool {
   match node {
     :port(port) => port < @ports.size
-    :bus(bus) => bus < @bus_inputs.size
+    :bus(bus) => bus < @bus_count
   }
+}
+
+pub fn Matrix.can_send(self, node: Node) -> Bool {
+  require @has(node)
+
+  not (node is :port(port) and @ports[port].is_listen_only)
 }
 
 pub fn Matrix.add_port(edit self, port: Port) -> Size {
   claim @has_all_of(old self)
 
   @ports.push(port)
-  @port_inputs.push(Inputs {})
   @ports.size - 1
 }
 
 pub fn Matrix.add_bus(edit self) -> Size {
   claim @has_all_of(old self)
 
-  @bus_inputs.push(Inputs {})
-  @bus_inputs.size - 1
+  @bus_count += 1
+  @bus_count - 1
 }
 
-// Wires sound one way, as a talk key does.
-pub fn Matrix.connect(edit self, from: Node, to: Node) {
+// Wires sound one way, as a talk key does, unless it's from a listen-only port.
+pub inline fn Matrix.connect(edit self, from: Node, to: Node) {
   require @has(from), @has(to)
   claim @has_all_of(old self)
   claim every a: Node {
     every b: Node {
-      @has_wire(a, b) == ((old self).has_wire(a, b) or (a == from and b == to))
+      @has_wire(a, b) == ((old self).has_wire(a, b) or (a == from and b == to and @can_send(from)))
     }
   }
 
-  match to {
-    :port(port) => @port_inputs[port].add(from)
-    :bus(bus) => @bus_inputs[bus].add(from)
+  if not @can_send(from) { return }
+  match (from, to) {
+    (:port(talker), :port(listener)) => @keys.push(Wire(talker, listener))
+    (:port(talker), :bus(bus)) => @talks.push(Wire(talker, bus))
+    (:bus(input), :bus(bus)) => @links.push(Wire(input, bus))
+    (:bus(bus), :port(listener)) => @listens.push(Wire(bus, listener))
   }
 }
 
 // Makes a port or a nested line a member of a party line, so that it both talks and listens.
-pub fn Matrix.join(edit self, member: Node, line: Size) {
-  require @has(member), line < @bus_inputs.size
+pub inline fn Matrix.join(edit self, member: Node, line: Size) {
+  require @has(member), line < @bus_count
   claim @has_all_of(old self)
-  claim @has_wire(member, :bus(line)) and @has_wire(:bus(line), member)
+  claim @has_wire(:bus(line), member) and (@has_wire(member, :bus(line)) or not @can_send(member))
 
   @connect(member, :bus(line))
   @connect(:bus(line), member)
 }
 
-fn Inputs.add(edit self, from: Node) {
-  match from {
-    :port(port) => @ports.push(port)
-    :bus(bus) => @buses.push(bus)
-  }
-}
+pub fn Wire.new(from: Size, to: Size) -> Wire { Wire { from: u32(from), to: u32(to) } }
+
+pub fn Wire.reversed(self) -> Wire { Wire { from: @to, to: @from } }

@@ -1,5 +1,6 @@
 // The shortest path by which each source arrives at one listener.
-import ./matrix { Inputs, Matrix, Node }
+import ./graph { Graph }
+import ./matrix { Matrix, Node }
 import ./walk
 
 pub type Paths {
@@ -9,14 +10,14 @@ pub type Paths {
   next_hops: Map<Node, Node>,
 }
 
-pub fn Paths.to(matrix: Matrix, listener: Size) -> Paths {
+pub fn Paths.to(matrix: Matrix, graph: Graph, listener: Size) -> Paths {
   require listener < matrix.ports.size
 
   // The walk meets the nearest buses first, so the first hop that's noted for a node is the best.
   var paths = Paths { listener, next_hops: Map() }
-  paths.note_hops(matrix.port_inputs[listener], :port(listener))
-  for bus in walk.buses_heard(matrix, listener) {
-    paths.note_hops(matrix.bus_inputs[bus], :bus(bus))
+  paths.note_hops(graph.keys[listener], graph.listens[listener], :port(listener))
+  for bus in walk.buses_heard(matrix, graph, listener) {
+    paths.note_hops(graph.talks[bus], graph.links[bus], :bus(bus))
   }
 
   paths
@@ -35,7 +36,7 @@ pub fn Paths.buses_from(self, source: Size) -> List<Size> {
   }
 }
 
-fn Paths.note_hops(edit self, inputs: Inputs, to: Node) {
-  for port in inputs.ports { _ = @next_hops.get_or_insert(:port(port), to) }
-  for bus in inputs.buses { _ = @next_hops.get_or_insert(:bus(bus), to) }
+fn Paths.note_hops(edit self, ports: [Size], buses: [Size], to: Node) {
+  for port in ports { _ = @next_hops.get_or_insert(:port(port), to) }
+  for bus in buses { _ = @next_hops.get_or_insert(:bus(bus), to) }
 }

@@ -6,7 +6,7 @@ test "every source that's heard has a wired path, and none is shorter" (seed: In
   matrix = wired.matrix()
   sets = closure.audible_sets(matrix)
   for listener in 0..sets.rows {
-    paths = Paths.to(matrix, listener)
+    paths = Paths.to(matrix, Graph.of(matrix), listener)
     for source in sets.members(listener) {
       if source == listener { continue }
 

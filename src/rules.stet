@@ -30,7 +30,7 @@ pub proof fn nobody_else_hears_a_listen_only_port(matrix: Matrix, port: Size, ot
 // A private word stays private. A port that talks into no line or feed is heard only by the ports
 // that it has keyed, however those are wired.
 pub proof fn a_direct_key_is_private(matrix: Matrix, talker: Size, other: Size) {
-  require every inputs in matrix.bus_inputs { not inputs.ports.has(talker) }
+  require every wire in matrix.talks { wire.from != talker }
   require not matrix.has_wire(:port(talker), :port(other)), other != talker
   claim if closure.audible_sets(matrix) returns sets { not sets.is_on(other, talker) }
 }

@@ -2,23 +2,23 @@ import ./tangles { tangle }
 
 test "one sweep in this order leaves nothing more to pass on" (seed: Int) {
   matrix = tangle(seed).matrix()
-  order = sweep_order(matrix)
+  order = sweep_order(matrix.links, matrix.bus_count)
 
   // Each bus starts with a source of its own, so that every missed wire shows.
-  var carried = List.filled_by(matrix.bus_inputs.size, bus => Set.of([bus]))
-  for bus in order {
-    for input in matrix.bus_inputs[bus].buses { carried[bus] = carried[bus].union(carried[input]) }
+  var carried = List.filled_by(matrix.bus_count, bus => Set.of([bus]))
+  for link in order {
+    carried[link.to] = carried[link.to].union(carried[link.from])
   }
 
-  for bus, inputs in matrix.bus_inputs {
-    expect inputs.buses.all(input => carried[bus].has_all(carried[input]))
-    expect 1 <= order.count(listed => listed == bus) <= 2
+  expect order.all(link => matrix.links.has(link))
+  for link in matrix.links {
+    expect carried[link.to].has_all(carried[link.from])
+    copies = matrix.links.count(other => other == link)
+    expect copies <= order.count(listed => listed == link) <= 2 * copies
   }
 }
 
 test "a chain is swept once, from its upstream end" {
-  var matrix = Matrix.new()
-  for _ in 0..4 { _ = matrix.add_bus() }
-  for bus in 0..3 { matrix.connect(:bus(bus + 1), :bus(bus)) }
-  expect sweep_order(matrix) == [3, 2, 1, 0]
+  expect sweep_order([Wire(1, 0), Wire(2, 1), Wire(3, 2)], 4)
+    == [Wire(3, 2), Wire(2, 1), Wire(1, 0)]
 }

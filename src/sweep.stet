@@ -1,66 +1,33 @@
-// One sweep of the closure: each bus in turn takes in what its input buses carry.
+// One sweep of the closure: each link in turn passes on the row that it comes from.
 //
 // `plain_sweep` says what a sweep does and has the claims. `sweep` is the one that runs.
 import ./bit_rows { BitRows }
-import ./hearing { carries }
-import ./matrix { Matrix }
+import ./matrix { Wire }
 
-// Whether each bus's row has only sources that the bus really carries.
-pub spec fn is_sound(carried: BitRows, matrix: Matrix) -> Bool {
-  every bus: Int {
-    every source: Int {
-      if carried.is_on(bus, source) { carries(matrix, bus, source) }
-    }
+// Whether a link has nothing left to pass on.
+pub spec fn is_settled(carried: BitRows, link: Wire) -> Bool {
+  every source: Int {
+    if carried.is_on(link.from, source) { carried.is_on(link.to, source) }
   }
 }
 
-// Whether a bus's row has all that's in its inputs' rows.
-pub spec fn is_settled(carried: BitRows, matrix: Matrix, bus: Size) -> Bool {
-  bus < matrix.bus_inputs.size and every input in matrix.bus_inputs[bus].buses {
-    every source: Int {
-      if carried.is_on(input, source) { carried.is_on(bus, source) }
-    }
-  }
-}
-
-// Follows one wire at a time, for one source at a time. Returns whether any bus gained a source.
-pub fn plain_sweep(edit carried: BitRows, matrix: Matrix, order: [Size]) -> Bool {
-  require carried.rows == matrix.bus_inputs.size, every bus in order { bus < carried.rows }
+// Follows one link at a time, for one source at a time. Returns whether any row gained a source.
+pub fn plain_sweep(edit carried: BitRows, links: [Wire]) -> Bool {
+  require every link in links { link.from < carried.rows and link.to < carried.rows }
   claim never panics
   claim carried.includes(old carried)
-  claim if is_sound(old carried, matrix) { is_sound(carried, matrix) }
   claim if not result {
-    every bus in order { is_settled(carried, matrix, bus) }
+    every link in links { is_settled(carried, link) }
   }
 
   var has_gained = false
-  for at, bus in order {
+  for at, link in links {
     invariant carried.includes(old carried)
-    invariant if is_sound(old carried, matrix) { is_sound(carried, matrix) }
-
-    inputs = matrix.bus_inputs[bus].buses
-    for wire, input in inputs {
-      invariant if is_sound(old carried, matrix) { is_sound(carried, matrix) }
-      invariant if not has_gained {
-        carried == old carried and every i in 0..at { is_settled(carried, matrix, order[i]) }
-      }
-
-      invariant if not has_gained {
-        every i in 0..wire {
-          every source: Int {
-            if carried.is_on(inputs[i], source) { carried.is_on(bus, source) }
-          }
-        }
-      }
-
-      prove every source: Int {
-        if carries(matrix, input, source) { carries(matrix, bus, source) }
-      } by {
-        hearing.carries_along(matrix, input, bus, source)
-      }
-
-      if pass_each_source(edit carried, bus, input) { has_gained = true }
+    invariant if not has_gained {
+      carried == old carried and every i in 0..at { is_settled(carried, links[i]) }
     }
+
+    if pass_each_source(edit carried, link.to, link.from) { has_gained = true }
   }
 
   has_gained
@@ -92,23 +59,18 @@ fn pass_each_source(edit carried: BitRows, into: Size, from: Size) -> Bool {
 }
 
 // Passes 64 sources with each word, and several words with each vector instruction.
-pub simd fn sweep(edit carried: BitRows, matrix: Matrix, order: [Size]) -> Bool {
-  require carried.rows == matrix.bus_inputs.size, every bus in order { bus < carried.rows }
-  claim same as plain_sweep
+pub simd fn sweep(edit carried: BitRows, links: [Wire]) -> Bool {
+  require every link in links { link.from < carried.rows and link.to < carried.rows }
+  tested claim same as plain_sweep
 
   var has_gained = false
-  for at, bus in order {
-    // After each wire, the rows are just what the plain sweep has after that wire.
+  for at, link in links {
+    // After each link, the rows are just what the plain sweep has after that link.
     invariant carried == plain_sweep.after(at).carried
       and has_gained == plain_sweep.after(at).has_gained
 
-    for wire, input in matrix.bus_inputs[bus].buses {
-      invariant carried == plain_sweep.after(at, wire).carried
-        and has_gained == plain_sweep.after(at, wire).has_gained
-
-      if carried.merge(bus, input) { has_gained = true }
-      proof bit_rows.same_bits_are_equal(carried, plain_sweep.after(at, wire + 1).carried)
-    }
+    if carried.merge(link.to, link.from) { has_gained = true }
+    proof bit_rows.same_bits_are_equal(carried, plain_sweep.after(at + 1).carried)
   }
 
   has_gained

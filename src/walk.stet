@@ -1,13 +1,14 @@
 // The plain method: from each port, walk the routing graph back against the flow of sound.
 import ./bit_rows { BitRows }
-import ./hearing { are_audible_sets, carries, flows, hears, talks_among }
+import ./graph { Graph }
+import ./hearing { are_audible_sets, flows, hears, talks_to }
 import ./matrix { Matrix }
-import ./talkers { add_talkers }
 
 // Row n of the result is the set of sources that port n hears.
 pub fn audible_sets(matrix: Matrix) -> BitRows {
   claim are_audible_sets(result, matrix)
 
+  graph = Graph.of(matrix)
   var sets = BitRows.new(matrix.ports.size, matrix.ports.size)
   for listener in 0..matrix.ports.size {
     invariant every row: Int {
@@ -16,68 +17,75 @@ pub fn audible_sets(matrix: Matrix) -> BitRows {
       }
     }
 
-    fill_row(edit sets, matrix, listener)
+    fill_row(edit sets, matrix, graph, listener)
   }
 
   sets
 }
 
-fn fill_row(edit sets: BitRows, matrix: Matrix, listener: Size) {
-  proved require listener < matrix.ports.size
+fn fill_row(edit sets: BitRows, matrix: Matrix, graph: Graph, listener: Size) {
+  proved require listener < matrix.ports.size, graph.is_of(matrix)
   proved require every source: Int { not sets.is_on(listener, source) }
   claim sets.matches_outside(old sets, listener)
   claim every source: Int {
     sets.is_on(listener, source) == hears(matrix, listener, source)
   }
 
-  add_talkers(edit sets, listener, matrix, matrix.port_inputs[listener])
-  buses = buses_heard(matrix, listener)
+  add_sources(edit sets, listener, graph.keys[listener])
+  buses = buses_heard(matrix, graph, listener)
   for at, bus in buses {
     invariant every source: Int {
       sets.is_on(listener, source)
-        == (talks_among(matrix, source, matrix.port_inputs[listener].ports) or any i in 0..at {
-          talks_among(matrix, source, matrix.bus_inputs[buses[i]].ports)
-        })
+        == (talks_to(matrix, matrix.keys, source, listener)
+          or any i in 0..at { talks_to(matrix, matrix.talks, source, buses[i]) })
     }
 
-    add_talkers(edit sets, listener, matrix, matrix.bus_inputs[bus])
+    add_sources(edit sets, listener, graph.talks[bus])
   }
 
   sets.set(listener, listener, matrix.ports[listener].has_loopback)
 }
 
+fn add_sources(edit sets: BitRows, row: Size, sources: [Size]) {
+  claim sets.matches_outside(old sets, row)
+  claim every source: Int {
+    sets.is_on(row, source)
+      == ((old sets).is_on(row, source) or any added in sources { added == source })
+  }
+
+  for source in sources { sets.set(row, source, true) }
+}
+
 // Whether a bus flows to one that's wired into a port.
 pub spec fn is_heard(matrix: Matrix, bus: Int, listener: Size) -> Bool {
-  listener < matrix.ports.size
-    and any last in matrix.port_inputs[listener].buses { flows(matrix, bus, last) }
+  any wire in matrix.listens { wire.to == listener and flows(matrix, bus, wire.from) }
 }
 
 // The buses whose sound reaches a port, nearest first.
-pub fn buses_heard(matrix: Matrix, listener: Size) -> List<Size> {
+pub fn buses_heard(matrix: Matrix, graph: Graph, listener: Size) -> List<Size> {
   require listener < matrix.ports.size
-  claim every bus in result {
-    bus < matrix.bus_inputs.size and is_heard(matrix, bus, listener)
-  }
+  proved require graph.is_of(matrix)
+  claim every bus in result { bus < matrix.bus_count and is_heard(matrix, bus, listener) }
 
-  claim every bus in 0..matrix.bus_inputs.size {
+  claim every bus in 0..matrix.bus_count {
     if is_heard(matrix, bus, listener) { result.has(bus) }
   }
 
-  nearest = matrix.port_inputs[listener].buses
-  var found = List<Size>(), is_found = List.filled(matrix.bus_inputs.size, false), next = 0
+  nearest = graph.listens[listener]
+  var found = List<Size>(), is_found = List.filled(matrix.bus_count, false), next = 0
   add_new(edit found, edit is_found, nearest)
   prove every bus in nearest { flows(matrix, bus, bus) } by { hearing.flows_to_itself(matrix, bus) }
   while next < found.size {
     invariant 0 <= next <= found.size
-      and is_found.size == matrix.bus_inputs.size
+      and is_found.size == matrix.bus_count
       and marks(is_found, found)
     invariant every bus in found { is_heard(matrix, bus, listener) }
     invariant every bus in nearest { is_found[bus] }
     invariant every at in 0..next {
-      every input in matrix.bus_inputs[found[at]].buses { is_found[input] }
+      every input in graph.links[found[at]] { is_found[input] }
     }
 
-    inputs = matrix.bus_inputs[found[next]].buses
+    inputs = graph.links[found[next]]
     prove every input in inputs { is_heard(matrix, input, listener) } by {
       prove every last in nearest {
         if flows(matrix, found[next], last) { flows(matrix, input, last) }
@@ -90,7 +98,7 @@ pub fn buses_heard(matrix: Matrix, listener: Size) -> List<Size> {
     next += 1
   }
 
-  prove every bus in 0..matrix.bus_inputs.size {
+  prove every bus in 0..matrix.bus_count {
     every last in nearest {
       if flows(matrix, bus, last) { found.has(bus) }
     }

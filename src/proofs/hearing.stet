@@ -20,9 +20,8 @@ pub proof fn flows_from_input(matrix: Matrix, input: Int, from: Int, to: Int) {
 
 // A set of buses that has the inputs of all its members has all that flows to them.
 pub proof fn upstream_is_within(matrix: Matrix, buses: [Size], from: Int, to: Int) {
-  require every bus in buses {
-    bus < matrix.bus_inputs.size
-      and every input in matrix.bus_inputs[bus].buses { buses.has(input) }
+  require every link in matrix.links {
+    if buses.has(link.to) { buses.has(link.from) }
   }
 
   require flows(matrix, from, to), any bus in buses { bus == to }
@@ -40,8 +39,7 @@ pub proof fn upstream_is_within(matrix: Matrix, buses: [Size], from: Int, to: In
 }
 
 pub proof fn carries_its_talkers(matrix: Matrix, bus: Int, source: Int) {
-  require 0 <= bus < matrix.bus_inputs.size,
-    talks_among(matrix, source, matrix.bus_inputs[bus].ports)
+  require talks_to(matrix, matrix.talks, source, bus)
   claim carries(matrix, bus, source)
 
   flows_to_itself(matrix, bus)
@@ -51,7 +49,7 @@ pub proof fn carries_along(matrix: Matrix, from: Int, to: Int, source: Int) {
   require is_linked(matrix, from, to), carries(matrix, from, source)
   claim carries(matrix, to, source)
 
-  prove every first in 0..matrix.bus_inputs.size {
+  prove every first in 0..matrix.bus_count {
     every route: Route {
       if is_route(matrix, route, first, from) { flows(matrix, first, to) }
     }
@@ -62,20 +60,18 @@ pub proof fn carries_along(matrix: Matrix, from: Int, to: Int, source: Int) {
 
 // Rows that have their buses' own talkers, and all that's in their inputs' rows, miss nothing.
 pub proof fn settled_rows_are_full(matrix: Matrix, rows: BitRows, bus: Int, source: Int) {
-  require every first in 0..matrix.bus_inputs.size {
-    if talks_among(matrix, source, matrix.bus_inputs[first].ports) { rows.is_on(first, source) }
+  require every first in 0..matrix.bus_count {
+    if talks_to(matrix, matrix.talks, source, first) { rows.is_on(first, source) }
   }
 
-  require every to in 0..matrix.bus_inputs.size {
-    every from in matrix.bus_inputs[to].buses {
-      if rows.is_on(from, source) { rows.is_on(to, source) }
-    }
+  require every link in matrix.links {
+    if rows.is_on(link.from, source) { rows.is_on(link.to, source) }
   }
 
   require carries(matrix, bus, source)
   claim rows.is_on(bus, source)
 
-  prove every first in 0..matrix.bus_inputs.size {
+  prove every first in 0..matrix.bus_count {
     every route: Route {
       if is_route(matrix, route, first, bus) and rows.is_on(first, source) {
         rows.is_on(bus, source)
@@ -103,7 +99,7 @@ proof fn growing_keeps_carrying(before: Matrix, after: Matrix, bus: Int, source:
   require after.has_all_of(before), carries(before, bus, source)
   claim carries(after, bus, source)
 
-  prove every first in 0..before.bus_inputs.size {
+  prove every first in 0..before.bus_count {
     every route: Route {
       if is_route(before, route, first, bus) { flows(after, first, bus) }
     }
