@@ -53,7 +53,7 @@ fn read_wiring(file: cli.FileOrDash) -> Wiring {
 fn show(file: cli.FileOrDash, options: Show) {
   wiring = read_wiring(file)
   listeners = if options.ports.is_empty() {
-    List.filled_by(wiring.port_names.size, port => Size(port))
+    List.filled_by(wiring.port_names.count(), port => Size(port))
   } else {
     options.ports.map(name => wiring.port_named(name)) catch mistake {
       fail Failure { exit_code: 2, message: "--port: {mistake.message()}" }

@@ -1,19 +1,22 @@
 // Reads a wiring description, a line at a time, into a matrix and the names of its parts.
 import ./hearing
 import ./matrix { Matrix, Node, Port }
+import ./names { Names }
 
 pub type Kind = port | line | feed
 
 data Part { kind: Kind, index: Size }
 
+type Bus = line | feed(Feed)
+
+// Only keys from ports that can talk count here.
+data Feed { programme: Node, is_interrupted: Bool = false, is_keyed_by_programme: Bool = false }
+
 pub type Wiring {
   pub readonly matrix: Matrix = Matrix.new(),
-  pub readonly port_names: List<Text> = [],
-  pub readonly bus_names: List<Text> = [],
-  parts: Map<Text, Part> = Map(),
-
-  // For each interrupt feed's bus, the ports that have a key pressed to it and can talk.
-  interrupters: Map<Size, Set<Size>> = Map(),
+  pub readonly port_names: Names = Names.new(),
+  pub readonly bus_names: Names = Names.new(),
+  buses: List<Bus> = [],
 }
 
 pub table Statement | form: Str {
@@ -83,9 +86,9 @@ pub fn Wiring.read_line(edit self, line: [u8]) {
 pub fn Wiring.port_named(self, name: Str) -> Size { @find(name, [:port]).index }
 
 // Whether sound that goes from this node into this bus is a programme under an interrupt.
-pub fn Wiring.is_dimmed(self, from: Node, bus: Size) -> Bool {
-  talkers = @interrupters.get(bus) else return false
-  not (from is :port(port) and talkers.has(port))
+pub inline fn Wiring.is_dimmed(self, from: Node, bus: Size) -> Bool {
+  :feed(feed) = @buses[bus] else return false
+  feed.is_interrupted and from == feed.programme and not feed.is_keyed_by_programme
 }
 
 fn Wiring.add_port(edit self, name: Str, switches: [Str]) {
@@ -100,19 +103,22 @@ fn Wiring.add_port(edit self, name: Str, switches: [Str]) {
     }
   }
 
-  @check_unused(name)
-  @parts[name] = Part { kind: :port, index: @matrix.add_port(port) }
-  @port_names.push(name)
+  if @bus_names.find(name) is not none or not @port_names.add(name) {
+    fail Mistake.declared_twice(name)
+  }
+
+  _ = @matrix.add_port(port)
 }
 
-fn Wiring.add_bus(edit self, name: Str, kind: Kind) -> Size {
+fn Wiring.add_bus(edit self, name: Str, bus: Bus) -> Size {
   claim @matrix.has_all_of(old @matrix)
 
-  @check_unused(name)
-  bus = @matrix.add_bus()
-  @parts[name] = Part { kind, index: bus }
-  @bus_names.push(name)
-  bus
+  if @port_names.find(name) is not none or not @bus_names.add(name) {
+    fail Mistake.declared_twice(name)
+  }
+
+  @buses.push(bus)
+  @matrix.add_bus()
 }
 
 fn Wiring.add_feed(edit self, name: Str, programme_name: Str, presenter_names: [Str]) {
@@ -120,7 +126,7 @@ fn Wiring.add_feed(edit self, name: Str, programme_name: Str, presenter_names: [
 
   programme = @find(programme_name, [:port, :line]).node()
   presenters = presenter_names.map(presenter => @port_named(presenter))
-  feed = @add_bus(name, :feed)
+  feed = @add_bus(name, :feed(Feed { programme }))
   @matrix.connect(programme, :bus(feed))
   for presenter in presenters { @matrix.connect(:bus(feed), :port(presenter)) }
 }
@@ -129,19 +135,25 @@ fn Wiring.press(edit self, talker: Size, target: Part) {
   claim @matrix.has_all_of(old @matrix)
 
   @matrix.connect(:port(talker), target.node())
-  if target.kind is :feed and not @matrix.ports[talker].is_listen_only {
-    @interrupters.get_or_insert(target.index, Set()).add(talker)
+  if target.kind is :feed and @matrix.can_send(:port(talker)) {
+    if edit @buses[target.index] is :feed(feed) {
+      feed.is_interrupted = true
+      if feed.programme == :port(talker) { feed.is_keyed_by_programme = true }
+    }
   }
 }
 
-fn Wiring.check_unused(self, name: Str) {
-  if @parts.has(name) { fail Mistake.declared_twice(name) }
-}
-
 fn Wiring.find(self, name: Str, allowed: [Kind]) -> Part {
-  part = @parts.get(name) else fail Mistake.undeclared(name)
+  part = @part_named(name) else fail Mistake.undeclared(name)
   if not allowed.has(part.kind) { fail Mistake.wrong_kind(name, part.kind, allowed) }
   part
+}
+
+fn Wiring.part_named(self, name: [u8]) -> Part? {
+  if @port_names.find(name) is some(index) { return Part { kind: :port, index } }
+
+  index = try @bus_names.find(name)
+  Part { kind: if @buses[index] is :line { :line } else { :feed }, index }
 }
 
 fn Part.node(self) -> Node {

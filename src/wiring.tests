@@ -13,7 +13,7 @@ fn wired(statements: Str) -> Wiring {
 fn heard(statements: Str) -> List<Text> {
   wiring = wired(statements)
   listed(closure.audible_sets(wiring.matrix))
-    .map(set => set.map(source => wiring.port_names[source]).join(" "))
+    .map(set => set.map(source => wiring.port_names.get(source).utf8_lossy()).join(" "))
 }
 
 fn complaint(statements: Str) -> Text {
@@ -96,5 +96,5 @@ test "a line is accepted, or changes nothing" (lines: List<(Statement, List<Word
     }
   }
 
-  expect closure.audible_sets(wiring.matrix).rows == wiring.port_names.size
+  expect closure.audible_sets(wiring.matrix).rows == wiring.port_names.count()
 }
