@@ -1,33 +1,229 @@
-// Words what a port hears.
-import ./graph { Graph }
+// Words what ports hear: a line with a port's set, and then a line with the path of each source.
+//
+// Hundreds of paths share each ending, so that's worded once for a listener, as a hop's tail.
+// Names and tails are copied in blocks of a fixed size, which needs no branch on their lengths.
+// What a block writes past the end of its text is overwritten by the next.
 import ./matrix { Node }
-import ./paths { Paths }
+import ./names { Names }
+import ./paths { Paths, last_hop }
 import ./wiring { Wiring }
 
-// A line with the port's set, and then a line with the path of each source in it.
-pub fn describe(wiring: Wiring, graph: Graph, listener: Size, sources: [Size]) -> Text {
-  name = wiring.port_names.get(listener).utf8_lossy()
-  if sources.is_empty() { return "{name} hears no sources\n" }
+const name_block = 32
+const tail_block = 256
 
-  source_names = sources.map(source => wiring.port_names.get(source).utf8_lossy()).join(", ")
-  var text = "{name} hears {sources.size.with_noun("source", "sources")}: {source_names}\n"
-  paths = Paths.to(wiring.matrix, graph, listener)
-  for source in sources {
-    if source == listener {
-      text.add("  {name} -> {name} (loopback)\n")
+// Longer tails aren't kept, or deeply nested lines would take memory for the square of their depth.
+const max_tail = 2 * tail_block
+
+// More than the blocks of any one line can reach.
+const margin = 1024
+
+// Output goes out in whole pages. A long report soon moves on to larger writes, which cost less for
+// each byte, and a short one never pays for the memory.
+const small_write = 16 * 1024
+const large_write = 128 * 1024
+
+type TailSize = Int where 0 <= it <= max_tail
+
+// Where a hop's tail is in `tail_bytes`. It's the rest of the line, as " -> cameras -> anna\n".
+// A size of 0 means that it's too long to keep. `is_dimmed` is about the hop's own bus.
+data Tail { start: Size = 0, size: TailSize = 0, is_dimmed: Bool = false }
+
+type Listing {
+  paths: Paths,
+  tails: List<Tail> = [],
+  tail_bytes: List<u8> = [],
+
+  // The first `used` bytes are waiting to be written.
+  buffer: List<u8> = List.filled(small_write + 2 * margin, u8(0)),
+  used: Size = 0,
+  write_size: Size = small_write,
+  written: Size = 0,
+}
+
+pub fn describe<E>(wiring: Wiring, listeners: [u32], write: fn([u8]) fails E) {
+  first = listeners.min() else return
+  last = listeners.max() else return
+  var listing = Listing { paths: Paths.new(wiring.matrix, first, Size(last) + 1) }
+  for listener in listeners {
+    listing.paths.trace(wiring.matrix, listener)
+    listing.add_set(wiring, listener, write)
+    listing.word_tails(wiring, listener)
+    listing.add_paths(wiring, listener, write)
+  }
+
+  write(listing.buffer[..listing.used])
+}
+
+fn Listing.add_set<E>(edit self, wiring: Wiring, listener: Size, write: fn([u8]) fails E) {
+  count = @paths.sources.size
+  @add(wiring.port_names.get(listener))
+  @add(
+    if count == 0 { " hears no sources" } else { " hears {count.with_noun("source", "sources")}: " }
+  )
+
+  var next = 0
+  while next < count {
+    @write_if_full(write)
+    next = @put_names(wiring.port_names, next)
+    @add(wiring.port_names.get(@paths.sources[next]))
+    next += 1
+    if next < count { @add(", ") }
+  }
+
+  @add("\n")
+  @write_if_full(write)
+}
+
+fn Listing.add_paths<E>(edit self, wiring: Wiring, listener: Size, write: fn([u8]) fails E) {
+  var next = 0
+  while next < @paths.sources.size {
+    next = @put_paths(wiring.port_names, listener, next)
+    if next < @paths.sources.size {
+      @add_path(wiring, listener, @paths.sources[next])
+      next += 1
+    }
+
+    @write_if_full(write)
+  }
+}
+
+// Adds the names of sources from `first` on, each with a comma, for as long as they fit in blocks.
+// Returns the position of the first that it left out, which is at most that of the last source.
+simd fn Listing.put_names(edit self, names: Names, first: Size) -> Size {
+  sources = @paths.sources[..@paths.sources.size - 1]
+  edit buffer = @buffer[..@write_size + margin]
+  var at = @used, next = first
+  while next < sources.size and at <= buffer.size - margin {
+    (block, size) = name_in_block(names, sources[next]) else break
+    edit line = buffer[at..][..margin]
+    line[..name_block].copy_from(block)
+    line[size..][..2].copy_from(", ")
+    at += size + 2
+    next += 1
+  }
+
+  @used = at
+  next
+}
+
+// Adds the paths of sources from `first` on, for as long as they're a name and a tail that fit in
+// blocks. Returns the position of the first that it left out.
+simd fn Listing.put_paths(edit self, names: Names, listener: Size, first: Size) -> Size {
+  sources = @paths.sources[..]
+  edit buffer = @buffer[..@write_size + margin]
+  var at = @used, next = first
+  while next < sources.size and at <= buffer.size - margin {
+    source = sources[next]
+    tail = @tails[@paths.first_hops[source]]
+    if source == listener or tail.is_dimmed or tail.size == 0 { break }
+
+    (block, size) = name_in_block(names, source) else break
+    edit line = buffer[at..][..margin]
+    for ahead in 0..3 { line.prefetch(768 + 64 * ahead) }
+    line[..2].copy_from("  ")
+    line[2..][..name_block].copy_from(block)
+    edit rest = line[2 + size..][..max_tail]
+    text = @tail_bytes[tail.start..][..max_tail]
+    copy_block(edit rest[..tail_block], text[..tail_block])
+    if tail.size > tail_block { copy_block(edit rest[tail_block..], text[tail_block..]) }
+    at += 2 + size + tail.size
+    next += 1
+  }
+
+  @used = at
+  next
+}
+
+// A block that begins with a name, and the name's size. There's none for the last few names.
+inline fn name_in_block(names: Names, number: Size) -> ([u8], Size)? {
+  (start, end) = (names.starts[number], names.starts[number + 1])
+  if not (0 <= end - start <= name_block) or start > names.bytes.size - name_block { return none }
+  (names.bytes[start..][..name_block], end - start)
+}
+
+// A row of 64 bytes is what makes this use AVX-512, where the processor has it.
+inline fn copy_block(edit to: [u8], from: [u8]) {
+  require to.size == tail_block, from.size == tail_block
+
+  for part in 0..tail_block / 64 {
+    var row = [u8(0); 64]
+    for k in 0..64 { row[k] = from[64 * part + k] }
+    for k in 0..64 { to[64 * part + k] = row[k] }
+  }
+}
+
+// Adds any path, a hop at a time until it comes to a tail that was kept.
+fn Listing.add_path(edit self, wiring: Wiring, listener: Size, source: Size) {
+  @add("  ")
+  @add(wiring.port_names.get(source))
+  var from = Node.port(source)
+  var at = @paths.first_hops[source]
+  while at != last_hop and (from is :port(_) or @tails[at].size == 0) {
+    hop = @paths.hops[at]
+    @add(" -> ")
+    @add(wiring.bus_names.get(hop.bus))
+    if wiring.is_dimmed(from, hop.bus) { @add(" (dimmed)") }
+    (from, at) = (:bus(hop.bus), hop.next)
+  }
+
+  if at == last_hop {
+    @add(" -> ")
+    @add(wiring.port_names.get(listener))
+    @add(if source == listener { " (loopback)\n" } else { "\n" })
+  } else {
+    put(edit @buffer, edit @used, @tail_bytes[@tails[at].start..][..@tails[at].size])
+  }
+}
+
+// Each tail is its own hop and then the next hop's tail. It's worded for sound that comes from a
+// bus, which in a feed is always the programme.
+simd fn Listing.word_tails(edit self, wiring: Wiring, listener: Size) {
+  @tails.clear()
+  var used: Size = 0
+  put(edit @tail_bytes, edit used, " -> ")
+  put(edit @tail_bytes, edit used, wiring.port_names.get(listener))
+  put(edit @tail_bytes, edit used, "\n")
+  @tails.push(if used <= max_tail { Tail { size: used } } else { Tail {} })
+  for hop in @paths.hops[1..] {
+    name = wiring.bus_names.get(hop.bus)
+    is_dimmed = wiring.is_interrupted(hop.bus)
+    rest = @tails[hop.next]
+    size = 4 + name.size + 9 * Int(is_dimmed) + rest.size
+    if rest.size == 0 or size > max_tail {
+      @tails.push(Tail {})
       continue
     }
 
-    text.add("  {wiring.port_names.get(source).utf8_lossy()}")
-    var from = Node.port(source)
-    for bus in paths.buses_from(source) {
-      text.add(" -> {wiring.bus_names.get(bus).utf8_lossy()}")
-      if wiring.is_dimmed(from, bus) { text.add(" (dimmed)") }
-      from = :bus(bus)
-    }
-
-    text.add(" -> {name}\n")
+    @tails.push(Tail { start: used, size, is_dimmed })
+    put(edit @tail_bytes, edit used, " -> ")
+    put(edit @tail_bytes, edit used, name)
+    if is_dimmed { put(edit @tail_bytes, edit used, " (dimmed)") }
+    for at in 0..rest.size by 32 { @tail_bytes.copy32(rest.start + at, used + at) }
+    used += rest.size
+    @tail_bytes.grow_to(used + margin, 0)
   }
+}
 
-  text
+inline fn Listing.add(edit self, bytes: [u8]) { put(edit @buffer, edit @used, bytes) }
+
+// Copies any number of bytes, and keeps a margin after them.
+inline fn put(edit buffer: List<u8>, edit used: Size, bytes: [u8]) {
+  end = used + bytes.size
+  if end + margin > buffer.size { buffer.grow_to(end + margin, 0) }
+  buffer[used..end].copy_from(bytes)
+  used = end
+}
+
+fn Listing.write_if_full<E>(edit self, write: fn([u8]) fails E) {
+  if @used < @write_size { return }
+
+  size = @used - @used % @write_size
+  write(@buffer[..size])
+  @buffer.copy_items(size, 0, @used - size)
+  @used -= size
+  @written += size
+  if @written >= 4 * large_write {
+    @write_size = large_write
+    @buffer.grow_to(large_write + 2 * margin, 0)
+  }
 }

@@ -2,8 +2,6 @@ import cli
 import io
 import system
 import ./bench
-import ./closure
-import ./graph { Graph }
 import ./listing
 import ./wiring { Mistake, Wiring }
 
@@ -53,22 +51,14 @@ fn read_wiring(file: cli.FileOrDash) -> Wiring {
 fn show(file: cli.FileOrDash, options: Show) {
   wiring = read_wiring(file)
   listeners = if options.ports.is_empty() {
-    List.filled_by(wiring.port_names.count(), port => Size(port))
+    List.filled_by(wiring.port_names.count(), port => u32(port))
   } else {
-    options.ports.map(name => wiring.port_named(name)) catch mistake {
+    options.ports.map(name => u32(wiring.port_named(name))) catch mistake {
       fail Failure { exit_code: 2, message: "--port: {mistake.message()}" }
     }
   }
 
-  sets = closure.audible_sets(wiring.matrix)
-  graph = Graph.of(wiring.matrix)
-  io.with_stdout(add => {
-    for listener in listeners {
-      add(listing.describe(wiring, graph, listener, sets.members(listener)))
-    }
-  }) catch e {
-    fail lost_output(e)
-  }
+  io.with_stdout(add => listing.describe(wiring, listeners, add)) catch e { fail lost_output(e) }
 }
 
 fn run_bench(options: Bench) {

@@ -85,6 +85,10 @@ pub fn Wiring.read_line(edit self, line: [u8]) {
 
 pub fn Wiring.port_named(self, name: Str) -> Size { @find(name, [:port]).index }
 
+pub inline fn Wiring.is_interrupted(self, bus: Size) -> Bool {
+  @buses[bus] is :feed(feed) and feed.is_interrupted
+}
+
 // Whether sound that goes from this node into this bus is a programme under an interrupt.
 pub inline fn Wiring.is_dimmed(self, from: Node, bus: Size) -> Bool {
   :feed(feed) = @buses[bus] else return false
