@@ -8,7 +8,7 @@ import ./names { Names }
 import ./paths { Paths, last_hop }
 import ./wiring { Wiring }
 
-const name_block = 32
+const name_block = names.block_size
 const tail_block = 256
 
 // Longer tails aren't kept, or deeply nested lines would take memory for the square of their depth.
@@ -89,12 +89,12 @@ fn Listing.add_paths<E>(edit self, wiring: Wiring, listener: Size, write: fn([u8
 
 // Adds the names of sources from `first` on, each with a comma, for as long as they fit in blocks.
 // Returns the position of the first that it left out, which is at most that of the last source.
-simd fn Listing.put_names(edit self, names: Names, first: Size) -> Size {
+simd fn Listing.put_names(edit self, port_names: Names, first: Size) -> Size {
   sources = @paths.sources[..@paths.sources.size - 1]
   edit buffer = @buffer[..@write_size + margin]
   var at = @used, next = first
   while next < sources.size and at <= buffer.size - margin {
-    (block, size) = name_in_block(names, sources[next]) else break
+    (block, size) = port_names.in_block(sources[next]) else break
     edit line = buffer[at..][..margin]
     line[..name_block].copy_from(block)
     line[size..][..2].copy_from(", ")
@@ -108,7 +108,7 @@ simd fn Listing.put_names(edit self, names: Names, first: Size) -> Size {
 
 // Adds the paths of sources from `first` on, for as long as they're a name and a tail that fit in
 // blocks. Returns the position of the first that it left out.
-simd fn Listing.put_paths(edit self, names: Names, listener: Size, first: Size) -> Size {
+simd fn Listing.put_paths(edit self, port_names: Names, listener: Size, first: Size) -> Size {
   sources = @paths.sources[..]
   edit buffer = @buffer[..@write_size + margin]
   var at = @used, next = first
@@ -117,7 +117,7 @@ simd fn Listing.put_paths(edit self, names: Names, listener: Size, first: Size) 
     tail = @tails[@paths.first_hops[source]]
     if source == listener or tail.is_dimmed or tail.size == 0 { break }
 
-    (block, size) = name_in_block(names, source) else break
+    (block, size) = port_names.in_block(source) else break
     edit line = buffer[at..][..margin]
     for ahead in 0..3 { line.prefetch(768 + 64 * ahead) }
     line[..2].copy_from("  ")
@@ -132,13 +132,6 @@ simd fn Listing.put_paths(edit self, names: Names, listener: Size, first: Size) 
 
   @used = at
   next
-}
-
-// A block that begins with a name, and the name's size. There's none for the last few names.
-inline fn name_in_block(names: Names, number: Size) -> ([u8], Size)? {
-  (start, end) = (names.starts[number], names.starts[number + 1])
-  if not (0 <= end - start <= name_block) or start > names.bytes.size - name_block { return none }
-  (names.bytes[start..][..name_block], end - start)
 }
 
 // A row of 64 bytes is what makes this use AVX-512, where the processor has it.

@@ -56,6 +56,8 @@ test "show prints nothing but the reason when it can't answer" with scenarios {
       stderr: "reach: --port: \"cameras\" is a line, not a port\n",
     }
 
+    expect run_command("show studio --port=")
+      == CommandResult { exit_code: 2, stderr: "reach: --port: \"\" hasn't been declared\n" }
     expect run_command("show x")
       == CommandResult { exit_code: 2, stderr: "reach: \"x\": no such file or folder\n" }
   })

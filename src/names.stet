@@ -1,32 +1,71 @@
 // Names that are numbered in the order they were added, and can be found by their bytes.
 
-pub type Names {
-  // Name n is `bytes[starts[n]..starts[n + 1]]`.
-  pub readonly bytes: List<u8> = [],
-  pub readonly starts: List<Size> = [0],
+pub const block_size = 16
 
-  // A hash table with linear probing. A slot has a name's number plus one, or 0 if it's free.
-  slots: List<u32> = List.filled(64, u32(0)),
+// A name that fits in a block, padded with zeros. It isn't empty, and doesn't end in a zero of its
+// own. Any other name counts as long.
+pub data Short { low: u64, high: u64 }
+
+pub type Names {
+  // Each name has a block and a size. A long one has a size of 0, and its block has its position
+  // in `long`.
+  blocks: List<[u8; block_size]> = [],
+  sizes: List<ShortSize> = [],
+
+  // The numbers of the short names, in a hash table with linear probing. A slot has a number plus
+  // one, or 0 if it's free.
+  slots: List<u32>,
+  long: Map<List<u8>, Size> = Map(),
 }
 
-pub fn Names.new() -> Names { Names {} }
+type ShortSize = u8 where it <= block_size
 
-pub fn Names.count(self) -> Size { @starts.size - 1 }
+pub fn Names.new(expected: Size = 0) -> Names {
+  var names = Names { slots: List.filled(1 << (2 * expected + 63).bit_width(), u32(0)) }
+  names.blocks.reserve(expected)
+  names.sizes.reserve(expected)
+  names
+}
 
-pub inline fn Names.get(self, number: Size) -> [u8] { @bytes[@starts[number]..@starts[number + 1]] }
+pub fn Names.count(self) -> Size { @sizes.size }
 
-pub inline fn Names.find(self, name: [u8]) -> Size? {
+pub inline fn Names.get(self, number: Size) -> [u8] {
+  (block, size) = @in_block(number) else return @long.key_at(Int(@blocks[number].load_le64(0)))
+  block[..size]
+}
+
+// A block that begins with a name, and the name's size, unless it's a long one.
+pub inline fn Names.in_block(self, number: Size) -> ([u8], Size)? {
+  size = @sizes[number]
+  if size == 0 { none } else { (@blocks[number][..], size) }
+}
+
+pub fn Names.find(self, name: [u8]) -> Size? {
+  if Short.of(name) is some(short) { @find_short(short) } else { @long.get(name) }
+}
+
+pub inline fn Names.find_short(self, name: Short) -> Size? {
   slot = @slots[@slot_for(name)]
   if slot == 0 { none } else { Size(slot - 1) }
 }
 
 // Returns false if the name is there already.
-pub inline fn Names.add(edit self, name: [u8]) -> Bool {
+pub fn Names.add(edit self, name: [u8]) -> Bool {
+  if Short.of(name) is some(short) { return @add_short(short) }
+  if @long.has(name) { return false }
+
+  @blocks.push(Short { low: u64(@long.size), high: 0 }.block())
+  @long[name] = @sizes.size
+  @sizes.push(0)
+  true
+}
+
+pub inline fn Names.add_short(edit self, name: Short) -> Bool {
   at = @slot_for(name)
   if @slots[at] != 0 { return false }
 
-  @bytes.extend(name)
-  @starts.push(@bytes.size)
+  @blocks.push(name.block())
+  @sizes.push(u8(name.size()))
   @slots[at] = u32(@count())
   if 2 * @count() > @slots.size { @grow() }
   true
@@ -34,47 +73,60 @@ pub inline fn Names.add(edit self, name: [u8]) -> Bool {
 
 fn Names.grow(edit self) {
   @slots = List.filled(4 * @slots.size, u32(0))
-  for number in 0..@count() { @slots[@slot_for(@get(number))] = u32(number + 1) }
+  for number, size in @sizes {
+    if size != 0 {
+      @slots[@slot_for(Short.from_block(@blocks[number]))] = u32(number + 1)
+    }
+  }
 }
 
 // The slot that has this name, or else the free one where it belongs.
-inline fn Names.slot_for(self, name: [u8]) -> Size {
-  ends = Ends.of(name)
-  mask = @slots.size - 1
-  var at = Size(hash(name, ends) & u64(mask))
+inline fn Names.slot_for(self, name: Short) -> Size {
+  mask = u64(@slots.size - 1)
+  var at = name.hash() & mask
   loop {
-    slot = @slots[at]
-    if slot == 0 { return at }
-
-    other = @get(slot - 1)
-    if other.size == name.size and Ends.of(other) == ends and (name.size <= 16 or other == name) {
-      return at
-    }
-
+    slot = @slots[Int(at)]
+    if slot == 0 or Short.from_block(@blocks[slot - 1]) == name { return Size(at) }
     at = (at + 1) & mask
   }
 }
 
-// The first and last eight bytes of a name. With its size, they identify one of up to 16 bytes.
-data Ends { head: u64, tail: u64 }
+pub fn Short.of(name: [u8]) -> Short? {
+  if not (0 < name.size <= block_size) { return none }
 
-inline fn Ends.of(name: [u8]) -> Ends {
-  if name.size < 8 { return Ends { head: name.load_le64_padded(), tail: 0 } }
-  Ends { head: name.load_le64(0), tail: name.load_le64(name.size - 8) }
+  short = Short { low: name.load_le64_padded(), high: name[min(name.size, 8)..].load_le64_padded() }
+  if short.size() == name.size { short } else { none }
 }
 
-inline fn hash(name: [u8], ends: Ends) -> u64 {
-  var state = ends.head +% u64(name.size), at = 8
-  while at + 8 < name.size {
-    state = mix(state, name.load_le64(at))
-    at += 8
-  }
+// For each size, a block with that many bytes turned on.
+const keep: List<Short> = List.filled_by(block_size + 1, size => {
+  Short.from_block(List.filled_by(block_size, at => if at < size { u8(0xff) } else { 0 }))
+})
 
-  mix(state, ends.tail)
+// The name in the first `size` bytes of a block.
+pub inline fn Short.at_start(block: [u8], size: Size) -> Short {
+  require block.size == block_size, size <= block_size
+
+  Short { low: block.load_le64(0) & keep[size].low, high: block.load_le64(8) & keep[size].high }
 }
 
-// Both constants have bytes that UTF-8 never uses, so no text cancels one and zeroes the product.
-inline fn mix(a: u64, b: u64) -> u64 {
-  (x, y) = (a ^ 0xf9e3_779b_97f4_a7c1, b ^ 0xc13f_a9a9_02ff_328f)
+inline fn Short.from_block(block: [u8]) -> Short {
+  Short { low: block.load_le64(0), high: block.load_le64(8) }
+}
+
+inline fn Short.block(self) -> [u8; block_size] {
+  var block = [u8(0); block_size]
+  block.store_le64(0, @low)
+  block.store_le64(8, @high)
+  block
+}
+
+inline fn Short.size(self) -> Size {
+  (if @high == 0 { @low.bit_width() + 7 } else { @high.bit_width() + 71 }) / 8
+}
+
+// Both constants have a byte that UTF-8 never uses, so no name cancels one and zeroes the product.
+inline fn Short.hash(self) -> u64 {
+  (x, y) = (@low ^ 0xf9e3_779b_97f4_a7c1, @high ^ 0xc13f_a9a9_02ff_328f)
   x.mul_high(y) ^ (x *% y)
 }

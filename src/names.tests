@@ -2,9 +2,9 @@ import random
 
 // Names of two letters often differ in just one byte, at either end or in the middle.
 test "names act as a list without repeats" (seed: Int) {
-  var rng = random.new(seed), names = Names.new(), model = Map<List<u8>, Size>()
+  var rng = random.new(seed), names = Names.new(rng.below(40)), model = Map<List<u8>, Size>()
   for _ in 0..rng.below(300) {
-    var name = List.filled(rng.between(1, 40), u8('a'))
+    var name = List.filled(rng.between(1, 24), u8('a'))
     name[rng.below(name.size)] = 'b'
     expect names.find(name) == model.get(name)
     expect names.add(name) == not model.has(name)
@@ -17,8 +17,16 @@ test "names act as a list without repeats" (seed: Int) {
   }
 }
 
+test "a short name is the same however it's read" {
+  size = each(1..=block_size)
+  block = "abcdefghijklmnop"
+  expect Short.at_start(block, size) == Short.of(block[..size])
+  expect Short.at_start(block, size).size() == size
+}
+
 test "a name isn't confused with one that has more zeros" {
   var names = Names.new()
   expect names.add("a")
+  expect names.find("") is none
   for zeros in 1..20 { expect names.find("a" + "\0".repeat(zeros)) is none }
 }
