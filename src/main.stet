@@ -32,10 +32,7 @@ data Failure { exit_code: u8, message: Text }
 
 fn read_wiring(file: cli.FileOrDash) -> Wiring {
   var wiring = Wiring.new(), line_number = 0
-  io.reader_or_stdin(file.path()).each_line(line => {
-    line_number += 1
-    wiring.read_line(line)
-  }) catch e {
+  wiring.read_all(edit line_number, io.reader_or_stdin(file.path())) catch e {
     fail match e {
       Mistake(mistake) => Failure {
         exit_code: 1,

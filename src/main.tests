@@ -81,3 +81,13 @@ test "show matches the plain version on the studio" with scenarios { expect_plai
 test "show matches the plain version on any description" (seed: Int) with scenarios {
   expect_plain_answer(any_description(seed))
 }
+
+test "lines are put together across reads, however long they are" with scenarios {
+  var text = "port a\n# {"long ".repeat(5000)}\n"
+  for at in 0..300 { text.add("port port-{at}\nkey port-{at} a\n") }
+  expect_plain_answer(text + each("", "key a port-0", "key a nobody\n"))
+}
+
+test "a byte-order mark is dropped only at the start" with scenarios {
+  expect_plain_answer(each("\u{feff}", "\u{feff}port a", "\u{feff}\u{feff}", "\n\u{feff}port a"))
+}

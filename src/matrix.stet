@@ -56,6 +56,17 @@ pub spec fn Matrix.has_all_of(self, earlier: Matrix) -> Bool {
 
 pub fn Matrix.new() -> Matrix { Matrix {} }
 
+// Makes room for this many more ports, and wires of each kind.
+pub fn Matrix.reserve(edit self, count: Size) {
+  claim self == old self
+
+  @ports.reserve(count)
+  @keys.reserve(count)
+  @talks.reserve(count)
+  @links.reserve(count)
+  @listens.reserve(count)
+}
+
 pub fn Matrix.has(self, node: Node) -> Bool {
   match node {
     :port(port) => port < @ports.size

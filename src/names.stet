@@ -1,6 +1,8 @@
 // Names that are numbered in the order they were added, and can be found by their bytes.
+import masks
 
 pub const block_size = 16
+const bucket_size = 16
 
 // A name that fits in a block, padded with zeros. It isn't empty, and doesn't end in a zero of its
 // own. Any other name counts as long.
@@ -12,19 +14,25 @@ pub type Names {
   blocks: List<[u8; block_size]> = [],
   sizes: List<ShortSize> = [],
 
-  // The numbers of the short names, in a hash table with linear probing. A slot has a number plus
-  // one, or 0 if it's free.
-  slots: List<u32>,
+  // The numbers of the short names, and of the long ones.
+  buckets: List<Bucket>,
   long: Map<List<u8>, Size> = Map(),
 }
 
+// A part of a hash table, whose slots are all tested at once, so that a collision costs no branch.
+// A slot is 0 if it's free. Otherwise it has a number plus one, which is below the table's
+// capacity, and in the bits above that a tag from the name's hash. A full bucket spills into the
+// next.
+type Bucket = [u32; bucket_size]
+
 type ShortSize = u8 where it <= block_size
 
-pub fn Names.new(expected: Size = 0) -> Names {
-  var names = Names { slots: List.filled(1 << (2 * expected + 63).bit_width(), u32(0)) }
-  names.blocks.reserve(expected)
-  names.sizes.reserve(expected)
-  names
+pub fn Names.new() -> Names { Names { buckets: empty_buckets(0) } }
+
+pub fn Names.reserve(edit self, more: Size) {
+  @blocks.reserve(more)
+  @sizes.reserve(more)
+  @rehash(@count() + more)
 }
 
 pub fn Names.count(self) -> Size { @sizes.size }
@@ -45,8 +53,20 @@ pub fn Names.find(self, name: [u8]) -> Size? {
 }
 
 pub inline fn Names.find_short(self, name: Short) -> Size? {
-  slot = @slots[@slot_for(name)]
-  if slot == 0 { none } else { Size(slot - 1) }
+  var (at, tag) = @home_of(name)
+  highest = u32(@capacity() - 1)
+  loop {
+    bucket = @buckets[at]
+    var tagged = masks.bitmask_x16(k => (bucket[k] ^ tag) -% 1 < highest)
+    while tagged != 0 {
+      number = Size((bucket[tagged.trailing_zeros()] ^ tag) - 1)
+      if Short.from_block(@blocks[number]) == name { return number }
+      tagged &= tagged - 1
+    }
+
+    if bucket[bucket_size - 1] == 0 { return none }
+    at = (at + 1) & (@buckets.size - 1)
+  }
 }
 
 // Returns false if the name is there already.
@@ -57,38 +77,50 @@ pub fn Names.add(edit self, name: [u8]) -> Bool {
   @blocks.push(Short { low: u64(@long.size), high: 0 }.block())
   @long[name] = @sizes.size
   @sizes.push(0)
+  if 4 * @count() > 3 * @capacity() { @rehash(2 * @count()) }
   true
 }
 
 pub inline fn Names.add_short(edit self, name: Short) -> Bool {
-  at = @slot_for(name)
-  if @slots[at] != 0 { return false }
+  if @find_short(name) is not none { return false }
 
   @blocks.push(name.block())
   @sizes.push(u8(name.size()))
-  @slots[at] = u32(@count())
-  if 2 * @count() > @slots.size { @grow() }
+  if 4 * @count() > 3 * @capacity() { @rehash(2 * @count()) } else { @place(name, @count() - 1) }
   true
 }
 
-fn Names.grow(edit self) {
-  @slots = List.filled(4 * @slots.size, u32(0))
-  for number, size in @sizes {
-    if size != 0 {
-      @slots[@slot_for(Short.from_block(@blocks[number]))] = u32(number + 1)
-    }
+inline fn Names.capacity(self) -> Size { @buckets.size * bucket_size }
+
+simd fn Names.rehash(edit self, room: Size) {
+  @buckets = empty_buckets(room)
+  for number in 0..@count() {
+    if @sizes[number] != 0 { @place(Short.from_block(@blocks[number]), number) }
   }
 }
 
-// The slot that has this name, or else the free one where it belongs.
-inline fn Names.slot_for(self, name: Short) -> Size {
-  mask = u64(@slots.size - 1)
-  var at = name.hash() & mask
+fn empty_buckets(names: Size) -> List<Bucket> {
+  List.filled(1 << (names * 4 / 3 / bucket_size).bit_width(), [u32(0); bucket_size])
+}
+
+inline fn Names.place(edit self, name: Short, number: Size) {
+  var (at, tag) = @home_of(name)
   loop {
-    slot = @slots[Int(at)]
-    if slot == 0 or Short.from_block(@blocks[slot - 1]) == name { return Size(at) }
-    at = (at + 1) & mask
+    edit bucket = @buckets[at]
+    free = masks.bitmask_x16(k => bucket[k] == 0)
+    if free != 0 {
+      bucket[free.trailing_zeros()] = tag | u32(number + 1)
+      return
+    }
+
+    at = (at + 1) & (@buckets.size - 1)
   }
+}
+
+// The first bucket that a name may be in, and the tag that it has there.
+inline fn Names.home_of(self, name: Short) -> (Size, u32) {
+  hash = name.hash()
+  (Size(hash >> 32) & (@buckets.size - 1), u32.wrap(hash) & ~u32(@capacity() - 1))
 }
 
 pub fn Short.of(name: [u8]) -> Short? {

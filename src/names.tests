@@ -2,10 +2,11 @@ import random
 
 // Names of two letters often differ in just one byte, at either end or in the middle.
 test "names act as a list without repeats" (seed: Int) {
-  var rng = random.new(seed), names = Names.new(rng.below(40)), model = Map<List<u8>, Size>()
+  var rng = random.new(seed), names = Names.new(), model = Map<List<u8>, Size>()
   for _ in 0..rng.below(300) {
     var name = List.filled(rng.between(1, 24), u8('a'))
     name[rng.below(name.size)] = 'b'
+    if rng.chance(0.02) { names.reserve(rng.below(100)) }
     expect names.find(name) == model.get(name)
     expect names.add(name) == not model.has(name)
     if not model.has(name) { model[name] = names.count() - 1 }

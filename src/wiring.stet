@@ -1,7 +1,11 @@
 // Reads a wiring description, a line at a time, into a matrix and the names of its parts.
+part reading
+
+import io
+import masks
 import ./hearing
 import ./matrix { Matrix, Node, Port }
-import ./names { Names }
+import ./names { Names, Short }
 
 pub type Kind = port | line | feed
 
@@ -78,7 +82,7 @@ pub fn Wiring.read_line(edit self, line: [u8]) {
       to = @find(listener, [:port, :line]).node()
       @matrix.connect(@find(party_line, [:line]).node(), to)
     }
-    (:key, [talker, target]) => @press(@find(talker, [:port]).index, @find(target, Kind.all))
+    (:key, [talker, target]) => @press(@port_named(talker), @find(target, Kind.all).node())
     else => fail Mistake.malformed(statement)
   }
 }
@@ -135,12 +139,12 @@ fn Wiring.add_feed(edit self, name: Str, programme_name: Str, presenter_names: [
   for presenter in presenters { @matrix.connect(:bus(feed), :port(presenter)) }
 }
 
-fn Wiring.press(edit self, talker: Size, target: Part) {
+fn Wiring.press(edit self, talker: Size, target: Node) {
   claim @matrix.has_all_of(old @matrix)
 
-  @matrix.connect(:port(talker), target.node())
-  if target.kind is :feed and @matrix.can_send(:port(talker)) {
-    if edit @buses[target.index] is :feed(feed) {
+  @matrix.connect(:port(talker), target)
+  if target is :bus(bus) and @matrix.can_send(:port(talker)) {
+    if edit @buses[bus] is :feed(feed) {
       feed.is_interrupted = true
       if feed.programme == :port(talker) { feed.is_keyed_by_programme = true }
     }

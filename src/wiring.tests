@@ -1,4 +1,5 @@
 import ./closure
+import ./descriptions { any_description }
 import ./tangles { listed }
 
 const parts = "port a\nport b\nport c\nline one\nline two\n"
@@ -97,4 +98,61 @@ test "a line is accepted, or changes nothing" (lines: List<(Statement, List<Word
   }
 
   expect closure.audible_sets(wiring.matrix).rows == wiring.port_names.count()
+}
+
+// Blank lines are added, since a line is only read as a block if there's enough after it.
+fn expect_blocks_match_lines(description: [u8]) {
+  bytes = concat([description, "\n".repeat(line_reach)])
+  var fast = Wiring.new(), fast_lines = 0, fast_mistake: Mistake? = none
+  fast.read_lines(edit fast_lines, bytes) catch mistake { fast_mistake = mistake }
+
+  var plain = Wiring.new(), plain_lines = 0, plain_mistake: Mistake? = none
+  for line in bytes.lines() {
+    plain_lines += 1
+    plain.read_line(line) catch mistake {
+      plain_mistake = mistake
+      break
+    }
+  }
+
+  expect fast == plain and fast_lines == plain_lines and fast_mistake == plain_mistake
+}
+
+test "blocks match lines on any description" (seed: Int) {
+  expect_blocks_match_lines(any_description(seed))
+}
+
+test "blocks match lines on any words" (statement: Statement, words: List<Word>) {
+  rest = words.map(word => word.text).join(" ")
+  expect_blocks_match_lines("{parts}feed ear from a to b\n{statement.name} {rest}")
+}
+
+test "blocks match lines with each kind of name in each place" {
+  first = each("a", "one", "ear", "new")
+  second = each("b", "two", "ear", "new")
+  line = each(
+    "port {first}",
+    "line {first}",
+    "line {first} {second}",
+    "join {first} {second}",
+    "listen {first} {second}",
+    "key {first} {second}",
+    "key {first} {second} c",
+    "feed {first} from {second} to c",
+    "feed fresh from {first} to {second}",
+    "feed fresh from {first} to c {second}",
+    "feed fresh to {first} to {second}",
+    "feed fresh from {first} from {second}",
+  )
+
+  expect_blocks_match_lines("{parts}feed ear from a to b\n{line}")
+}
+
+test "blocks match lines with any byte in a name or a comment" {
+  byte = u8(each(0..256))
+  expect_blocks_match_lines(concat(["port a #", [byte], "\nport b", [byte], "\nkey a b"]))
+}
+
+test "blocks match lines that end around a block's end" {
+  expect_blocks_match_lines("{parts}key a{" ".repeat(each(54..62))}b")
 }

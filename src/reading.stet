@@ -1,0 +1,203 @@
+// Reads a wiring description as it arrives.
+//
+// Nearly every statement is a few short words of ASCII, and is right. Those are split by a bit for
+// each byte, and carried out here. All other lines, and every mistake, are left to `read_line`.
+part of wiring
+
+const line_block = 64
+
+// A word may begin at the very end of a line's block, and is read as a block of its own.
+const line_reach = line_block + names.block_size
+
+// `line_number` ends up at the line that has the mistake, if there's one.
+pub fn Wiring.read_all(edit self, edit line_number: Int, take input: io.Reader) {
+  @make_room(input.size() else 0)
+
+  // The first line may begin with a byte-order mark, which this drops.
+  first_line = input.read_line() else return
+  line_number += 1
+  @read_line(first_line)
+
+  var searched: Size = 0
+  while input.fill(searched + 1) > searched {
+    if input.buffered()[searched..].find_last('\n') is some(at) {
+      @read_lines(edit line_number, input.buffered()[..=searched + at])
+      input.skip(searched + at + 1)
+    }
+
+    searched = input.buffered().size
+  }
+
+  @read_lines(edit line_number, input.buffered())
+}
+
+// Growing a list copies it, and touches pages that are then wasted, so guess its size from the
+// file's. Room that's never used costs nothing.
+fn Wiring.make_room(edit self, file_size: Size) {
+  statements = min(file_size / 24, 16_000)
+  @port_names.reserve(statements / 3)
+  @bus_names.reserve(statements / 16)
+  @buses.reserve(statements / 16)
+  @matrix.reserve(statements / 2)
+}
+
+fn Wiring.read_lines(edit self, edit line_number: Int, bytes: [u8]) {
+  var at: Size = 0
+  while at < bytes.size {
+    at += @read_short_lines(edit line_number, bytes[at..])
+    if at == bytes.size { break }
+
+    size = bytes[at..].find_or_end('\n')
+    line_number += 1
+    @read_line(bytes[at..][..size])
+    at += size + 1
+  }
+}
+
+// Returns how many bytes it read, before it came to a line that it has to leave.
+simd fn Wiring.read_short_lines(edit self, edit line_number: Int, bytes: [u8]) -> Size {
+  var at: Size = 0, count = 0
+  while at <= bytes.size - line_reach {
+    var words = Words.of(bytes[at..][..line_reach]) else break
+    if not words.is_empty() and @read_short_statement(edit words) is none { break }
+    at += words.line_size
+    count += 1
+  }
+
+  line_number += count
+  at
+}
+
+// This and the functions below return none, and change nothing, if the statement has to be left.
+inline fn Wiring.read_short_statement(edit self, edit words: Words) -> ()? {
+  keyword = try words.next()
+  first = try words.next()
+  if keyword == join_word { return @short_join(first, try words.last()) }
+  if keyword == key_word { return @short_key(first, try words.last()) }
+  if keyword == port_word { return @short_port(first, edit words) }
+  if keyword == line_word and words.is_empty() { return @short_bus(first, :line) }
+  if keyword == listen_word { return @short_listen(first, try words.last()) }
+  if keyword == feed_word { return @short_feed(first, words) }
+  none
+}
+
+inline fn Wiring.short_join(edit self, member: Short, line_name: Short) -> ()? {
+  line = try @short_line_named(line_name)
+  if @port_names.find_short(member) is some(port) {
+    @matrix.join(:port(port), line)
+  } else {
+    @matrix.join(:bus(try @short_line_named(member)), line)
+  }
+}
+
+inline fn Wiring.short_listen(edit self, listener: Short, line_name: Short) -> ()? {
+  @matrix.connect(:bus(try @short_line_named(line_name)), try @short_member_named(listener))
+}
+
+inline fn Wiring.short_key(edit self, talker_name: Short, target: Short) -> ()? {
+  talker = try @port_names.find_short(talker_name)
+  if @port_names.find_short(target) is some(port) {
+    @matrix.connect(:port(talker), :port(port))
+  } else {
+    @press(talker, :bus(try @bus_names.find_short(target)))
+  }
+}
+
+inline fn Wiring.short_port(edit self, name: Short, edit switches: Words) -> ()? {
+  var port = Port {}
+  while not switches.is_empty() {
+    switch = try switches.next()
+    if switch != listen_only_word and switch != loopback_word { return none }
+    port.is_listen_only |= switch == listen_only_word
+    port.has_loopback |= switch == loopback_word
+  }
+
+  if @bus_names.find_short(name) is not none or not @port_names.add_short(name) { return none }
+  _ = @matrix.add_port(port)
+}
+
+simd fn Wiring.short_bus(edit self, name: Short, bus: Bus) -> ()? {
+  if @port_names.find_short(name) is not none or not @bus_names.add_short(name) { return none }
+  @buses.push(bus)
+  _ = @matrix.add_bus()
+}
+
+// A feed with several presenters is left.
+simd fn Wiring.short_feed(edit self, name: Short, take words: Words) -> ()? {
+  if words.next() != from_word { return none }
+  programme = try @short_member_named(try words.next())
+  if words.next() != to_word { return none }
+  presenter = try @port_names.find_short(try words.last())
+  try @short_bus(name, :feed(Feed { programme }))
+  feed = Node.bus(@matrix.bus_count - 1)
+  @matrix.connect(programme, feed)
+  @matrix.connect(feed, :port(presenter))
+}
+
+inline fn Wiring.short_line_named(self, name: Short) -> Size? {
+  bus = try @bus_names.find_short(name)
+  if @buses[bus] is :line { bus } else { none }
+}
+
+simd fn Wiring.short_member_named(self, name: Short) -> Node? {
+  if @port_names.find_short(name) is some(port) { return :port(port) }
+  :bus(try @short_line_named(name))
+}
+
+fn short(word: Str) -> Short {
+  Short.of(word) else panic("the format's own words are short")
+}
+
+const port_word = short("port")
+const line_word = short("line")
+const join_word = short("join")
+const listen_word = short("listen")
+const feed_word = short("feed")
+const from_word = short("from")
+const to_word = short("to")
+const key_word = short("key")
+const listen_only_word = short("listen-only")
+const loopback_word = short("loopback")
+
+// The words that are left of a line, as a bit for where each one starts and a bit for where it
+// ends.
+type Words { bytes: [u8], starts: u64, ends: u64, line_size: Size }
+
+// There are none unless the line ends in its block, and has only printable ASCII, spaces, tabs and
+// returns before any comment.
+inline fn Words.of(bytes: [u8]) -> Words? {
+  require bytes.size == line_reach
+
+  line_ends = masks.bitmask_x64(k => bytes[k] == '\n')
+  stops = line_ends | masks.bitmask_x64(k => bytes[k] == '#')
+  printable = masks.bitmask_x64(k => bytes[k] -% '!' <= '~' - '!')
+  blank = masks.bitmask_x64(k => (bytes[k] == ' ') | (bytes[k] == '\t') | (bytes[k] == '\r'))
+  in_statement = ~stops & (stops -% 1)
+  if line_ends == 0 or in_statement & ~(printable | blank) != 0 { return none }
+
+  in_words = printable & in_statement
+  Words {
+    bytes,
+    starts: in_words & ~(in_words <<% 1),
+    ends: ~in_words & (in_words <<% 1),
+    line_size: masks.first_set_bit(line_ends) + 1,
+  }
+}
+
+inline fn Words.is_empty(self) -> Bool { @starts == 0 }
+
+// There's none if the line has run out, or the word is long.
+inline fn Words.next(edit self) -> Short? {
+  start = masks.first_set_bit(@starts)
+  size = masks.first_set_bit(@ends) - start
+  if not (0 < size <= names.block_size) { return none }
+
+  @starts = masks.clear_first_set_bit(@starts)
+  @ends = masks.clear_first_set_bit(@ends)
+  Short.at_start(@bytes[start..][..names.block_size], size)
+}
+
+inline fn Words.last(edit self) -> Short? {
+  word = try @next()
+  if @is_empty() { word } else { none }
+}
