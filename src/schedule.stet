@@ -8,6 +8,18 @@
 import ./fans { Fans }
 import ./matrix { Wire }
 
+// Whether links need no other order, because none goes into a bus that an earlier one has left.
+// That's usual, since a line or a feed tends to be wired up as it's declared.
+pub fn runs_downstream(links: [Wire], bus_count: Size) -> Bool {
+  var has_sent = List.filled(bus_count, false)
+  for link in links {
+    if has_sent[link.to] { return false }
+    has_sent[link.from] = true
+  }
+
+  true
+}
+
 // Each link appears once or twice.
 pub fn sweep_order(links: [Wire], bus_count: Size) -> List<Wire> {
   inputs = Fans.of(links, 0, bus_count)

@@ -22,3 +22,9 @@ test "a chain is swept once, from its upstream end" {
   expect sweep_order([Wire(1, 0), Wire(2, 1), Wire(3, 2)], 4)
     == [Wire(3, 2), Wire(2, 1), Wire(1, 0)]
 }
+
+test "links run downstream if none adds to what an earlier one has passed on" {
+  expect runs_downstream([Wire(0, 1), Wire(3, 1), Wire(1, 2), Wire(0, 2)], 4)
+  expect not runs_downstream([Wire(0, 1), Wire(1, 2), Wire(3, 1)], 4)
+  expect not runs_downstream([Wire(0, 1), Wire(1, 0)], 2)
+}

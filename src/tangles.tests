@@ -7,7 +7,7 @@ pub data Wire { from: Node, to: Node }
 pub data Tangle { ports: List<Port>, buses: Size, wires: List<Wire> }
 
 // Most are small. One in eight has more ports than fit in a word. Any node may be wired to any
-// other, to itself, or twice over.
+// other, to itself, twice over, or both ways as by a join.
 pub fn tangle(seed: Int) -> Tangle {
   var rng = random.new(seed)
   port_count = if rng.chance(0.125) { rng.between(63, 70) } else { rng.below(8) }
@@ -18,7 +18,9 @@ pub fn tangle(seed: Int) -> Tangle {
   var tangle = Tangle { ports, buses: rng.below(10), wires: [] }
   if ports.size + tangle.buses == 0 { return tangle }
   for _ in 0..rng.below(ports.size + 5 * tangle.buses + 1) {
-    tangle.wires.push(Wire { from: tangle.any_node(edit rng), to: tangle.any_node(edit rng) })
+    (from, to) = (tangle.any_node(edit rng), tangle.any_node(edit rng))
+    tangle.wires.push(Wire { from, to })
+    if rng.chance(0.2) { tangle.wires.push(Wire { from: to, to: from }) }
   }
 
   tangle
