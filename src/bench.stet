@@ -23,7 +23,7 @@ pub fn measure(ports: PortCount, seed: Int, time_per_method: Duration) -> Measur
   var buses = 0, sources = 0
   for matrix in matrices {
     sets = closure.audible_sets(matrix)
-    if sets != walk.audible_sets(matrix) { fail MethodsDiffer { ports } }
+    if not sets.matches(walk.audible_sets(matrix)) { fail MethodsDiffer { ports } }
     buses += matrix.bus_count
     for listener in 0..ports { sources += sets.members(listener).size }
   }

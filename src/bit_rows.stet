@@ -1,6 +1,8 @@
 // A table of bits, packed 64 to a word. Each row is a set of sources.
 part proofs/bit_rows
 
+import masks
+
 pub type BitRows { pub readonly rows: Size, pub readonly row_words: Size, words: List<u64> }
   claim @words.size == @rows * @row_words
 
@@ -73,8 +75,12 @@ pub fn BitRows.members(self, row: Size) -> List<Size> {
   claim every column: Size { result.has(column) == @is_on(row, column) }
 
   var found = List<Size>()
-  for column in 0..@width() {
-    if @has(row, column) { found.push(column) }
+  for at in 0..@row_words {
+    var word = @words[row * @row_words + at]
+    while word != 0 {
+      found.push(64 * at + masks.first_set_bit(word))
+      word = masks.clear_first_set_bit(word)
+    }
   }
 
   found
@@ -122,6 +128,25 @@ pub inline fn BitRows.merge(edit self, into: Size, from: Size) -> Bool {
   }
 
   has_gained
+}
+
+// Replaces a row with the bits of two earlier ones.
+pub inline fn BitRows.store_union(edit self, row: Size, a: Size, b: Size) {
+  require row < @rows, a < row, b < row
+
+  size = @row_words
+  at = row * size
+  store_words(
+    edit @words[at..][..size],
+    @words[..at][a * size..][..size],
+    @words[..at][b * size..][..size],
+  )
+}
+
+inline fn store_words(edit into: [u64], a: [u64], b: [u64]) {
+  require a.size == into.size, b.size == into.size
+
+  for at in 0..into.size { into[at] = a[at] | b[at] }
 }
 
 // The hot loop. It has no branch, so that it becomes vector code in a `simd` caller.

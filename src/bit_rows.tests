@@ -8,7 +8,7 @@ table Column | at: Size {
   last       | 129
 }
 
-type Step = set(Row, Column, Bool) | merge(Row, Row) | add_row(Row, Row)
+type Step = set(Row, Column, Bool) | merge(Row, Row) | add_row(Row, Row) | store_union(Row, Row)
 
 test "rows act as sets" (steps: List<Step>) {
   var bits = BitRows.new(3, 130), sets = List.filled(3, Set<Size>())
@@ -22,6 +22,10 @@ test "rows act as sets" (steps: List<Step>) {
       :merge(into, from) => {
         expect bits.merge(into, from) == not sets[into].has_all(sets[from])
         sets[into] = sets[into].union(sets[from])
+      }
+      :store_union(a, b) => if a < 2 and b < 2 {
+        bits.store_union(2, a, b)
+        sets[2] = sets[a].union(sets[b])
       }
       :add_row(into, from) => {
         bits.add_row(into, copy bits, from)

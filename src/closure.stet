@@ -3,35 +3,32 @@
 import ./bit_rows { BitRows }
 import ./groups { Groups }
 import ./matrix { Matrix }
+import ./mixes { Mixes }
 import ./schedule
+import ./sets { Sets }
 import ./sweep { sweep }
 import ./walk
 
-// Row n of the result is the set of sources that port n hears.
-pub simd fn audible_sets(matrix: Matrix) -> BitRows {
-  tested claim result == walk.audible_sets(matrix)
+pub simd fn audible_sets(matrix: Matrix) -> Sets {
+  tested claim result.matches(walk.audible_sets(matrix))
 
   groups = Groups.of(matrix.links, matrix.bus_count)
-  carried = carried_sets(matrix, groups)
-  var sets = BitRows.new(matrix.ports.size, matrix.ports.size)
-  for wire in matrix.listens { sets.add_row(wire.to, carried, groups.of_bus[wire.from]) }
-  for key in matrix.keys { sets.set(key.to, key.from, true) }
-  for at, port in matrix.ports { sets.set(at, at, port.has_loopback) }
-  sets
+  Mixes { row_of, pairs, extras } = Mixes.of(matrix.listens, groups, matrix.ports.size)
+  var rows = BitRows.new(groups.count + 1 + pairs.size, matrix.ports.size)
+  for wire in matrix.talks { rows.set(groups.of_bus[wire.to], wire.from, true) }
+  settle(edit rows, groups)
+  for at, pair in pairs { rows.store_union(groups.count + 1 + at, pair.a, pair.b) }
+  _ = sweep(edit rows, extras)
+  Sets.new(matrix, rows, row_of)
 }
 
-// Row n of the result is the set of sources that group n carries.
-inline fn carried_sets(matrix: Matrix, groups: Groups) -> BitRows {
-  var carried = BitRows.new(groups.count, matrix.ports.size)
-  for wire in matrix.talks { carried.set(groups.of_bus[wire.to], wire.from, true) }
-
+// Passes rows along the links, until each group's has all that the group carries.
+fn settle(edit rows: BitRows, groups: Groups) {
   if schedule.runs_downstream(groups.links, groups.count) {
-    _ = sweep(edit carried, groups.links)
+    _ = sweep(edit rows, groups.links)
   } else {
     // This sweep does the work. The next finds nothing to add, which shows that it's all done.
-    _ = sweep(edit carried, schedule.sweep_order(groups.links, groups.count))
-    while sweep(edit carried, groups.links) {}
+    _ = sweep(edit rows, schedule.sweep_order(groups.links, groups.count))
+    while sweep(edit rows, groups.links) {}
   }
-
-  carried
 }

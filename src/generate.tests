@@ -7,7 +7,7 @@ test "both methods agree on a generated matrix" (ports: Ports, seed: Int) {
   matrix = broadcast_centre(ports, seed)
   expect matrix.ports.size == ports
   expect matrix == broadcast_centre(ports, seed)
-  expect closure.audible_sets(matrix) == walk.audible_sets(matrix)
+  expect closure.audible_sets(matrix).matches(walk.audible_sets(matrix))
 }
 
 test "a typical port hears a good part of the matrix, but not all" {

@@ -1,6 +1,7 @@
 // Matrices that are wired at random, and a slow model of what their ports hear.
 import random
 import ./bit_rows { BitRows }
+import ./closure
 import ./matrix { Matrix, Node, Port }
 
 pub data Wire { from: Node, to: Node }
@@ -68,4 +69,9 @@ pub fn Tangle.expected_sets(self) -> List<List<Size>> {
 
 pub fn listed(sets: BitRows) -> List<List<Size>> {
   List.filled_by(sets.rows, row => sets.members(row))
+}
+
+pub fn closure_sets(matrix: Matrix) -> List<List<Size>> {
+  sets = closure.audible_sets(matrix)
+  List.filled_by(matrix.ports.size, listener => sets.members(listener))
 }

@@ -1,6 +1,5 @@
-import ./closure
 import ./descriptions { any_description }
-import ./tangles { listed }
+import ./tangles { closure_sets }
 
 const parts = "port a\nport b\nport c\nline one\nline two\n"
 
@@ -13,7 +12,7 @@ fn wired(statements: Str) -> Wiring {
 // What a, b and c hear, and then any further ports.
 fn heard(statements: Str) -> List<Text> {
   wiring = wired(statements)
-  listed(closure.audible_sets(wiring.matrix))
+  closure_sets(wiring.matrix)
     .map(set => set.map(source => wiring.port_names.get(source).utf8_lossy()).join(" "))
 }
 
@@ -97,7 +96,7 @@ test "a line is accepted, or changes nothing" (lines: List<(Statement, List<Word
     }
   }
 
-  expect closure.audible_sets(wiring.matrix).rows == wiring.port_names.count()
+  expect closure_sets(wiring.matrix).size == wiring.port_names.count()
 }
 
 // Blank lines are added, since a line is only read as a block if there's enough after it.
