@@ -4,6 +4,7 @@
 // each byte, and carried out here. All other lines, and every mistake, are left to `read_line`.
 part of wiring
 
+const byte_order_mark = "\u{feff}"
 const line_block = 64
 
 // A word may begin at the very end of a line's block, and is read as a block of its own.
@@ -12,11 +13,6 @@ const line_reach = line_block + names.block_size
 // `line_number` ends up at the line that has the mistake, if there's one.
 pub fn Wiring.read_all(edit self, edit line_number: Int, take input: io.Reader) {
   @make_room(input.size() else 0)
-
-  // The first line may begin with a byte-order mark, which this drops.
-  first_line = input.read_line() else return
-  line_number += 1
-  @read_line(first_line)
 
   var searched: Size = 0
   while input.fill(searched + 1) > searched {
@@ -43,6 +39,7 @@ fn Wiring.make_room(edit self, file_size: Size) {
 
 fn Wiring.read_lines(edit self, edit line_number: Int, bytes: [u8]) {
   var at: Size = 0
+  if line_number == 0 and bytes.starts_with(byte_order_mark) { at = byte_order_mark.size }
   while at < bytes.size {
     at += @read_short_lines(edit line_number, bytes[at..])
     if at == bytes.size { break }

@@ -106,7 +106,7 @@ fn expect_blocks_match_lines(description: [u8]) {
   fast.read_lines(edit fast_lines, bytes) catch mistake { fast_mistake = mistake }
 
   var plain = Wiring.new(), plain_lines = 0, plain_mistake: Mistake? = none
-  for line in bytes.lines() {
+  for line in (bytes.strip_prefix(byte_order_mark) else bytes).lines() {
     plain_lines += 1
     plain.read_line(line) catch mistake {
       plain_mistake = mistake
