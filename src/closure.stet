@@ -1,5 +1,6 @@
-// The fast method: give each bus a packed row of the sources that it carries, and pass whole rows
-// along the wires, a word at a time.
+// The fast method: give each group of buses a packed row of the sources that it carries, and pass
+// whole rows along the wires, a word at a time. Each port then gets a group's row, or a mix of
+// them.
 import ./bit_rows { BitRows }
 import ./groups { Groups }
 import ./matrix { Matrix }

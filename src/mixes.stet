@@ -45,8 +45,7 @@ fn Mixes.mix_pairs(edit self, edit others: List<Wire>, empty: u32) {
   bits = others.size.bit_width() + 1
   var recent = List.filled(1 << bits, u32(0))
   var pairs = List.filled(others.size + 1, Pair { a: empty, b: empty })
-  var count: Size = 0
-  var left: Size = 0
+  var count: Size = 0, left: Size = 0
   for at in 0..others.size {
     wire = others[at]
     edit row = @row_of[wire.to]

@@ -12,6 +12,11 @@ const line_reach = line_block + names.block_size
 
 // `line_number` ends up at the line that has the mistake, if there's one.
 pub fn Wiring.read_all(edit self, edit line_number: Int, take input: io.Reader) {
+  // No statement takes a source away from anyone, whether it's a key, a join or any other.
+  claim hearing.loses_no_source(old @matrix, @matrix) by {
+    hearing.growing_loses_no_source(old @matrix, @matrix)
+  }
+
   @make_room(input.size() else 0)
 
   var searched: Size = 0
@@ -30,6 +35,8 @@ pub fn Wiring.read_all(edit self, edit line_number: Int, take input: io.Reader) 
 // Growing a list copies it, and touches pages that are then wasted, so guess its size from the
 // file's. Room that's never used costs nothing.
 fn Wiring.make_room(edit self, file_size: Size) {
+  claim @matrix.has_all_of(old @matrix)
+
   statements = min(file_size / 24, 16_000)
   @port_names.reserve(statements / 3)
   @bus_names.reserve(statements / 16)
@@ -38,6 +45,8 @@ fn Wiring.make_room(edit self, file_size: Size) {
 }
 
 fn Wiring.read_lines(edit self, edit line_number: Int, bytes: [u8]) {
+  claim @matrix.has_all_of(old @matrix)
+
   var at: Size = 0
   if line_number == 0 and bytes.starts_with(byte_order_mark) { at = byte_order_mark.size }
   while at < bytes.size {
@@ -53,6 +62,8 @@ fn Wiring.read_lines(edit self, edit line_number: Int, bytes: [u8]) {
 
 // Returns how many bytes it read, before it came to a line that it has to leave.
 simd fn Wiring.read_short_lines(edit self, edit line_number: Int, bytes: [u8]) -> Size {
+  claim @matrix.has_all_of(old @matrix)
+
   var at: Size = 0, count = 0
   while at <= bytes.size - line_reach {
     var words = Words.of(bytes[at..][..line_reach]) else break
@@ -67,6 +78,8 @@ simd fn Wiring.read_short_lines(edit self, edit line_number: Int, bytes: [u8]) -
 
 // This and the functions below return none, and change nothing, if the statement has to be left.
 inline fn Wiring.read_short_statement(edit self, edit words: Words) -> ()? {
+  claim @matrix.has_all_of(old @matrix)
+
   keyword = try words.next()
   first = try words.next()
   if keyword == join_word { return @short_join(first, try words.last()) }
@@ -79,6 +92,8 @@ inline fn Wiring.read_short_statement(edit self, edit words: Words) -> ()? {
 }
 
 inline fn Wiring.short_join(edit self, member: Short, line_name: Short) -> ()? {
+  claim @matrix.has_all_of(old @matrix)
+
   line = try @short_line_named(line_name)
   if @port_names.find_short(member) is some(port) {
     @matrix.join(:port(port), line)
@@ -88,10 +103,14 @@ inline fn Wiring.short_join(edit self, member: Short, line_name: Short) -> ()? {
 }
 
 inline fn Wiring.short_listen(edit self, listener: Short, line_name: Short) -> ()? {
+  claim @matrix.has_all_of(old @matrix)
+
   @matrix.connect(:bus(try @short_line_named(line_name)), try @short_member_named(listener))
 }
 
 inline fn Wiring.short_key(edit self, talker_name: Short, target: Short) -> ()? {
+  claim @matrix.has_all_of(old @matrix)
+
   talker = try @port_names.find_short(talker_name)
   if @port_names.find_short(target) is some(port) {
     @matrix.connect(:port(talker), :port(port))
@@ -101,6 +120,8 @@ inline fn Wiring.short_key(edit self, talker_name: Short, target: Short) -> ()? 
 }
 
 inline fn Wiring.short_port(edit self, name: Short, edit switches: Words) -> ()? {
+  claim @matrix.has_all_of(old @matrix)
+
   var port = Port {}
   while not switches.is_empty() {
     switch = try switches.next()
@@ -114,6 +135,8 @@ inline fn Wiring.short_port(edit self, name: Short, edit switches: Words) -> ()?
 }
 
 simd fn Wiring.short_bus(edit self, name: Short, bus: Bus) -> ()? {
+  claim @matrix.has_all_of(old @matrix)
+
   if @port_names.find_short(name) is not none or not @bus_names.add_short(name) { return none }
   @buses.push(bus)
   _ = @matrix.add_bus()
@@ -121,6 +144,8 @@ simd fn Wiring.short_bus(edit self, name: Short, bus: Bus) -> ()? {
 
 // A feed with several presenters is left.
 simd fn Wiring.short_feed(edit self, name: Short, take words: Words) -> ()? {
+  claim @matrix.has_all_of(old @matrix)
+
   if words.next() != from_word { return none }
   programme = try @short_member_named(try words.next())
   if words.next() != to_word { return none }

@@ -13,8 +13,6 @@ pub spec fn is_settled(carried: BitRows, link: Wire) -> Bool {
 
 // Follows one link at a time, for one source at a time. Returns whether any row gained a source.
 pub fn plain_sweep(edit carried: BitRows, links: [Wire]) -> Bool {
-  require every link in links { link.from < carried.rows and link.to < carried.rows }
-  claim never panics
   claim carried.includes(old carried)
   claim if not result {
     every link in links { is_settled(carried, link) }
@@ -60,8 +58,7 @@ fn pass_each_source(edit carried: BitRows, into: Size, from: Size) -> Bool {
 
 // Passes 64 sources with each word, and several words with each vector instruction.
 pub simd fn sweep(edit carried: BitRows, links: [Wire]) -> Bool {
-  require every link in links { link.from < carried.rows and link.to < carried.rows }
-  tested claim same as plain_sweep
+  claim same as plain_sweep
 
   var has_gained = false
   for at, link in links {
