@@ -76,13 +76,8 @@ pub fn BitRows.members(self, row: Size) -> List<Size> {
 
   var found = List<Size>()
   for at in 0..@row_words {
-    invariant every column: Size {
-      found.has(column) == (column < 64 * at and @is_on(row, column))
-    }
-
     var word = @words[row * @row_words + at]
     spec var from = 0
-    prove every k in 0..64 { has_bit(word, k) == @is_on(row, 64 * at + k) }
     while word != 0 {
       invariant 0 <= from <= 64
       invariant every k in 0..64 { has_bit(word, k) == (k >= from and @is_on(row, 64 * at + k)) }

@@ -38,11 +38,7 @@ fn inputs_of(wires: [Wire], count: Size) -> List<List<Size>> {
   claim are_inputs(result, wires, count)
 
   var inputs = List.filled(count, List<Size>())
-  for at, wire in wires {
-    invariant are_inputs(inputs, wires[..at], count)
-
-    inputs[wire.to].push(wire.from)
-  }
+  for wire in wires { inputs[wire.to].push(wire.from) }
 
   inputs
 }

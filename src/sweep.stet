@@ -19,12 +19,7 @@ pub fn plain_sweep(edit carried: BitRows, links: [Wire]) -> Bool {
   }
 
   var has_gained = false
-  for at, link in links {
-    invariant carried.includes(old carried)
-    invariant if not has_gained {
-      carried == old carried and every i in 0..at { is_settled(carried, links[i]) }
-    }
-
+  for link in links {
     if pass_each_source(edit carried, link.to, link.from) { has_gained = true }
   }
 

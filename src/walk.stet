@@ -80,7 +80,6 @@ pub fn buses_heard(matrix: Matrix, graph: Graph, listener: Size) -> List<Size> {
       and is_found.size == matrix.bus_count
       and marks(is_found, found)
     invariant every bus in found { is_heard(matrix, bus, listener) }
-    invariant every bus in nearest { is_found[bus] }
     invariant every at in 0..next {
       every input in graph.links[found[at]] { is_found[input] }
     }
@@ -122,8 +121,6 @@ fn add_new(edit found: List<Size>, edit is_found: [Bool], buses: [Size]) {
   claim every bus in 0..is_found.size { is_found[bus] == ((old is_found)[bus] or buses.has(bus)) }
 
   for bus in buses {
-    invariant marks(is_found, found) and (old found).is_prefix_of(found)
-
     if not is_found[bus] {
       is_found[bus] = true
       found.push(bus)

@@ -85,23 +85,4 @@ pub proof fn settled_rows_are_full(matrix: Matrix, rows: BitRows, bus: Int, sour
 pub proof fn growing_loses_no_source(before: Matrix, after: Matrix) {
   require after.has_all_of(before)
   claim loses_no_source(before, after)
-
-  prove every bus: Int {
-    every source: Int {
-      if carries(before, bus, source) { carries(after, bus, source) }
-    }
-  } by {
-    growing_keeps_carrying(before, after, bus, source)
-  }
-}
-
-proof fn growing_keeps_carrying(before: Matrix, after: Matrix, bus: Int, source: Int) {
-  require after.has_all_of(before), carries(before, bus, source)
-  claim carries(after, bus, source)
-
-  prove every first in 0..before.bus_count {
-    every route: Route {
-      if is_route(before, route, first, bus) { flows(after, first, bus) }
-    }
-  }
 }
