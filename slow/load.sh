@@ -2,11 +2,11 @@
 # Times the three jobs of a large broadcast centre: PROGRAM=tmp/reach slow/load.sh
 set -eu -o pipefail
 
-here=$(dirname "$0")
+centre=$(dirname "$0")/../test/centre.awk
 work=$(mktemp -d)
 trap 'rm -r "$work"' EXIT
-awk -f "$here/centre.awk" > "$work/wiring"
-awk -f "$here/centre.awk" -v presses=1000 > "$work/presses"
+awk -f "$centre" > "$work/wiring"
+awk -f "$centre" -v presses=1000 > "$work/presses"
 
 TIMEFORMAT='%R s for the full report, 10 times, into /dev/null'
 time for _ in {1..10}; do "$PROGRAM" show "$work/wiring" > /dev/null; done

@@ -1,4 +1,5 @@
 import random
+import ./matrix { Port }
 import ./tangles { closure_sets, tangle }
 import ./walk
 
@@ -27,3 +28,14 @@ test "one more key or join takes no source away" (seed: Int, is_join: Bool) {
 }
 
 test "a matrix with no ports has no sets" { expect closure_sets(Matrix.new()) == [] }
+
+// A recursive search would run out of stack, and moving sound one line in each sweep would be slow.
+test "a long chain of one-way links that were made against the flow" {
+  var matrix = Matrix.new()
+  for _ in 0..2 { _ = matrix.add_port(Port {}) }
+  for _ in 0..20_000 { _ = matrix.add_bus() }
+  for bus in 1..20_000 { matrix.connect(:bus(bus), :bus(bus - 1)) }
+  matrix.connect(:port(0), :bus(19_999))
+  matrix.connect(:bus(0), :port(1))
+  expect closure_sets(matrix) == [[], [0]]
+}

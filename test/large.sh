@@ -15,7 +15,7 @@ grep -qx '  p0 -> l0 -> all -> l299 -> p2999' out
 grep -qx '  p299 -> l299 -> p2999' out
 
 # 200,000 lines, each nested in the one before, with a port at each end. A recursive search would
-# run out of stack here, and a closure that moved sound one line in each sweep would take minutes.
+# run out of stack here, and keeping every hop's whole path would take all of the memory.
 awk 'BEGIN {
   print "port top\nport bottom\nline l0\njoin top l0"
   for (i = 1; i < 200000; i++) print "line l" i "\njoin l" i " l" i - 1
@@ -25,3 +25,18 @@ timeout 60 "$PROGRAM" show deep > out
 [ "$(grep hears out)" = 'top hears 1 source: bottom
 bottom hears 1 source: top' ]
 [ "$(grep -o -- '->' out | wc -l)" -eq 400002 ]
+
+# A large broadcast centre's whole report, from a file and from a pipe. The sum is of what the
+# program printed before it was tuned.
+awk -f "$(dirname "$0")/centre.awk" > centre
+[ "$("$PROGRAM" show centre | cksum)" = '4001239385 463451048' ]
+[ "$(cat centre | "$PROGRAM" show - | cksum)" = '4001239385 463451048' ]
+
+# 70,000 ports, each keyed by the next, which is more than the reader makes room for.
+awk 'BEGIN {
+  for (i = 0; i < 70000; i++) print "port p" i
+  for (i = 1; i < 70000; i++) print "key p" i " p" i - 1
+}' > sparse
+"$PROGRAM" show sparse > out
+[ "$(grep -c 'hears 1 source' out)" -eq 69999 ]
+grep -qx '  p69999 -> p69998' out
