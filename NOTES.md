@@ -27,3 +27,4 @@
 - Lines may nest in a loop. A repeated key or join, a key from a port to itself and a line that joins
   itself are accepted, and change no set.
 - Reading stops at the first mistake, and then no sets are printed.
+- Ports and buses are numbered in 32 bits, so a wiring can have about three billion of each.
