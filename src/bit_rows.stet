@@ -69,10 +69,18 @@ pub fn BitRows.set(edit self, row: Size, column: Size, is_on: Bool) {
   word = if is_on { word | bit } else { word & ~bit }
 }
 
+// Whether each number is above all those before it, so that none is repeated.
+pub spec fn is_rising(numbers: [Size]) -> Bool {
+  every j in 0..numbers.size {
+    every i in 0..j { numbers[i] < numbers[j] }
+  }
+}
+
 // The columns that are on in a row, in order.
 pub fn BitRows.members(self, row: Size) -> List<Size> {
   require row < @rows
   claim every column: Size { result.has(column) == @is_on(row, column) }
+  claim is_rising(result)
 
   var found = List<Size>()
   for at in 0..@row_words {
@@ -141,6 +149,10 @@ pub inline fn BitRows.merge(edit self, into: Size, from: Size) -> Bool {
 // Replaces a row with the bits of two earlier ones.
 pub inline fn BitRows.store_union(edit self, row: Size, a: Size, b: Size) {
   require row < @rows, a < row, b < row
+  claim @matches_outside(old self, row)
+  claim every c: Int {
+    @is_on(row, c) == ((old self).is_on(a, c) or (old self).is_on(b, c))
+  }
 
   size = @row_words
   at = row * size
@@ -153,6 +165,7 @@ pub inline fn BitRows.store_union(edit self, row: Size, a: Size, b: Size) {
 
 inline fn store_words(edit into: [u64], a: [u64], b: [u64]) {
   require a.size == into.size, b.size == into.size
+  claim every at in 0..into.size { into[at] == a[at] | b[at] }
 
   for at in 0..into.size { into[at] = a[at] | b[at] }
 }
