@@ -1,12 +1,17 @@
 import random
 import ./matrix { Port }
-import ./tangles { closure_sets, tangle }
+import ./tangles { closure_sets, listed, tangle, wide_tangle }
 import ./walk
 
 test "the closure matches the model and the walk" (seed: Int) {
   wired = tangle(seed)
   expect closure_sets(wired.matrix()) == wired.expected_sets()
   expect audible_sets(wired.matrix()).matches(walk.audible_sets(wired.matrix()))
+}
+
+test "the closure matches the walk on wide rows that many ports share" (seed: Int) {
+  matrix = wide_tangle(seed).matrix()
+  expect closure_sets(matrix) == listed(walk.audible_sets(matrix))
 }
 
 test "one more key or join takes no source away" (seed: Int, is_join: Bool) {

@@ -1,5 +1,27 @@
+import random
 import ./matrix { Node }
-import ./tangles { Wire, tangle }
+import ./tangles { Tangle, Wire, tangle, wide_tangle }
+import ./walk
+
+fn expect_shortest_wired_path(paths: Paths, wired: Tangle, source: Size, listener: Size) {
+  if source == listener {
+    expect paths.first_hops[source] == last_hop
+    return
+  }
+
+  var nodes: List<Node> = [:port(source)], hop = paths.first_hops[source]
+  while hop != last_hop {
+    nodes.push(:bus(paths.hops[hop].bus))
+    hop = paths.hops[hop].next
+  }
+
+  nodes.push(:port(listener))
+  for at in 1..nodes.size {
+    expect wired.wires.has(Wire { from: nodes[at - 1], to: nodes[at] })
+  }
+
+  expect wired.distances(source).get(:port(listener)) == nodes.size - 1
+}
 
 test "every source that's heard has a wired path, and none is shorter" (seed: Int) {
   wired = tangle(seed)
@@ -8,24 +30,24 @@ test "every source that's heard has a wired path, and none is shorter" (seed: In
   for listener, sources in wired.expected_sets() {
     paths.trace(matrix, listener)
     expect paths.sources.map(source => Size(source)) == sources
-    for source in sources {
-      if source == listener {
-        expect paths.first_hops[source] == last_hop
-        continue
-      }
+    for source in sources { expect_shortest_wired_path(paths, wired, source, listener) }
+  }
+}
 
-      var nodes: List<Node> = [:port(source)], hop = paths.first_hops[source]
-      while hop != last_hop {
-        nodes.push(:bus(paths.hops[hop].bus))
-        hop = paths.hops[hop].next
-      }
-
-      nodes.push(:port(listener))
-      for at in 1..nodes.size {
-        expect wired.wires.has(Wire { from: nodes[at - 1], to: nodes[at] })
-      }
-
-      expect wired.distances(source).get(:port(listener)) == nodes.size - 1
+// The model is too slow for every source here, so the sets are the walk's.
+test "any range of a wide matrix's ports can be traced, in any order" (seed: Int) {
+  wired = wide_tangle(seed)
+  matrix = wired.matrix()
+  sets = walk.audible_sets(matrix)
+  var rng = random.stream(seed, 1)
+  first = rng.below(matrix.ports.size)
+  last = rng.between(first, matrix.ports.size - 1)
+  var paths = Paths.new(matrix, first, last + 1)
+  for listener in [last, first, rng.between(first, last), last] {
+    paths.trace(matrix, listener)
+    expect paths.sources.map(source => Size(source)) == sets.members(listener)
+    if rng.choice(paths.sources) is some(source) {
+      expect_shortest_wired_path(paths, wired, source, listener)
     }
   }
 }

@@ -27,6 +27,46 @@ pub fn tangle(seed: Int) -> Tangle {
   tangle
 }
 
+// Has rows of up to ten words, which is more than one vector. The links are few, so that the buses
+// stay in many groups, and most ports listen to some of a few popular buses, so that they share
+// rows. In half of these the links run downstream, and need no schedule.
+pub fn wide_tangle(seed: Int) -> Tangle {
+  var rng = random.new(seed)
+  port_count = 64 * rng.between(2, 9) + if rng.chance(0.5) { rng.below(2) } else { rng.below(64) }
+  ports = List.filled_by(port_count, _ => {
+    Port { is_listen_only: rng.chance(0.2), has_loopback: rng.chance(0.3) }
+  })
+
+  buses = rng.between(10, 150)
+  is_downstream = rng.chance(0.5)
+  var wires = List<Wire>()
+  for bus in 1..buses {
+    if rng.chance(0.4) { continue }
+    other = rng.below(if is_downstream { bus } else { buses })
+    wires.push(Wire { from: :bus(other), to: :bus(bus) })
+    if rng.chance(0.4) { wires.push(Wire { from: :bus(bus), to: :bus(other) }) }
+  }
+
+  for port in 0..port_count {
+    if rng.chance(0.5) {
+      wires.push(Wire { from: :port(port), to: :bus(rng.below(buses)) })
+    }
+
+    if rng.chance(0.3) {
+      wires.push(Wire { from: :port(port), to: :port(rng.below(port_count)) })
+    }
+
+    for _ in 0..rng.below(6) {
+      wires.push(Wire {
+        from: :bus(rng.below(if rng.chance(0.8) { 8 } else { buses })),
+        to: :port(port),
+      })
+    }
+  }
+
+  Tangle { ports, buses, wires }
+}
+
 pub fn Tangle.any_node(self, edit rng: random.Rng) -> Node {
   is_port = @buses == 0 or (@ports.size > 0 and rng.chance(0.4))
   if is_port { :port(rng.below(@ports.size)) } else { :bus(rng.below(@buses)) }
