@@ -1,7 +1,7 @@
 // Wiring descriptions that are written at random, in all the ways that the format allows.
 import random
 
-type Author {
+pub type Author {
   rng: random.Rng,
   is_tidy: Bool,
   ports: List<Text> = [],
@@ -9,13 +9,12 @@ type Author {
   feeds: List<Text> = [],
 }
 
+pub fn Author.new(seed: Int) -> Author { Author { rng: random.new(seed), is_tidy: seed % 2 == 0 } }
+
 // One in three is then damaged in a place or two, which usually makes a mistake.
 pub fn any_description(seed: Int) -> List<u8> {
-  var author = Author { rng: random.new(seed), is_tidy: seed % 2 == 0 }
-  var text = if author.rng.chance(0.1) { "\u{feff}" } else { "" }
-  for _ in 0..author.rng.below(100) { text.add(author.laid_out(author.statement())) }
-
-  var bytes = text.into_bytes()
+  var author = Author(seed)
+  var bytes = author.description(100).into_bytes()
   if author.rng.chance(0.2) { _ = bytes.pop() }
   while not bytes.is_empty() and author.rng.chance(0.33) {
     damage = " \n#ab01\0\u{b}\u{7f}é".bytes
@@ -23,6 +22,26 @@ pub fn any_description(seed: Int) -> List<u8> {
   }
 
   bytes
+}
+
+// Has fewer statements than the limit, and no mistake.
+pub fn Author.description(edit self, limit: Size) -> Text {
+  var text = if @rng.chance(0.1) { "\u{feff}" } else { "" }
+  for _ in 0..@rng.below(limit) { text.add(@laid_out(@statement())) }
+  text
+}
+
+// One to four of the ports so far, in any order, and perhaps with repeats.
+pub fn Author.some_ports(edit self) -> List<Text> {
+  if @ports.is_empty() { return [] }
+  List.filled_by(@rng.between(1, 4), _ => @pick(copy @ports))
+}
+
+// The words of one more key or join, if there's a port and a line to make it of.
+pub fn Author.key_or_join(edit self) -> List<Text>? {
+  if @ports.is_empty() or @lines.is_empty() { return none }
+  if @rng.chance(0.5) { return ["join", @pick(@ports + @lines), @pick(copy @lines)] }
+  ["key", @pick(copy @ports), @pick(@ports + @lines + @feeds)]
 }
 
 fn Author.statement(edit self) -> List<Text> {

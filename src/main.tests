@@ -1,6 +1,6 @@
 // These tests run the real main on a simulated machine.
 import server/scenarios { CommandResult, run_command }
-import ./descriptions { any_description }
+import ./descriptions { Author, any_description }
 import ./plain
 
 const studio: [u8] = embed "../examples/studio.wiring"
@@ -63,11 +63,11 @@ test "show prints nothing but the reason when it can't answer" with scenarios {
   })
 }
 
-fn expect_plain_answer(description: [u8]) {
-  answer = plain.show(description)
+fn expect_plain_answer(description: [u8], ports: [Text] = []) {
+  answer = plain.show(description, ports)
   with_tool(() => {
     scenarios.write_file("wiring", description)
-    expect run_command("show wiring")
+    expect run_command("show wiring{ports.map(name => " --port {name}").join("")}")
       == if answer.starts_with("line ") {
         CommandResult { exit_code: 1, stderr: "reach: {answer}\n" }
       } else {
@@ -80,6 +80,51 @@ test "show matches the plain version on the studio" with scenarios { expect_plai
 
 test "show matches the plain version on any description" (seed: Int) with scenarios {
   expect_plain_answer(any_description(seed))
+}
+
+test "show matches the plain version on some ports of a description" (seed: Int) with scenarios {
+  var author = Author(seed)
+  description = author.description(if seed % 3 == 0 { 1500 } else { 100 })
+  expect_plain_answer(description, author.some_ports())
+}
+
+// Each port's sources, read back from the report that `show` prints.
+fn printed_sets(description: Str) -> Map<Text, Set<Text>> {
+  run = run_command("show -", input: description)
+  expect run.exit_code == 0
+
+  var sets = Map<Text, Set<Text>>()
+  for line in run.stdout.lines() {
+    if line.starts_with(" ") { continue }
+
+    (listener, _) = line.cut(' ')
+    edit set = sets.get_or_insert(listener, Set())
+    if line.cut_text(": ").1 is some(sources) {
+      for source in sources.split_text(", ") { set.add(source) }
+    }
+  }
+
+  sets
+}
+
+test "one more key or join takes no source out of the report" (seed: Int) with scenarios {
+  var author = Author(seed)
+  description = author.description(120)
+  words = author.key_or_join() else return
+  with_tool(() => {
+    before = printed_sets(description)
+    after = printed_sets("{description}{words.join(" ")}\n")
+    expect after.keys() == before.keys()
+    for listener, sources in before { expect after[listener].has_all(sources) }
+
+    // A key to a port adds at most its talker, and only to that port's set.
+    if words is ["key", talker, target] and before.has(target) {
+      for listener, sources in after {
+        expect sources.difference(before[listener])
+          .all(source => source == talker and listener == target)
+      }
+    }
+  })
 }
 
 test "lines are put together across reads, however long they are" with scenarios {

@@ -13,11 +13,15 @@ data Part {
 
 type Studio { parts: List<Part> = [], positions: Map<Text, Size> = Map() }
 
-// The report of every port, or else the first mistake.
-pub fn show(description: [u8]) -> Text {
+// The report of the ports that are named, or of all if none is, or else the first mistake.
+pub fn show(description: [u8], ports: [Text] = []) -> Text {
   var studio = Studio {}
   for at, line in (description.strip_prefix("\u{feff}") else description).lines() {
     studio.read_line(line) catch mistake { return "line {at + 1}: {mistake.message()}" }
+  }
+
+  if not ports.is_empty() {
+    return ports.map(name => studio.describe(studio.positions[name])).join("")
   }
 
   var report = ""
