@@ -4,24 +4,19 @@ part proofs/hearing
 import ./bit_rows { BitRows }
 import ./matrix { Matrix, Wire, is_wired }
 
-// Whether there's a wire from one bus straight into another.
-pub spec fn is_linked(matrix: Matrix, from: Int, to: Int) -> Bool {
-  is_wired(matrix.links, from, to)
-}
-
 spec data Route { buses: List<Int> }
 
-spec fn is_route(matrix: Matrix, route: Route, from: Int, to: Int) -> Bool {
+spec fn is_route(links: [Wire], route: Route, from: Int, to: Int) -> Bool {
   route.buses.size > 0
     and route.buses[0] == from
     and route.buses[route.buses.size - 1] == to
-    and every at in 1..route.buses.size { is_linked(matrix, route.buses[at - 1], route.buses[at]) }
+    and every at in 1..route.buses.size { is_wired(links, route.buses[at - 1], route.buses[at]) }
 }
 
-// Whether a chain of wires, which may be empty, leads from one bus to another.
-pub spec fn flows(matrix: Matrix, from: Int, to: Int) -> Bool {
+// Whether a chain of links, which may be empty, leads from one bus to another.
+pub spec fn flows(links: [Wire], from: Int, to: Int) -> Bool {
   opaque
-  any route: Route { is_route(matrix, route, from, to) }
+  any route: Route { is_route(links, route, from, to) }
 }
 
 // Whether one of these wires goes from a source to `to`, and the source isn't listen-only.
@@ -35,7 +30,7 @@ pub spec fn talks_to(matrix: Matrix, wires: [Wire], source: Int, to: Int) -> Boo
 pub spec fn carries(matrix: Matrix, bus: Int, source: Int) -> Bool {
   opaque
   any first in 0..matrix.bus_count {
-    talks_to(matrix, matrix.talks, source, first) and flows(matrix, first, bus)
+    talks_to(matrix, matrix.talks, source, first) and flows(matrix.links, first, bus)
   }
 }
 

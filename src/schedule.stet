@@ -7,10 +7,13 @@
 // A poor order would only make the closure slower, since that sweeps on until nothing changes.
 import ./fans { Fans }
 import ./matrix { Wire }
+import ./sweep { is_downstream }
 
 // Whether links need no other order, because none goes into a bus that an earlier one has left.
 // That's usual, since a line or a feed tends to be wired up as it's declared.
 pub fn runs_downstream(links: [Wire], bus_count: Size) -> Bool {
+  claim result == is_downstream(links)
+
   var has_sent = List.filled(bus_count, false)
   for link in links {
     if has_sent[link.to] { return false }

@@ -1,7 +1,10 @@
 // One sweep of the closure: each link in turn passes on the row that it comes from.
 //
 // `plain_sweep` says what a sweep does and has the claims. `sweep` is the one that runs.
+part proofs/sweep
+
 import ./bit_rows { BitRows }
+import ./hearing { flows }
 import ./matrix { Wire }
 
 // Whether a link has nothing left to pass on.
@@ -11,15 +14,44 @@ pub spec fn is_settled(carried: BitRows, link: Wire) -> Bool {
   }
 }
 
+// Whether a source is in this row at the start, or in one that flows to it.
+pub spec fn arrives(start: BitRows, links: [Wire], row: Int, source: Int) -> Bool {
+  opaque
+  any first in 0..start.rows { start.is_on(first, source) and flows(links, first, row) }
+}
+
+// Whether each row has only sources that the links can bring it from the start.
+pub spec fn is_sound(carried: BitRows, start: BitRows, links: [Wire]) -> Bool {
+  every row: Int {
+    every source: Int {
+      if carried.is_on(row, source) { arrives(start, links, row, source) }
+    }
+  }
+}
+
+// Whether no link goes into a row that an earlier one has left.
+pub spec fn is_downstream(links: [Wire]) -> Bool {
+  every j in 0..links.size {
+    every i in 0..j { links[i].from != links[j].to }
+  }
+}
+
 // Follows one link at a time, for one source at a time. Returns whether any row gained a source.
 pub fn plain_sweep(edit carried: BitRows, links: [Wire]) -> Bool {
-  claim carried.includes(old carried)
-  claim if not result {
+  claim carried.includes(old carried) and is_sound(carried, old carried, links)
+  claim if not result or is_downstream(links) {
     every link in links { is_settled(carried, link) }
   }
 
   var has_gained = false
-  for link in links {
+  proof start_is_sound(carried, links)
+  for at, link in links {
+    invariant carried.includes(old carried) and is_sound(carried, old carried, links)
+    invariant if not has_gained or is_downstream(links) {
+      every i in 0..at { is_settled(carried, links[i]) }
+    }
+
+    proof arrives_along(old carried, links, link)
     if pass_each_source(edit carried, link.to, link.from) { has_gained = true }
   }
 

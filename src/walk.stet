@@ -58,7 +58,7 @@ fn add_sources(edit sets: BitRows, row: Size, sources: [Size]) {
 
 // Whether a bus flows to one that's wired into a port.
 pub spec fn is_heard(matrix: Matrix, bus: Int, listener: Size) -> Bool {
-  any wire in matrix.listens { wire.to == listener and flows(matrix, bus, wire.from) }
+  any wire in matrix.listens { wire.to == listener and flows(matrix.links, bus, wire.from) }
 }
 
 // The buses whose sound reaches a port, nearest first.
@@ -74,7 +74,10 @@ pub fn buses_heard(matrix: Matrix, graph: Graph, listener: Size) -> List<Size> {
   nearest = graph.listens[listener]
   var found = List<Size>(), is_found = List.filled(matrix.bus_count, false), next = 0
   add_new(edit found, edit is_found, nearest)
-  prove every bus in nearest { flows(matrix, bus, bus) } by { hearing.flows_to_itself(matrix, bus) }
+  prove every bus in nearest { flows(matrix.links, bus, bus) } by {
+    hearing.flows_to_itself(matrix.links, bus)
+  }
+
   while next < found.size {
     invariant 0 <= next <= found.size
       and is_found.size == matrix.bus_count
@@ -87,9 +90,9 @@ pub fn buses_heard(matrix: Matrix, graph: Graph, listener: Size) -> List<Size> {
     inputs = graph.links[found[next]]
     prove every input in inputs { is_heard(matrix, input, listener) } by {
       prove every last in nearest {
-        if flows(matrix, found[next], last) { flows(matrix, input, last) }
+        if flows(matrix.links, found[next], last) { flows(matrix.links, input, last) }
       } by {
-        hearing.flows_from_input(matrix, input, found[next], last)
+        hearing.flows_on(matrix.links, input, found[next], last)
       }
     }
 
@@ -99,10 +102,10 @@ pub fn buses_heard(matrix: Matrix, graph: Graph, listener: Size) -> List<Size> {
 
   prove every bus in 0..matrix.bus_count {
     every last in nearest {
-      if flows(matrix, bus, last) { found.has(bus) }
+      if flows(matrix.links, bus, last) { found.has(bus) }
     }
   } by {
-    hearing.upstream_is_within(matrix, found, bus, last)
+    hearing.upstream_is_within(matrix.links, found, bus, last)
   }
 
   found

@@ -1,40 +1,67 @@
 // Lemmas about chains of wires.
 part of hearing
 
-pub proof fn flows_to_itself(matrix: Matrix, bus: Int) {
-  claim flows(matrix, bus, bus)
+pub proof fn flows_to_itself(links: [Wire], bus: Int) {
+  claim flows(links, bus, bus)
 
-  prove is_route(matrix, Route { buses: [bus] }, bus, bus)
+  prove is_route(links, Route { buses: [bus] }, bus, bus)
 }
 
-pub proof fn flows_from_input(matrix: Matrix, input: Int, from: Int, to: Int) {
-  require is_linked(matrix, input, from), flows(matrix, from, to)
-  claim flows(matrix, input, to)
+pub proof fn flows_along(links: [Wire], first: Int, from: Int, to: Int) {
+  require flows(links, first, from), is_wired(links, from, to)
+  claim flows(links, first, to)
 
   prove every route: Route {
-    if is_route(matrix, route, from, to) { flows(matrix, input, to) }
+    if is_route(links, route, first, from) { flows(links, first, to) }
   } by {
-    prove is_route(matrix, Route { buses: [input] + route.buses }, input, to)
+    prove is_route(links, Route { buses: route.buses + [to] }, first, to)
   }
+}
+
+// What every link passes on, a chain of them passes on too.
+pub proof fn holds_downstream(links: [Wire], from: Int, to: Int, holds: fn(Int) -> Bool) {
+  require every link in links {
+    if holds(link.from) { holds(link.to) }
+  }
+
+  require flows(links, from, to), holds(from)
+  claim holds(to)
+
+  prove every route: Route {
+    if is_route(links, route, from, to) { holds(to) }
+  } by {
+    prove every at in 0..route.buses.size { holds(route.buses[at]) }
+  }
+}
+
+// Two chains, or a link and a chain, make one.
+pub proof fn flows_on(links: [Wire], from: Int, middle: Int, to: Int) {
+  require flows(links, from, middle) or is_wired(links, from, middle)
+  require flows(links, middle, to)
+  claim flows(links, from, to)
+
+  flows_to_itself(links, from)
+  if is_wired(links, from, middle) { flows_along(links, from, from, middle) }
+  prove every link in links {
+    if flows(links, from, link.from) { flows(links, from, link.to) }
+  } by {
+    flows_along(links, from, link.from, link.to)
+  }
+
+  holds_downstream(links, middle, to, bus => flows(links, from, bus))
 }
 
 // A set of buses that has the inputs of all its members has all that flows to them.
-pub proof fn upstream_is_within(matrix: Matrix, buses: [Size], from: Int, to: Int) {
-  require every link in matrix.links {
+pub proof fn upstream_is_within(links: [Wire], buses: [Size], from: Int, to: Int) {
+  require every link in links {
     if buses.has(link.to) { buses.has(link.from) }
   }
 
-  require flows(matrix, from, to), any bus in buses { bus == to }
+  require flows(links, from, to), any bus in buses { bus == to }
   claim any bus in buses { bus == from }
 
-  prove every route: Route {
-    if is_route(matrix, route, from, to) {
-      any bus in buses { bus == from }
-    }
-  } by {
-    prove every back in 0..route.buses.size {
-      any bus in buses { bus == route.buses[route.buses.size - 1 - back] }
-    }
+  if every bus in buses { bus != from } {
+    holds_downstream(links, from, to, outside => every bus in buses { bus != outside })
   }
 }
 
@@ -42,43 +69,20 @@ pub proof fn carries_its_talkers(matrix: Matrix, bus: Int, source: Int) {
   require talks_to(matrix, matrix.talks, source, bus)
   claim carries(matrix, bus, source)
 
-  flows_to_itself(matrix, bus)
+  flows_to_itself(matrix.links, bus)
 }
 
 pub proof fn carries_along(matrix: Matrix, from: Int, to: Int, source: Int) {
-  require is_linked(matrix, from, to), carries(matrix, from, source)
+  require carries(matrix, from, source)
+  require is_wired(matrix.links, from, to) or flows(matrix.links, from, to)
   claim carries(matrix, to, source)
 
+  flows_to_itself(matrix.links, to)
+  if is_wired(matrix.links, from, to) { flows_on(matrix.links, from, to, to) }
   prove every first in 0..matrix.bus_count {
-    every route: Route {
-      if is_route(matrix, route, first, from) { flows(matrix, first, to) }
-    }
+    if flows(matrix.links, first, from) { flows(matrix.links, first, to) }
   } by {
-    prove is_route(matrix, Route { buses: route.buses + [to] }, first, to)
-  }
-}
-
-// Rows that have their buses' own talkers, and all that's in their inputs' rows, miss nothing.
-pub proof fn settled_rows_are_full(matrix: Matrix, rows: BitRows, bus: Int, source: Int) {
-  require every first in 0..matrix.bus_count {
-    if talks_to(matrix, matrix.talks, source, first) { rows.is_on(first, source) }
-  }
-
-  require every link in matrix.links {
-    if rows.is_on(link.from, source) { rows.is_on(link.to, source) }
-  }
-
-  require carries(matrix, bus, source)
-  claim rows.is_on(bus, source)
-
-  prove every first in 0..matrix.bus_count {
-    every route: Route {
-      if is_route(matrix, route, first, bus) and rows.is_on(first, source) {
-        rows.is_on(bus, source)
-      }
-    }
-  } by {
-    prove every at in 0..route.buses.size { rows.is_on(route.buses[at], source) }
+    flows_on(matrix.links, first, from, to)
   }
 }
 
