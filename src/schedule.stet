@@ -6,7 +6,7 @@
 //
 // A poor order would only make the closure slower, since that sweeps on until nothing changes.
 import ./fans { Fans }
-import ./matrix { Wire }
+import ./matrix { Wire, is_wired }
 import ./sweep { is_downstream }
 
 // Whether links need no other order, because none goes into a bus that an earlier one has left.
@@ -25,6 +25,8 @@ pub fn runs_downstream(links: [Wire], bus_count: Size) -> Bool {
 
 // Each link appears once or twice.
 pub fn sweep_order(links: [Wire], bus_count: Size) -> List<Wire> {
+  claim every link in result { is_wired(links, link.from, link.to) }
+
   inputs = Fans.of(links, 0, bus_count)
   outputs = Fans.of(links.map(link => link.reversed()), 0, bus_count)
   var order = List<Wire>()
