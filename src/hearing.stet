@@ -1,12 +1,12 @@
 // What it means for a port to hear a source. None of this runs: both methods are proved against it.
 part proofs/hearing
 
-import ./bit_rows { BitRows }
+import ./bit_rows { BitRows, is_rising }
 import ./matrix { Matrix, Wire, is_wired }
 
-spec data Route { buses: List<Int> }
+pub spec data Route { buses: List<Int> }
 
-spec fn is_route(links: [Wire], route: Route, from: Int, to: Int) -> Bool {
+pub spec fn is_route(links: [Wire], route: Route, from: Int, to: Int) -> Bool {
   route.buses.size > 0
     and route.buses[0] == from
     and route.buses[route.buses.size - 1] == to
@@ -49,6 +49,44 @@ pub spec fn are_audible_sets(sets: BitRows, matrix: Matrix) -> Bool {
     and every listener: Int {
       every source: Int {
         sets.is_on(listener, source) == hears(matrix, listener, source)
+      }
+    }
+}
+
+// Whether these buses, in this order, take a source's sound to a listener. With none, it's a key.
+pub spec fn is_path(matrix: Matrix, source: Int, route: Route, listener: Int) -> Bool {
+  if route.buses.size == 0 { return talks_to(matrix, matrix.keys, source, listener) }
+
+  (first, last) = (route.buses[0], route.buses[route.buses.size - 1])
+  talks_to(matrix, matrix.talks, source, first)
+    and is_route(matrix.links, route, first, last)
+    and is_wired(matrix.listens, last, listener)
+}
+
+pub spec fn is_shortest_path(matrix: Matrix, source: Int, route: Route, listener: Int) -> Bool {
+  opaque
+  is_path(matrix, source, route, listener) and every other: Route {
+    if is_path(matrix, source, other, listener) { route.buses.size <= other.buses.size }
+  }
+}
+
+// Whether these are the sources that a port hears, each once, in the order they were declared.
+pub spec fn is_audible_set(sources: [Size], matrix: Matrix, listener: Int) -> Bool {
+  is_rising(sources)
+    and every source: Size { sources.has(source) == hears(matrix, listener, source) }
+}
+
+// What `show` says of one port: its sources, and the route of each.
+pub spec data Entry { listener: Size, sources: List<Size>, routes: List<Route> }
+
+pub spec fn Entry.is_right(self, matrix: Matrix) -> Bool {
+  is_audible_set(@sources, matrix, @listener)
+    and @routes.size == @sources.size
+    and every at, source in @sources {
+      if source == @listener {
+        @routes[at].buses.size == 0
+      } else {
+        is_shortest_path(matrix, source, @routes[at], @listener)
       }
     }
 }

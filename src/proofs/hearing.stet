@@ -86,6 +86,15 @@ pub proof fn carries_along(matrix: Matrix, from: Int, to: Int, source: Int) {
   }
 }
 
+pub proof fn hears_by_a_path(matrix: Matrix, listener: Size, source: Size) {
+  require source != listener
+  claim hears(matrix, listener, source)
+    == any route: Route { is_path(matrix, source, route, listener) }
+
+  prove is_path(matrix, source, Route { buses: [] }, listener)
+    == talks_to(matrix, matrix.keys, source, listener)
+}
+
 pub proof fn growing_loses_no_source(before: Matrix, after: Matrix) {
   require after.has_all_of(before)
   claim loses_no_source(before, after)
