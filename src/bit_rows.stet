@@ -198,3 +198,13 @@ pub proof fn same_bits_are_equal(a: BitRows, b: BitRows) {
 
   prove every at in 0..a.words.size { a.words[at] == b.words[at] } by { same_word(a, b, at) }
 }
+
+// A set can be listed in order in only one way.
+pub proof fn rising_lists_are_equal(a: [Size], b: [Size]) {
+  require is_rising(a), is_rising(b)
+  claim (a == b) == every number: Size { a.has(number) == b.has(number) }
+
+  if every number: Size { a.has(number) == b.has(number) } {
+    same_members_sorted(a, b, (x, y) => x < y)
+  }
+}
