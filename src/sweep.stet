@@ -5,7 +5,7 @@ part proofs/sweep
 
 import ./bit_rows { BitRows }
 import ./hearing { flows }
-import ./matrix { Wire }
+import ./matrix { Wire, are_within, is_wired }
 
 // Whether a link has nothing left to pass on.
 pub spec fn is_settled(carried: BitRows, link: Wire) -> Bool {
@@ -38,6 +38,8 @@ pub spec fn is_downstream(links: [Wire]) -> Bool {
 
 // Follows one link at a time, for one source at a time. Returns whether any row gained a source.
 pub fn plain_sweep(edit carried: BitRows, links: [Wire]) -> Bool {
+  proved require are_within(links, carried.rows, carried.rows)
+  claim never panics
   claim carried.includes(old carried) and is_sound(carried, old carried, links)
   claim if not result or is_downstream(links) {
     every link in links { is_settled(carried, link) }
@@ -85,6 +87,7 @@ fn pass_each_source(edit carried: BitRows, into: Size, from: Size) -> Bool {
 
 // Passes 64 sources with each word, and several words with each vector instruction.
 pub simd fn sweep(edit carried: BitRows, links: [Wire]) -> Bool {
+  proved require are_within(links, carried.rows, carried.rows)
   claim same as plain_sweep
 
   var has_gained = false

@@ -86,6 +86,29 @@ pub proof fn carries_along(matrix: Matrix, from: Int, to: Int, source: Int) {
   }
 }
 
+// What's true of the buses that a source talks into, and passes along each link, is true of every
+// bus that carries it.
+pub proof fn holds_where_carried(matrix: Matrix, bus: Int, source: Int, holds: fn(Int) -> Bool) {
+  require every wire in matrix.talks {
+    if wire.from == source { holds(wire.to) }
+  }
+
+  require every link in matrix.links {
+    if holds(link.from) { holds(link.to) }
+  }
+
+  require carries(matrix, bus, source)
+  claim holds(bus)
+
+  prove every first in 0..matrix.bus_count {
+    if talks_to(matrix, matrix.talks, source, first) and flows(matrix.links, first, bus) {
+      holds(bus)
+    }
+  } by {
+    holds_downstream(matrix.links, first, bus, holds)
+  }
+}
+
 pub proof fn hears_by_a_path(matrix: Matrix, listener: Size, source: Size) {
   require source != listener
   claim hears(matrix, listener, source)
