@@ -10,6 +10,9 @@ const line_block = 64
 // A word may begin at the very end of a line's block, and is read as a block of its own.
 const line_reach = line_block + names.block_size
 
+// The words of a line, before any comment.
+pub spec fn words_in(line: [u8]) -> List<List<u8>> { line.cut('#').0.word_list() }
+
 // `line_number` ends up at the line that has the mistake, if there's one.
 pub fn Wiring.read_all(edit self, edit line_number: Int, take input: io.Reader) {
   // No statement takes a source away from anyone, whether it's a key, a join or any other.
@@ -92,6 +95,7 @@ inline fn Wiring.read_short_statement(edit self, edit words: Words) -> ()? {
 }
 
 inline fn Wiring.short_join(edit self, member: Short, line_name: Short) -> ()? {
+  proved require member.name().size > 0, line_name.name().size > 0
   claim @matrix.has_all_of(old @matrix)
 
   line = try @short_line_named(line_name)
@@ -103,12 +107,14 @@ inline fn Wiring.short_join(edit self, member: Short, line_name: Short) -> ()? {
 }
 
 inline fn Wiring.short_listen(edit self, listener: Short, line_name: Short) -> ()? {
+  proved require listener.name().size > 0, line_name.name().size > 0
   claim @matrix.has_all_of(old @matrix)
 
   @matrix.connect(:bus(try @short_line_named(line_name)), try @short_member_named(listener))
 }
 
 inline fn Wiring.short_key(edit self, talker_name: Short, target: Short) -> ()? {
+  proved require talker_name.name().size > 0, target.name().size > 0
   claim @matrix.has_all_of(old @matrix)
 
   talker = try @port_names.find_short(talker_name)
@@ -120,6 +126,7 @@ inline fn Wiring.short_key(edit self, talker_name: Short, target: Short) -> ()? 
 }
 
 inline fn Wiring.short_port(edit self, name: Short, edit switches: Words) -> ()? {
+  proved require name.name().size > 0
   claim @matrix.has_all_of(old @matrix)
 
   var port = Port {}
@@ -135,6 +142,7 @@ inline fn Wiring.short_port(edit self, name: Short, edit switches: Words) -> ()?
 }
 
 simd fn Wiring.short_bus(edit self, name: Short, bus: Bus) -> ()? {
+  proved require name.name().size > 0
   claim @matrix.has_all_of(old @matrix)
 
   if @port_names.find_short(name) is not none or not @bus_names.add_short(name) { return none }
@@ -144,6 +152,7 @@ simd fn Wiring.short_bus(edit self, name: Short, bus: Bus) -> ()? {
 
 // A feed with several presenters is left.
 simd fn Wiring.short_feed(edit self, name: Short, take words: Words) -> ()? {
+  proved require name.name().size > 0
   claim @matrix.has_all_of(old @matrix)
 
   if words.next() != from_word { return none }
@@ -157,11 +166,15 @@ simd fn Wiring.short_feed(edit self, name: Short, take words: Words) -> ()? {
 }
 
 inline fn Wiring.short_line_named(self, name: Short) -> Size? {
+  proved require name.name().size > 0
+
   bus = try @bus_names.find_short(name)
   if @buses[bus] is :line { bus } else { none }
 }
 
 simd fn Wiring.short_member_named(self, name: Short) -> Node? {
+  proved require name.name().size > 0
+
   if @port_names.find_short(name) is some(port) { return :port(port) }
   :bus(try @short_line_named(name))
 }
@@ -183,12 +196,32 @@ const loopback_word = short("loopback")
 
 // The words that are left of a line, as a bit for where each one starts and a bit for where it
 // ends.
-type Words { bytes: [u8], starts: u64, ends: u64, line_size: Size }
+type Words {
+  bytes: [u8],
+  starts: u64,
+  ends: u64,
+  line_size: Size,
+
+  // The line before any comment, and how much of that has been taken.
+  code: ProofOnly<List<u8>>,
+  taken: ProofOnly<Int>,
+}
+  claim @code.is_prefix_of(@bytes) and are_word_edges(@starts, @ends, @code, @taken)
+
+spec fn Words.left(self) -> List<List<u8>> {
+  opaque
+  @code[@taken..].word_list()
+}
 
 // There are none unless the line ends in its block, and has only printable ASCII, spaces, tabs and
 // returns before any comment.
 inline fn Words.of(bytes: [u8]) -> Words? {
   require bytes.size == line_reach
+  claim if result is some(words) {
+    words.line_size == bytes.find_or_end('\n') + 1
+      and words.line_size <= line_block
+      and words.left() == words_in(bytes[..words.line_size - 1])
+  }
 
   line_ends = masks.bitmask_x64(k => bytes[k] == '\n')
   stops = line_ends | masks.bitmask_x64(k => bytes[k] == '#')
@@ -198,28 +231,59 @@ inline fn Words.of(bytes: [u8]) -> Words? {
   if line_ends == 0 or in_statement & ~(printable | blank) != 0 { return none }
 
   in_words = printable & in_statement
+  spec size = masks.first_set_bit(stops)
+  spec code = bytes[..size]
+  prove every k in 0..64 { has_bit(in_statement, k) == (k < size) } by {
+    bits_below_the_first(stops, size, k)
+  }
+
+  prove every k in 0..size { has_bit(printable | blank, k) }
+  prove every k in 0..size {
+    has_bit(printable, k) == is_in_word(code, k) and is_plain(code[k])
+  }
+
+  prove every k in 0..64 { has_bit(in_words, k) == is_in_word(code, k) }
+  prove masks.first_set_bit(line_ends) == bytes.find_or_end('\n')
+  prove code == bytes[..masks.first_set_bit(line_ends)].cut('#').0
   Words {
     bytes,
     starts: in_words & ~(in_words <<% 1),
     ends: ~in_words & (in_words <<% 1),
     line_size: masks.first_set_bit(line_ends) + 1,
+    code: proof_only(code),
+    taken: proof_only(0),
   }
 }
 
-inline fn Words.is_empty(self) -> Bool { @starts == 0 }
+inline fn Words.is_empty(self) -> Bool {
+  claim result == @left().is_empty()
+
+  proof first_edges_are_a_word(@starts, @ends, @code, @taken)
+  @starts == 0
+}
 
 // There's none if the line has run out, or the word is long.
 inline fn Words.next(edit self) -> Short? {
+  claim @line_size == old @line_size
+  claim if result is some(word) {
+    word.name().size > 0 and (old self).left() == [word.name()] + @left()
+  }
+
+  proof first_edges_are_a_word(@starts, @ends, @code, @taken)
   start = masks.first_set_bit(@starts)
   size = masks.first_set_bit(@ends) - start
   if not (0 < size <= names.block_size) { return none }
 
   @starts = masks.clear_first_set_bit(@starts)
   @ends = masks.clear_first_set_bit(@ends)
+  @taken = proof_only(start + size)
   Short.at_start(@bytes[start..][..names.block_size], size)
 }
 
 inline fn Words.last(edit self) -> Short? {
+  claim @line_size == old @line_size
+  claim if result is some(word) { word.name().size > 0 and (old self).left() == [word.name()] }
+
   word = try @next()
   if @is_empty() { word } else { none }
 }
