@@ -82,6 +82,7 @@ pub fn Matrix.can_send(self, node: Node) -> Bool {
 
 pub fn Matrix.add_port(edit self, port: Port) -> Size {
   claim @has_all_of(old self)
+  claim result == old @ports.size and @ports == old @ports + [port]
 
   @ports.push(port)
   @ports.size - 1

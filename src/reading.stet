@@ -10,9 +10,6 @@ const line_block = 64
 // A word may begin at the very end of a line's block, and is read as a block of its own.
 const line_reach = line_block + names.block_size
 
-// The words of a line, before any comment.
-pub spec fn words_in(line: [u8]) -> List<List<u8>> { line.cut('#').0.word_list() }
-
 // `line_number` ends up at the line that has the mistake, if there's one.
 pub fn Wiring.read_all(edit self, edit line_number: Int, take input: io.Reader) {
   // No statement takes a source away from anyone, whether it's a key, a join or any other.
@@ -81,10 +78,13 @@ simd fn Wiring.read_short_lines(edit self, edit line_number: Int, bytes: [u8]) -
 
 // This and the functions below return none, and change nothing, if the statement has to be left.
 inline fn Wiring.read_short_statement(edit self, edit words: Words) -> ()? {
-  claim @matrix.has_all_of(old @matrix)
+  claim @follows_or_stays(old self, result, (old words).left())
+  claim words.line_size == old words.line_size
 
+  proof keywords_are_spelled()
   keyword = try words.next()
   first = try words.next()
+  prove (old words).left() == [keyword.name(), first.name()] + words.left()
   if keyword == join_word { return @short_join(first, try words.last()) }
   if keyword == key_word { return @short_key(first, try words.last()) }
   if keyword == port_word { return @short_port(first, edit words) }
@@ -96,7 +96,7 @@ inline fn Wiring.read_short_statement(edit self, edit words: Words) -> ()? {
 
 inline fn Wiring.short_join(edit self, member: Short, line_name: Short) -> ()? {
   proved require member.name().size > 0, line_name.name().size > 0
-  claim @matrix.has_all_of(old @matrix)
+  claim @follows_or_stays(old self, result, ["join", member.name(), line_name.name()])
 
   line = try @short_line_named(line_name)
   if @port_names.find_short(member) is some(port) {
@@ -108,14 +108,14 @@ inline fn Wiring.short_join(edit self, member: Short, line_name: Short) -> ()? {
 
 inline fn Wiring.short_listen(edit self, listener: Short, line_name: Short) -> ()? {
   proved require listener.name().size > 0, line_name.name().size > 0
-  claim @matrix.has_all_of(old @matrix)
+  claim @follows_or_stays(old self, result, ["listen", listener.name(), line_name.name()])
 
   @matrix.connect(:bus(try @short_line_named(line_name)), try @short_member_named(listener))
 }
 
 inline fn Wiring.short_key(edit self, talker_name: Short, target: Short) -> ()? {
   proved require talker_name.name().size > 0, target.name().size > 0
-  claim @matrix.has_all_of(old @matrix)
+  claim @follows_or_stays(old self, result, ["key", talker_name.name(), target.name()])
 
   talker = try @port_names.find_short(talker_name)
   if @port_names.find_short(target) is some(port) {
@@ -127,11 +127,22 @@ inline fn Wiring.short_key(edit self, talker_name: Short, target: Short) -> ()? 
 
 inline fn Wiring.short_port(edit self, name: Short, edit switches: Words) -> ()? {
   proved require name.name().size > 0
-  claim @matrix.has_all_of(old @matrix)
+  claim @follows_or_stays(old self, result, ["port", name.name()] + (old switches).left())
+  claim switches.line_size == old switches.line_size
 
+  proof keywords_are_spelled()
   var port = Port {}
+  spec words = ["port", name.name()] + switches.left()
+  spec var at = 2
   while not switches.is_empty() {
+    invariant 2 <= at <= words.size
+      and switches.left() == words[at..]
+      and switches.line_size == old switches.line_size
+    invariant port == declared_port(words[..at]) and are_switches(words[2..at])
+
+    spec at += 1
     switch = try switches.next()
+    prove words[at - 1] == switch.name()
     if switch != listen_only_word and switch != loopback_word { return none }
     port.is_listen_only |= switch == listen_only_word
     port.has_loopback |= switch == loopback_word
@@ -143,7 +154,12 @@ inline fn Wiring.short_port(edit self, name: Short, edit switches: Words) -> ()?
 
 simd fn Wiring.short_bus(edit self, name: Short, bus: Bus) -> ()? {
   proved require name.name().size > 0
-  claim @matrix.has_all_of(old @matrix)
+  proved require @can_add(bus)
+  claim if result is none {
+    identical(self, old self)
+  } else {
+    @has_new_bus(old self, name.name(), bus)
+  }
 
   if @port_names.find_short(name) is not none or not @bus_names.add_short(name) { return none }
   @buses.push(bus)
@@ -153,20 +169,25 @@ simd fn Wiring.short_bus(edit self, name: Short, bus: Bus) -> ()? {
 // A feed with several presenters is left.
 simd fn Wiring.short_feed(edit self, name: Short, take words: Words) -> ()? {
   proved require name.name().size > 0
-  claim @matrix.has_all_of(old @matrix)
+  claim @follows_or_stays(old self, result, ["feed", name.name()] + (old words).left())
 
+  proof keywords_are_spelled()
+  spec said = ["feed", name.name()] + words.left()
   if words.next() != from_word { return none }
   programme = try @short_member_named(try words.next())
   if words.next() != to_word { return none }
   presenter = try @port_names.find_short(try words.last())
+  prove said == ["feed", name.name(), "from", @name_of(programme), "to", @name_of(:port(presenter))]
   try @short_bus(name, :feed(Feed { programme }))
   feed = Node.bus(@matrix.bus_count - 1)
   @matrix.connect(programme, feed)
   @matrix.connect(feed, :port(presenter))
+  proof feed_asks_for(self, said, programme, @matrix.bus_count - 1, [presenter])
 }
 
 inline fn Wiring.short_line_named(self, name: Short) -> Size? {
   proved require name.name().size > 0
+  claim if result is some(index) { @is_named(Part { kind: :line, index }, name.name()) }
 
   bus = try @bus_names.find_short(name)
   if @buses[bus] is :line { bus } else { none }
@@ -174,12 +195,19 @@ inline fn Wiring.short_line_named(self, name: Short) -> Size? {
 
 simd fn Wiring.short_member_named(self, name: Short) -> Node? {
   proved require name.name().size > 0
+  claim if result is some(node) {
+    @matrix.has(node)
+      and @name_of(node) == name.name()
+      and not (node is :bus(bus) and @buses[bus] is :feed(_))
+  }
 
   if @port_names.find_short(name) is some(port) { return :port(port) }
   :bus(try @short_line_named(name))
 }
 
 fn short(word: Str) -> Short {
+  claim result.name() == word
+
   Short.of(word) else panic("the format's own words are short")
 }
 

@@ -1,5 +1,5 @@
 // Reads a wiring description, a line at a time, into a matrix and the names of its parts.
-part reading, proofs/words
+part meaning, reading, proofs/wiring, proofs/words
 
 import io
 import masks
@@ -21,6 +21,31 @@ pub type Wiring {
   pub readonly port_names: Names = Names.new(),
   pub readonly bus_names: Names = Names.new(),
   buses: List<Bus> = [],
+}
+  // Each port and bus has a name of its own.
+  claim @port_names.count() == @matrix.ports.size
+  claim @bus_names.count() == @matrix.bus_count and @buses.size == @matrix.bus_count
+  claim are_distinct(@port_names.list(), @bus_names.list())
+
+  // The only bus that's wired into a feed is its programme.
+  claim every bus in @buses {
+    if bus is :feed(feed) {
+      @matrix.has(feed.programme) and (feed.programme is :port(_) or not feed.is_keyed_by_programme)
+    }
+  }
+
+  claim every link in @matrix.links {
+    if @buses[link.to] is :feed(feed) { feed.programme == :bus(link.from) }
+  }
+
+spec fn are_distinct(ports: [List<u8>], buses: [List<u8>]) -> Bool {
+  (every j in 0..ports.size {
+    every i in 0..j { ports[i] != ports[j] }
+  })
+    and (every j in 0..buses.size {
+      every i in 0..j { buses[i] != buses[j] }
+    })
+    and every port in ports { not buses.has(port) }
 }
 
 pub table Statement | form: Str {
@@ -58,6 +83,10 @@ pub fn Mistake.message(self) -> Text {
 pub fn Wiring.new() -> Wiring { Wiring {} }
 
 pub fn Wiring.read_line(edit self, line: [u8]) {
+  claim if succeeds { @follows(old self, words_in(line)) } else { identical(self, old self) }
+
+  // A line of printable text is refused only if its statement isn't allowed.
+  claim if (old self).allows(words_in(line)) { succeeds or fails :not_utf8 or fails :unprintable }
   claim @matrix.has_all_of(old @matrix)
 
   // No statement takes a source away from anyone, whether it's a key, a join or any other.
@@ -68,6 +97,8 @@ pub fn Wiring.read_line(edit self, line: [u8]) {
   (code, _) = line.cut('#')
   text = code.utf8() else fail Mistake.not_utf8
   words = text.words().list()
+  spec said = words_in(line)
+  prove words == said
   if words.any(word => word.chars.any(char => char.is_unsafe_to_print())) {
     fail Mistake.unprintable
   }
@@ -75,9 +106,10 @@ pub fn Wiring.read_line(edit self, line: [u8]) {
   keyword = words.first() else return
   statement = Statement.from_name(keyword) else fail Mistake.unknown_statement(keyword)
   match (statement, words[1..]) {
-    (:port, [name, ..]) => @add_port(name, words[2..])
+    (:port, [name, ..]) => @add_port(name, words[2..], proof_only(said))
     (:line, [name]) => _ = @add_bus(name, :line)
-    (:feed, [name, "from", programme, "to", _, ..]) => @add_feed(name, programme, words[5..])
+    (:feed, [name, "from", programme, "to", _, ..]) =>
+      @add_feed(name, programme, words[5..], proof_only(said))
     (:join, [member, party_line]) =>
       @matrix.join(@find(member, [:port, :line]).node(), @find(party_line, [:line]).index)
     (:listen, [listener, party_line]) => {
@@ -89,7 +121,14 @@ pub fn Wiring.read_line(edit self, line: [u8]) {
   }
 }
 
-pub fn Wiring.port_named(self, name: Str) -> Size { @find(name, [:port]).index }
+pub fn Wiring.port_named(self, name: Str) -> Size {
+  claim succeeds == @is_port(name)
+  claim if succeeds {
+    result < @matrix.ports.size and @name_of(:port(result)) == name
+  }
+
+  @find(name, [:port]).index
+}
 
 pub inline fn Wiring.is_interrupted(self, bus: Size) -> Bool {
   @buses[bus] is :feed(feed) and feed.is_interrupted
@@ -101,11 +140,15 @@ pub inline fn Wiring.is_dimmed(self, from: Node, bus: Size) -> Bool {
   feed.is_interrupted and from == feed.programme and not feed.is_keyed_by_programme
 }
 
-fn Wiring.add_port(edit self, name: Str, switches: [Str]) {
-  claim @matrix.has_all_of(old @matrix)
+fn Wiring.add_port(edit self, name: Str, switches: [Str], words: ProofOnly<List<List<u8>>>) {
+  proved require declares_port(words), words[1] == name, words[2..] == switches
+  claim succeeds == (old self).allows(words)
+  claim if succeeds { @follows(old self, words) } else { identical(self, old self) }
 
   var port = Port {}
-  for switch in switches {
+  for at, switch in switches {
+    invariant port == declared_port(words[..at + 2]) and are_switches(words[2..at + 2])
+
     match switch {
       "listen-only" => port.is_listen_only = true
       "loopback" => port.has_loopback = true
@@ -121,7 +164,13 @@ fn Wiring.add_port(edit self, name: Str, switches: [Str]) {
 }
 
 fn Wiring.add_bus(edit self, name: Str, bus: Bus) -> Size {
-  claim @matrix.has_all_of(old @matrix)
+  proved require @can_add(bus)
+  claim succeeds == not (old self).is_declared(name)
+  claim if succeeds {
+    @has_new_bus(old self, name, bus) and result == old @buses.size
+  } else {
+    identical(self, old self)
+  }
 
   if @port_names.find(name) is not none or not @bus_names.add(name) {
     fail Mistake.declared_twice(name)
@@ -131,18 +180,44 @@ fn Wiring.add_bus(edit self, name: Str, bus: Bus) -> Size {
   @matrix.add_bus()
 }
 
-fn Wiring.add_feed(edit self, name: Str, programme_name: Str, presenter_names: [Str]) {
-  claim @matrix.has_all_of(old @matrix)
+fn Wiring.add_feed(
+  edit self,
+  name: Str,
+  programme_name: Str,
+  presenter_names: [Str],
+  words: ProofOnly<List<List<u8>>>,
+) {
+  proved require declares_feed(words), words[1] == name, words[2] == "from"
+  proved require words[3] == programme_name, words[4] == "to", words[5..] == presenter_names
+  claim succeeds == (old self).allows(words)
+  claim if succeeds { @follows(old self, words) } else { identical(self, old self) }
 
   programme = @find(programme_name, [:port, :line]).node()
   presenters = presenter_names.map(presenter => @port_named(presenter))
   feed = @add_bus(name, :feed(Feed { programme }))
   @matrix.connect(programme, :bus(feed))
-  for presenter in presenters { @matrix.connect(:bus(feed), :port(presenter)) }
+  spec fed = @matrix
+  for at, presenter in presenters {
+    invariant @matrix.has_all_of(fed)
+      and @matrix.links == fed.links
+      and @matrix.ports == fed.ports
+      and @matrix.bus_count == fed.bus_count
+    invariant every from: Node {
+      every to: Node {
+        @matrix.has_wire(from, to)
+          == (fed.has_wire(from, to)
+            or (from == :bus(feed) and any i in 0..at { to == :port(presenters[i]) }))
+      }
+    }
+
+    @matrix.connect(:bus(feed), :port(presenter))
+  }
+
+  proof feed_asks_for(self, words, programme, feed, presenters)
 }
 
 fn Wiring.press(edit self, talker: Size, target: Node) {
-  claim @matrix.has_all_of(old @matrix)
+  claim @follows(old self, ["key", @name_of(:port(talker)), @name_of(target)])
 
   @matrix.connect(:port(talker), target)
   if target is :bus(bus) and @matrix.can_send(:port(talker)) {
@@ -154,12 +229,17 @@ fn Wiring.press(edit self, talker: Size, target: Node) {
 }
 
 fn Wiring.find(self, name: Str, allowed: [Kind]) -> Part {
+  claim succeeds == any kind in allowed { @is_kind(name, kind) }
+  claim if succeeds { allowed.has(result.kind) and @is_named(result, name) }
+
   part = @part_named(name) else fail Mistake.undeclared(name)
   if not allowed.has(part.kind) { fail Mistake.wrong_kind(name, part.kind, allowed) }
   part
 }
 
 fn Wiring.part_named(self, name: [u8]) -> Part? {
+  claim if result is some(part) { @is_named(part, name) } else { not @is_declared(name) }
+
   if @port_names.find(name) is some(index) { return Part { kind: :port, index } }
 
   index = try @bus_names.find(name)

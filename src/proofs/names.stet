@@ -207,9 +207,3 @@ proof fn untagged_slot_is_a_number(buckets: Size, name: Short, slot: u32) {
   spec number = (slot ^ tag_of(buckets, name)) -% 1
   claim if number < number_bits(buckets) { slot != 0 and number == number_in(buckets, slot) }
 }
-
-pub proof fn short_names_are_spelled_once(a: Short, b: Short) {
-  claim (a.name() == b.name()) == (a == b)
-
-  a_name_has_one_block(a, b)
-}

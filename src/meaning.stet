@@ -1,0 +1,143 @@
+// What each statement means, as README.md's table has it. None of this runs: both readers are
+// proved against it. A statement is a list of words, and a blank line's has none.
+part of wiring
+
+// The words of a line, before any comment.
+pub spec fn words_in(line: [u8]) -> List<List<u8>> { line.cut('#').0.word_list() }
+
+spec fn declares_port(words: [List<u8>]) -> Bool { words.size >= 2 and words[0] == "port" }
+
+spec fn declares_feed(words: [List<u8>]) -> Bool { words.size >= 6 and words[0] == "feed" }
+
+spec fn declares_bus(words: [List<u8>]) -> Bool {
+  (words.size == 2 and words[0] == "line") or declares_feed(words)
+}
+
+spec fn declared_name(words: [List<u8>]) -> List<u8> { words.get(1) else [] }
+
+spec fn declared_port(words: [List<u8>]) -> Port {
+  Port {
+    is_listen_only: any at in 2..words.size { words[at] == "listen-only" },
+    has_loopback: any at in 2..words.size { words[at] == "loopback" },
+  }
+}
+
+spec fn are_switches(words: [List<u8>]) -> Bool {
+  every word in words { word == "listen-only" or word == "loopback" }
+}
+
+spec fn says(words: [List<u8>], keyword: [u8], first: [u8], second: [u8]) -> Bool {
+  words.size == 3 and words[0] == keyword and words[1] == first and words[2] == second
+}
+
+// Whether a statement asks for a wire from one name to another.
+spec fn asks_for_wire(words: [List<u8>], from: [u8], to: [u8]) -> Bool {
+  if declares_feed(words) {
+    (from == words[3] and to == words[1]) or (from == words[1] and words[5..].has(to))
+  } else {
+    says(words, "key", from, to)
+      or says(words, "listen", to, from)
+      or says(words, "join", from, to)
+      or says(words, "join", to, from)
+  }
+}
+
+pub spec fn Wiring.name_of(self, node: Node) -> List<u8> {
+  match node {
+    :port(port) => @port_names.list().get(port) else []
+    :bus(bus) => @bus_names.list().get(bus) else []
+  }
+}
+
+spec fn Wiring.is_port(self, name: [u8]) -> Bool { @port_names.list().has(name) }
+
+spec fn Wiring.is_line(self, name: [u8]) -> Bool {
+  any bus, listed in @bus_names.list() { listed == name and @buses[bus] is :line }
+}
+
+spec fn Wiring.is_declared(self, name: [u8]) -> Bool {
+  @is_port(name) or @bus_names.list().has(name)
+}
+
+// Whether a statement may come next.
+pub spec fn Wiring.allows(self, words: [List<u8>]) -> Bool {
+  if words.size < 2 { return words.size == 0 }
+
+  (keyword, name) = (words[0], words[1])
+  if keyword == "port" {
+    not @is_declared(name) and are_switches(words[2..])
+  } else if keyword == "line" {
+    words.size == 2 and not @is_declared(name)
+  } else if keyword == "feed" {
+    words.size >= 6
+      and words[2] == "from"
+      and words[4] == "to"
+      and not @is_declared(name)
+      and (@is_port(words[3]) or @is_line(words[3]))
+      and every presenter in words[5..] { @is_port(presenter) }
+  } else if keyword == "join" or keyword == "listen" {
+    words.size == 3 and (@is_port(name) or @is_line(name)) and @is_line(words[2])
+  } else {
+    keyword == "key" and words.size == 3 and @is_port(name) and @is_declared(words[2])
+  }
+}
+
+// Whether a statement is a key that cuts into a bus from this port.
+spec fn Wiring.cuts_in(self, words: [List<u8>], port: Node, bus: Size) -> Bool {
+  port is :port(_)
+    and @matrix.has(port)
+    and @matrix.can_send(port)
+    and says(words, "key", @name_of(port), @name_of(:bus(bus)))
+}
+
+// Whether this is an earlier wiring, with just what one more statement declares, wires and dims.
+pub spec fn Wiring.follows(self, before: Wiring, words: [List<u8>]) -> Bool {
+  before.allows(words)
+    and @matrix.has_all_of(before.matrix)
+    and @adds_declaration(before, words)
+    and @adds_wires(before, words)
+    and @adds_interrupt(before, words)
+}
+
+spec fn Wiring.adds_declaration(self, before: Wiring, words: [List<u8>]) -> Bool {
+  name = declared_name(words)
+  @port_names.list() == before.port_names.list() + (if declares_port(words) { [name] } else { [] })
+    and @matrix.ports
+      == before.matrix.ports + (if declares_port(words) { [declared_port(words)] } else { [] })
+    and @bus_names.list()
+      == before.bus_names.list() + (if declares_bus(words) { [name] } else { [] })
+    and if declares_bus(words) {
+      match @buses[before.buses.size] {
+        :line => not declares_feed(words)
+        :feed(feed) => declares_feed(words)
+          and @name_of(feed.programme) == words[3]
+          and feed == Feed { programme: feed.programme }
+      }
+    }
+}
+
+spec fn Wiring.adds_wires(self, before: Wiring, words: [List<u8>]) -> Bool {
+  every from: Node {
+    every to: Node {
+      if @matrix.has(from) and @matrix.has(to) {
+        @matrix.has_wire(from, to)
+          == (before.matrix.has_wire(from, to)
+            or (@matrix.can_send(from) and asks_for_wire(words, @name_of(from), @name_of(to))))
+      }
+    }
+  }
+}
+
+spec fn Wiring.adds_interrupt(self, before: Wiring, words: [List<u8>]) -> Bool {
+  before.buses.size <= @buses.size and every bus in 0..before.buses.size {
+    @buses[bus] == match before.buses[bus] {
+      :line => Bus.line
+      :feed(feed) => :feed(Feed {
+        programme: feed.programme,
+        is_interrupted: feed.is_interrupted
+          or any port in 0..@matrix.ports.size { @cuts_in(words, :port(port), bus) },
+        is_keyed_by_programme: feed.is_keyed_by_programme or @cuts_in(words, feed.programme, bus),
+      })
+    }
+  }
+}
