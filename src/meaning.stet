@@ -92,6 +92,7 @@ spec fn Wiring.cuts_in(self, words: [List<u8>], port: Node, bus: Size) -> Bool {
 
 // Whether this is an earlier wiring, with just what one more statement declares, wires and dims.
 pub spec fn Wiring.follows(self, before: Wiring, words: [List<u8>]) -> Bool {
+  opaque
   before.allows(words)
     and @matrix.has_all_of(before.matrix)
     and @adds_declaration(before, words)
@@ -138,6 +139,89 @@ spec fn Wiring.adds_interrupt(self, before: Wiring, words: [List<u8>]) -> Bool {
           or any port in 0..@matrix.ports.size { @cuts_in(words, :port(port), bus) },
         is_keyed_by_programme: feed.is_keyed_by_programme or @cuts_in(words, feed.programme, bus),
       })
+    }
+  }
+}
+
+pub spec data Description { statements: List<List<List<u8>>> }
+
+// A statement for each line. The last line needn't have an end.
+pub spec fn statements_in(bytes: [u8]) -> List<List<List<u8>>> {
+  decreases bytes.size
+
+  if bytes.size == 0 { return [] }
+  end = bytes.find_or_end('\n')
+  [words_in(bytes[..end])] + statements_in(bytes[min(end + 1, bytes.size)..])
+}
+
+pub spec fn without_mark(bytes: [u8]) -> [u8] {
+  if bytes.starts_with(byte_order_mark) { bytes[byte_order_mark.size..] } else { bytes }
+}
+
+// Whether this has just the ports, buses, wires and interrupts that some statements ask for.
+pub spec fn Wiring.is_described_by(self, statements: [List<List<u8>>]) -> Bool {
+  opaque
+  @has_parts_of(statements) and @has_wires_of(statements) and @has_feeds_of(statements)
+}
+
+// Ports and buses are numbered in the order that they're declared.
+spec fn Wiring.has_parts_of(self, statements: [List<List<u8>>]) -> Bool {
+  opaque
+  ports = statements.filter(words => declares_port(words))
+  buses = statements.filter(words => declares_bus(words))
+  @port_names.list() == ports.map(words => declared_name(words))
+    and @matrix.ports == ports.map(words => declared_port(words))
+    and @bus_names.list() == buses.map(words => declared_name(words))
+    and every bus, words in buses {
+      match @buses[bus] {
+        :line => not declares_feed(words)
+        :feed(feed) => declares_feed(words) and @name_of(feed.programme) == words[3]
+      }
+    }
+}
+
+spec fn Wiring.has_wires_of(self, statements: [List<List<u8>>]) -> Bool {
+  opaque
+  (every words in statements { @knows_the_names_in(words) }) and every from: Node {
+    every to: Node {
+      if @matrix.has(from) and @matrix.has(to) {
+        @matrix.has_wire(from, to)
+          == (@matrix.can_send(from)
+            and any words in statements { asks_for_wire(words, @name_of(from), @name_of(to)) })
+      }
+    }
+  }
+}
+
+spec fn Wiring.knows_the_names_in(self, words: [List<u8>]) -> Bool {
+  every from: List<u8> {
+    every to: List<u8> {
+      if asks_for_wire(words, from, to) { @is_declared(from) and @is_declared(to) }
+    }
+  }
+}
+
+spec fn Wiring.has_feeds_of(self, statements: [List<List<u8>>]) -> Bool {
+  opaque
+  every at, bus in @buses {
+    if bus is :feed(feed) {
+      feed.is_interrupted
+          == (any port in 0..@matrix.ports.size { @is_cut_by(statements, :port(port), at) })
+        and feed.is_keyed_by_programme == @is_cut_by(statements, feed.programme, at)
+    }
+  }
+}
+
+spec fn Wiring.is_cut_by(self, statements: [List<List<u8>>], port: Node, bus: Size) -> Bool {
+  any words in statements { @cuts_in(words, port, bus) }
+}
+
+// Whether this is an earlier wiring, with more statements after those that described it.
+pub spec fn Wiring.continues(self, before: Wiring, statements: [List<List<u8>>]) -> Bool {
+  opaque
+  every earlier: Description {
+    if before.is_described_by(earlier.statements) {
+      @is_described_by(earlier.statements + statements)
     }
   }
 }

@@ -12,6 +12,17 @@ const line_reach = line_block + names.block_size
 
 // `line_number` ends up at the line that has the mistake, if there's one.
 pub fn Wiring.read_all(edit self, edit line_number: Int, take input: io.Reader) {
+  proved require line_number == 0,
+    input.position() == 0,
+    input.buffered().is_empty(),
+    input.end == system.no_limit
+  claim never uses files except [files.read]
+  claim every contents: List<u8> {
+    if succeeds and io.holds((old input).name, contents) {
+      @continues(old self, statements_in(without_mark(contents)))
+    }
+  }
+
   // No statement takes a source away from anyone, whether it's a key, a join or any other.
   claim hearing.loses_no_source(old @matrix, @matrix) by {
     hearing.growing_loses_no_source(old @matrix, @matrix)
@@ -20,42 +31,101 @@ pub fn Wiring.read_all(edit self, edit line_number: Int, take input: io.Reader) 
   @make_room(input.size() else 0)
 
   var searched: Size = 0
+  spec var text = List<u8>()
   while input.fill(searched + 1) > searched {
+    invariant input.name == (old input).name
+      and input.end == system.no_limit
+      and searched == input.buffered().size
+    invariant @matrix.has_all_of(old @matrix)
+      and @continues(old self, statements_in(without_mark(text)))
+    invariant line_number >= 0
+      and (line_number == 0) == text.is_empty()
+      and is_line_start(text, text.size)
+      and text.size == input.position()
+    invariant every contents: List<u8> {
+      if io.holds(input.name, contents) { text.is_prefix_of(contents) }
+    }
+
     if input.buffered()[searched..].find_last('\n') is some(at) {
+      spec before = self
+      spec lines = input.buffered()[..=searched + at]
       @read_lines(edit line_number, input.buffered()[..=searched + at])
+      proof text_adds_up(self, before, old self, text, lines)
+      spec text = text + lines
       input.skip(searched + at + 1)
     }
 
     searched = input.buffered().size
   }
 
+  spec before = self
   @read_lines(edit line_number, input.buffered())
+  proof text_adds_up(self, before, old self, text, input.buffered())
+  prove every contents: List<u8> {
+    if io.holds(input.name, contents) { text + input.buffered() == contents }
+  }
 }
 
 // Growing a list copies it, and touches pages that are then wasted, so guess its size from the
 // file's. Room that's never used costs nothing.
 fn Wiring.make_room(edit self, file_size: Size) {
-  claim @matrix.has_all_of(old @matrix)
+  claim @matrix.has_all_of(old @matrix) and @continues(old self, [])
 
   statements = min(file_size / 24, 16_000)
   @port_names.reserve(statements / 3)
   @bus_names.reserve(statements / 16)
   @buses.reserve(statements / 16)
   @matrix.reserve(statements / 2)
+  proof continues_by_none(self, old self)
 }
 
 fn Wiring.read_lines(edit self, edit line_number: Int, bytes: [u8]) {
   claim @matrix.has_all_of(old @matrix)
+  claim if succeeds {
+    @continues(
+      old self,
+      statements_in(if old line_number == 0 { without_mark(bytes) } else { bytes }),
+    )
+      and (line_number > old line_number
+        or (line_number == old line_number and not bytes.has('\n')))
+  }
 
   var at: Size = 0
   if line_number == 0 and bytes.starts_with(byte_order_mark) { at = byte_order_mark.size }
+  spec first = at
+  spec text = bytes[at..]
   while at < bytes.size {
+    invariant first <= at
+      and @matrix.has_all_of(old @matrix)
+      and (at >= bytes.size or is_line_start(text, at - first))
+    invariant @continues(old self, statements_in(text[..min(at, bytes.size) - first]))
+    invariant line_number > old line_number or (line_number == old line_number and at == first)
+
+    spec before = self
+    spec start = at - first
     at += @read_short_lines(edit line_number, bytes[at..])
+    proof lines_add_up(text, start, at - first)
+    proof continues_by_many(
+      self,
+      before,
+      old self,
+      statements_in(text[..start]),
+      statements_in(text[start..at - first]),
+    )
     if at == bytes.size { break }
 
     size = bytes[at..].find_or_end('\n')
     line_number += 1
+    spec before_line = self
     @read_line(bytes[at..][..size])
+    proof one_more_line(text, at - first)
+    proof continues_by_one(
+      self,
+      before_line,
+      old self,
+      statements_in(text[..at - first]),
+      words_in(bytes[at..][..size]),
+    )
     at += size + 1
   }
 }
@@ -63,11 +133,21 @@ fn Wiring.read_lines(edit self, edit line_number: Int, bytes: [u8]) {
 // Returns how many bytes it read, before it came to a line that it has to leave.
 simd fn Wiring.read_short_lines(edit self, edit line_number: Int, bytes: [u8]) -> Size {
   claim @matrix.has_all_of(old @matrix)
+  claim is_line_start(bytes, result) and @continues(old self, statements_in(bytes[..result]))
+  claim line_number > old line_number or (line_number == old line_number and result == 0)
 
   var at: Size = 0, count = 0
   while at <= bytes.size - line_reach {
+    invariant @matrix.has_all_of(old @matrix) and (count > 0 or (count == 0 and at == 0))
+    invariant is_line_start(bytes, at) and @continues(old self, statements_in(bytes[..at]))
+
     var words = Words.of(bytes[at..][..line_reach]) else break
+    spec before = self
+    spec said = words.left()
+    prove words.line_size == bytes[at..].find_or_end('\n') + 1
     if not words.is_empty() and @read_short_statement(edit words) is none { break }
+    proof one_more_line(bytes, at)
+    proof continues_by_one(self, before, old self, statements_in(bytes[..at]), said)
     at += words.line_size
     count += 1
   }

@@ -1,8 +1,9 @@
 // Reads a wiring description, a line at a time, into a matrix and the names of its parts.
-part meaning, reading, proofs/wiring, proofs/words
+part meaning, reading, proofs/descriptions, proofs/wiring, proofs/words
 
 import io
 import masks
+import system
 import ./hearing
 import ./matrix { Matrix, Node, Port }
 import ./names { Names, Short }
@@ -80,7 +81,11 @@ pub fn Mistake.message(self) -> Text {
   }
 }
 
-pub fn Wiring.new() -> Wiring { Wiring {} }
+pub fn Wiring.new() -> Wiring {
+  claim result.is_described_by([])
+
+  Wiring {}
+}
 
 pub fn Wiring.read_line(edit self, line: [u8]) {
   claim if succeeds { @follows(old self, words_in(line)) } else { identical(self, old self) }

@@ -1,0 +1,192 @@
+// How statements add up to a description, and lines to its text.
+part of wiring
+
+// A later wiring still has the earlier one's ports and buses, and has given new ones new names.
+proof fn names_are_kept(after: Wiring, before: Wiring, words: [List<u8>]) {
+  require after.follows(before, words)
+  claim every node: Node {
+    if before.matrix.has(node) {
+      after.matrix.has(node)
+        and after.name_of(node) == before.name_of(node)
+        and after.matrix.can_send(node) == before.matrix.can_send(node)
+        and before.is_declared(before.name_of(node))
+    } else {
+      not after.matrix.has(node) or not before.is_declared(after.name_of(node))
+    }
+  }
+
+  claim before.port_names.list().is_prefix_of(after.port_names.list())
+  claim before.bus_names.list().is_prefix_of(after.bus_names.list())
+}
+
+proof fn parts_add_up(
+  after: Wiring,
+  before: Wiring,
+  statements: [List<List<u8>>],
+  words: [List<u8>],
+) {
+  require before.has_parts_of(statements), after.follows(before, words)
+  claim after.has_parts_of(statements + [words])
+
+  names_are_kept(after, before, words)
+}
+
+proof fn wires_add_up(
+  after: Wiring,
+  before: Wiring,
+  statements: [List<List<u8>>],
+  words: [List<u8>],
+) {
+  require before.has_wires_of(statements), after.follows(before, words)
+  claim after.has_wires_of(statements + [words])
+
+  names_are_kept(after, before, words)
+  prove after.knows_the_names_in(words)
+  prove every earlier in statements { after.knows_the_names_in(earlier) }
+}
+
+proof fn feeds_add_up(
+  after: Wiring,
+  before: Wiring,
+  statements: [List<List<u8>>],
+  words: [List<u8>],
+) {
+  require before.has_wires_of(statements),
+    before.has_feeds_of(statements),
+    after.follows(before, words)
+  claim after.has_feeds_of(statements + [words])
+
+  names_are_kept(after, before, words)
+  prove every port: Node {
+    every bus in 0..after.buses.size {
+      after.is_cut_by(statements + [words], port, bus)
+        == (after.cuts_in(words, port, bus)
+          or (bus < before.buses.size and before.is_cut_by(statements, port, bus)))
+    }
+  }
+}
+
+proof fn continues_by_none(after: Wiring, before: Wiring) {
+  require identical(after.matrix, before.matrix), after.buses == before.buses
+  require after.port_names.list() == before.port_names.list(),
+    after.bus_names.list() == before.bus_names.list()
+  claim after.continues(before, [])
+
+  prove every node: Node { after.name_of(node) == before.name_of(node) }
+  prove every earlier: Description {
+    if before.is_described_by(earlier.statements) { after.is_described_by(earlier.statements) }
+  } by {
+    prove after.has_parts_of(earlier.statements)
+    prove after.has_wires_of(earlier.statements)
+    prove after.has_feeds_of(earlier.statements)
+  }
+}
+
+proof fn described_by_one_more(
+  after: Wiring,
+  before: Wiring,
+  statements: [List<List<u8>>],
+  words: [List<u8>],
+) {
+  require before.is_described_by(statements), after.follows(before, words)
+  claim after.is_described_by(statements + [words])
+
+  parts_add_up(after, before, statements, words)
+  wires_add_up(after, before, statements, words)
+  feeds_add_up(after, before, statements, words)
+}
+
+proof fn continues_by_one(
+  after: Wiring,
+  before: Wiring,
+  start: Wiring,
+  statements: [List<List<u8>>],
+  words: [List<u8>],
+) {
+  require before.continues(start, statements), after.follows(before, words)
+  claim after.continues(start, statements + [words])
+
+  prove every earlier: Description {
+    if start.is_described_by(earlier.statements) {
+      after.is_described_by(earlier.statements + (statements + [words]))
+    }
+  } by {
+    so_far = earlier.statements + statements
+    prove before.is_described_by(so_far)
+    described_by_one_more(after, before, so_far, words)
+    prove so_far + [words] == earlier.statements + (statements + [words])
+  }
+}
+
+proof fn continues_by_many(
+  after: Wiring,
+  before: Wiring,
+  start: Wiring,
+  statements: [List<List<u8>>],
+  more: [List<List<u8>>],
+) {
+  require before.continues(start, statements), after.continues(before, more)
+  claim after.continues(start, statements + more)
+
+  prove every earlier: Description {
+    if start.is_described_by(earlier.statements) {
+      after.is_described_by(earlier.statements + (statements + more))
+    }
+  } by {
+    prove before.is_described_by(
+      Description { statements: earlier.statements + statements }.statements
+    )
+  }
+}
+
+spec fn is_line_start(bytes: [u8], at: Int) -> Bool {
+  at == 0 or (0 < at <= bytes.size and bytes[at - 1] == '\n')
+}
+
+proof fn lines_add_up(bytes: [u8], at: Int, end: Int) {
+  require is_line_start(bytes, at), at <= end <= bytes.size
+  decreases at
+  claim statements_in(bytes[..end]) == statements_in(bytes[..at]) + statements_in(bytes[at..end])
+
+  if at > 0 {
+    next = bytes.find_or_end('\n') + 1
+    prove next <= at
+      and bytes[..end].find_or_end('\n') == next - 1
+      and bytes[..at].find_or_end('\n') == next - 1
+    lines_add_up(bytes[next..], at - next, end - next)
+    prove bytes[..end][next..] == bytes[next..][..end - next]
+      and bytes[..at][next..] == bytes[next..][..at - next]
+    prove bytes[next..][at - next..end - next] == bytes[at..end]
+  }
+}
+
+proof fn one_more_line(bytes: [u8], at: Int) {
+  require is_line_start(bytes, at), at < bytes.size
+
+  spec end = at + bytes[at..].find_or_end('\n')
+  claim statements_in(bytes[..min(end + 1, bytes.size)])
+    == statements_in(bytes[..at]) + [words_in(bytes[at..end])]
+
+  next = min(end + 1, bytes.size)
+  lines_add_up(bytes, at, next)
+  prove bytes[at..next].find_or_end('\n') == end - at
+}
+
+// Only the text's first lines can have a byte-order mark.
+proof fn text_adds_up(after: Wiring, before: Wiring, start: Wiring, text: [u8], more: [u8]) {
+  require is_line_start(text, text.size), before.continues(start, statements_in(without_mark(text)))
+  require after.continues(
+    before,
+    statements_in(if text.is_empty() { without_mark(more) } else { more }),
+  )
+  claim after.continues(start, statements_in(without_mark(text + more)))
+
+  if text.is_empty() {
+    continues_by_many(after, before, start, [], statements_in(without_mark(more)))
+  } else {
+    rest = without_mark(text)
+    prove without_mark(text + more) == rest + more
+    lines_add_up(rest + more, rest.size, rest.size + more.size)
+    continues_by_many(after, before, start, statements_in(rest), statements_in(more))
+  }
+}
