@@ -4,7 +4,7 @@ fn expect_plain_report(description: Str) {
   var wiring = Wiring.new(), report = List<u8>()
   for line in description.lines() { wiring.read_line(line) }
   listeners = List.filled_by(wiring.port_names.count(), port => u32(port))
-  describe(wiring, listeners, bytes => report.extend(bytes))
+  _ = describe(wiring, listeners, bytes => report.extend(bytes))
   expect report.utf8() == plain.show(description)
 }
 

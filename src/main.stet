@@ -55,7 +55,9 @@ fn show(file: cli.FileOrDash, options: Show) {
     }
   }
 
-  io.with_stdout(add => listing.describe(wiring, listeners, add)) catch e { fail lost_output(e) }
+  io.with_stdout(add => _ = listing.describe(wiring, listeners, add)) catch e {
+    fail lost_output(e)
+  }
 }
 
 fn run_bench(options: Bench) {

@@ -35,8 +35,17 @@ pub type Paths {
 }
 
 // Whether each hop leads to an earlier one, so that every path ends.
-pub spec fn is_tree(hops: [Hop]) -> Bool {
+spec fn is_tree(hops: [Hop]) -> Bool {
   hops.size > 0 and every at in 1..hops.size { hops[at].next < at }
+}
+
+// Whether each hop is a bus that's wired into the next one's.
+pub spec fn are_linked(hops: [Hop], matrix: Matrix) -> Bool {
+  is_tree(hops) and every at in 1..hops.size {
+    hops[at].bus < matrix.bus_count
+      and (hops[at].next == last_hop
+        or is_wired(matrix.links, hops[at].bus, hops[hops[at].next].bus))
+  }
 }
 
 // The buses that sound crosses from a hop on.
@@ -85,7 +94,7 @@ pub fn Paths.new(matrix: Matrix, first: Size, end: Size) -> Paths {
 
 pub simd fn Paths.trace(edit self, matrix: Matrix, listener: Size) {
   proved require @can_trace(matrix, listener)
-  claim @entry(listener).is_right(matrix) and is_tree(@hops)
+  claim @entry(listener).is_right(matrix) and are_linked(@hops, matrix)
   claim every next: Size {
     if (old self).can_trace(matrix, next) { @can_trace(matrix, next) }
   }

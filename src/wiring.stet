@@ -136,11 +136,16 @@ pub fn Wiring.port_named(self, name: Str) -> Size {
 }
 
 pub inline fn Wiring.is_interrupted(self, bus: Size) -> Bool {
+  require bus < @matrix.bus_count
+
   @buses[bus] is :feed(feed) and feed.is_interrupted
 }
 
 // Whether sound that goes from this node into this bus is a programme under an interrupt.
 pub inline fn Wiring.is_dimmed(self, from: Node, bus: Size) -> Bool {
+  require bus < @matrix.bus_count
+  claim if result { @is_interrupted(bus) }
+
   :feed(feed) = @buses[bus] else return false
   feed.is_interrupted and from == feed.programme and not feed.is_keyed_by_programme
 }

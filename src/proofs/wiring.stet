@@ -82,3 +82,8 @@ proof fn names_tell_nodes_apart(wiring: Wiring) {
     }
   }
 }
+
+pub proof fn Wiring.links_bring_the_programme(self, from: Size, bus: Size) {
+  require @matrix.has_wire(:bus(from), :bus(bus))
+  claim @is_dimmed(:bus(from), bus) == @is_interrupted(bus)
+}
