@@ -3,7 +3,7 @@ import io
 import system
 import ./bench
 import ./listing
-import ./wiring { Mistake, Wiring }
+import ./wiring { Mistake, Wiring, statements_in, without_mark }
 
 // Works out which sources each port of an intercom matrix hears.
 data Options { command: Command }
@@ -31,6 +31,18 @@ Bench is cli.Cli { sizes as "-n --ports N" }
 data Failure { exit_code: u8, message: Text }
 
 fn read_wiring(file: cli.FileOrDash) -> Wiring {
+  // The wiring is the one that the file describes, if nothing changes that while it's being read.
+  claim never uses files except [files.read]
+  claim if succeeds {
+    any io.reader_or_stdin(path) returned input {
+      path == file.path() and every contents: List<u8> {
+        if io.holds(input.name, contents) {
+          result.is_described_by(statements_in(without_mark(contents)))
+        }
+      }
+    }
+  }
+
   var wiring = Wiring.new(), line_number = 0
   wiring.read_all(edit line_number, io.reader_or_stdin(file.path())) catch e {
     fail match e {
@@ -45,7 +57,25 @@ fn read_wiring(file: cli.FileOrDash) -> Wiring {
   wiring
 }
 
+// Whether these are the ports that are named, in that order, or every port if none is.
+spec fn are_asked_for(listeners: [u32], wiring: Wiring, names: [Text]) -> Bool {
+  if names.is_empty() { return listeners == range_list(0, wiring.matrix.ports.size) }
+
+  listeners.size == names.size and every at, port in listeners {
+    port < wiring.matrix.ports.size and wiring.name_of(:port(port)) == names[at]
+  }
+}
+
 fn show(file: cli.FileOrDash, options: Show) {
+  // It writes one report, of the wiring that it read and the ports that were asked for.
+  claim listing.describe.calls.size <= 1
+  claim if succeeds { listing.describe returned _ }
+  claim before listing.describe(wiring, listeners, _) {
+    last read_wiring(file) returned read_in
+      and identical(read_in, wiring)
+      and are_asked_for(listeners, wiring, options.ports)
+  }
+
   wiring = read_wiring(file)
   listeners = if options.ports.is_empty() {
     List.filled_by(wiring.port_names.count(), port => u32(port))

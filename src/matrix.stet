@@ -54,6 +54,15 @@ pub spec fn Matrix.has_all_of(self, earlier: Matrix) -> Bool {
     and earlier.listens.is_prefix_of(@listens)
 }
 
+// The same, in whatever order the wires were made.
+pub spec fn Matrix.keeps(self, earlier: Matrix) -> Bool {
+  earlier.ports.is_prefix_of(@ports) and earlier.bus_count <= @bus_count and every from: Node {
+    every to: Node {
+      if earlier.has_wire(from, to) { @has_wire(from, to) }
+    }
+  }
+}
+
 pub fn Matrix.new() -> Matrix { Matrix {} }
 
 // Makes room for this many more ports, and wires of each kind.

@@ -216,6 +216,20 @@ spec fn Wiring.is_cut_by(self, statements: [List<List<u8>>], port: Node, bus: Si
   any words in statements { @cuts_in(words, port, bus) }
 }
 
+// Whether some statements make this the programme of a feed that others, but not it, cut into.
+pub spec fn Wiring.is_interrupted_programme(
+  self,
+  statements: [List<List<u8>>],
+  from: Node,
+  feed: Size,
+) -> Bool {
+  (any words in statements {
+    declares_feed(words) and words[1] == @name_of(:bus(feed)) and words[3] == @name_of(from)
+  })
+    and (any port in 0..@matrix.ports.size { @is_cut_by(statements, :port(port), feed) })
+    and not @is_cut_by(statements, from, feed)
+}
+
 // Whether this is an earlier wiring, with more statements after those that described it.
 pub spec fn Wiring.continues(self, before: Wiring, statements: [List<List<u8>>]) -> Bool {
   opaque

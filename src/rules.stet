@@ -1,7 +1,10 @@
-// The spec's rules. The rule that no key or join takes a source away is on `Wiring.read_all`.
+// The spec's rules, stated of the walk, of the closure, and of any entry in a report. What `show`
+// writes is proved to be made of such entries, by `listing.describe`.
 import ./closure
-import ./matrix { Matrix }
+import ./hearing { Entry }
+import ./matrix { Matrix, Node }
 import ./walk
+import ./wiring { Description, Wiring }
 
 // This is the comparison that `bench` makes.
 pub proof fn methods_agree(matrix: Matrix) {
@@ -10,25 +13,80 @@ pub proof fn methods_agree(matrix: Matrix) {
   }
 }
 
-pub proof fn a_port_hears_itself_only_by_loopback(matrix: Matrix, port: Size) {
+pub proof fn show_agrees_with_both_methods(matrix: Matrix, entry: Entry, source: Size) {
+  require entry.is_right(matrix)
+
+  spec is_shown = entry.sources.has(source)
+  claim if walk.audible_sets(matrix) returns sets { sets.is_on(entry.listener, source) == is_shown }
+  claim if closure.audible_sets(matrix) returns sets {
+    sets.has(entry.listener, source) == is_shown
+  }
+}
+
+pub proof fn a_port_hears_itself_only_by_loopback(matrix: Matrix, port: Size, entry: Entry) {
   require port < matrix.ports.size
 
   spec has_loopback = matrix.ports[port].has_loopback
   claim if walk.audible_sets(matrix) returns sets { sets.is_on(port, port) == has_loopback }
   claim if closure.audible_sets(matrix) returns sets { sets.has(port, port) == has_loopback }
+  claim if entry.is_right(matrix) and entry.listener == port {
+    entry.sources.has(port) == has_loopback
+  }
 }
 
-pub proof fn nobody_else_hears_a_listen_only_port(matrix: Matrix, port: Size, other: Size) {
+pub proof fn nobody_else_hears_a_listen_only_port(
+  matrix: Matrix,
+  port: Size,
+  other: Size,
+  entry: Entry,
+) {
   require port < matrix.ports.size, matrix.ports[port].is_listen_only, other != port
   claim if walk.audible_sets(matrix) returns sets { not sets.is_on(other, port) }
   claim if closure.audible_sets(matrix) returns sets { not sets.has(other, port) }
+  claim if entry.is_right(matrix) and entry.listener == other { not entry.sources.has(port) }
 }
 
 // A private word stays private. A port that talks into no line or feed is heard only by the ports
 // that it has keyed, however those are wired.
-pub proof fn a_direct_key_is_private(matrix: Matrix, talker: Size, other: Size) {
+pub proof fn a_direct_key_is_private(matrix: Matrix, talker: Size, other: Size, entry: Entry) {
   require every wire in matrix.talks { wire.from != talker }
   require not matrix.has_wire(:port(talker), :port(other)), other != talker
   claim if walk.audible_sets(matrix) returns sets { not sets.is_on(other, talker) }
   claim if closure.audible_sets(matrix) returns sets { not sets.has(other, talker) }
+  claim if entry.is_right(matrix) and entry.listener == other { not entry.sources.has(talker) }
+}
+
+// Whatever is added to a description, whether keys, joins or other statements, each port's entry
+// still has all of its sources, under the same names.
+pub proof fn more_statements_take_no_source_away(
+  description: Description,
+  more: Description,
+  before: Wiring,
+  after: Wiring,
+  was: Entry,
+  now: Entry,
+) {
+  require before.is_described_by(description.statements)
+  require after.is_described_by(description.statements + more.statements)
+  require was.is_right(before.matrix), now.is_right(after.matrix), was.listener == now.listener
+  claim every source in was.sources { now.sources.has(source) }
+  claim before.port_names.list().is_prefix_of(after.port_names.list())
+
+  wiring.more_statements_keep_the_matrix(before, after, description.statements, more.statements)
+  hearing.growing_loses_no_source(before.matrix, after.matrix)
+}
+
+// A report puts "(dimmed)" after a bus just where `is_dimmed` is true of what comes before it.
+pub proof fn only_an_interrupted_programme_is_dimmed(
+  description: Description,
+  studio: Wiring,
+  from: Node,
+  bus: Size,
+) {
+  require studio.is_described_by(description.statements)
+  require studio.matrix.has(from), bus < studio.matrix.bus_count
+  claim studio.is_dimmed(from, bus)
+    == studio.is_interrupted_programme(description.statements, from, bus)
+
+  wiring.dimming_follows_the_statements(studio, description.statements, from, bus)
 }

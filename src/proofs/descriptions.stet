@@ -190,3 +190,45 @@ proof fn text_adds_up(after: Wiring, before: Wiring, start: Wiring, text: [u8], 
     continues_by_many(after, before, start, statements_in(rest), statements_in(more))
   }
 }
+
+pub proof fn dimming_follows_the_statements(
+  wiring: Wiring,
+  statements: [List<List<u8>>],
+  from: Node,
+  bus: Size,
+) {
+  require wiring.is_described_by(statements), wiring.matrix.has(from), bus < wiring.matrix.bus_count
+  claim wiring.is_dimmed(from, bus) == wiring.is_interrupted_programme(statements, from, bus)
+
+  names_tell_nodes_apart(wiring)
+  declarations = statements.filter(words => declares_bus(words))
+  prove statements.has(declarations[bus])
+  prove every at, words in declarations { declared_name(words) == wiring.name_of(:bus(at)) }
+  prove every words in statements {
+    if declares_feed(words) and words[1] == wiring.name_of(:bus(bus)) { words == declarations[bus] }
+  } by {
+    prove declarations.has(words)
+  }
+}
+
+pub proof fn more_statements_keep_the_matrix(
+  before: Wiring,
+  after: Wiring,
+  statements: [List<List<u8>>],
+  more: [List<List<u8>>],
+) {
+  require before.is_described_by(statements), after.is_described_by(statements + more)
+  claim after.matrix.keeps(before.matrix)
+  claim before.port_names.list().is_prefix_of(after.port_names.list())
+
+  prove before.port_names.list().is_prefix_of(after.port_names.list())
+  prove before.bus_names.list().is_prefix_of(after.bus_names.list())
+  prove before.matrix.ports.is_prefix_of(after.matrix.ports)
+  prove every node: Node {
+    if before.matrix.has(node) {
+      after.matrix.has(node)
+        and after.name_of(node) == before.name_of(node)
+        and after.matrix.can_send(node) == before.matrix.can_send(node)
+    }
+  }
+}

@@ -119,6 +119,22 @@ pub proof fn hears_by_a_path(matrix: Matrix, listener: Size, source: Size) {
 }
 
 pub proof fn growing_loses_no_source(before: Matrix, after: Matrix) {
-  require after.has_all_of(before)
+  require after.has_all_of(before) or after.keeps(before)
   claim loses_no_source(before, after)
+
+  prove every wire in before.keys { after.has_wire(:port(wire.from), :port(wire.to)) } by {
+    prove before.has_wire(:port(wire.from), :port(wire.to))
+  }
+
+  prove every wire in before.talks { after.has_wire(:port(wire.from), :bus(wire.to)) } by {
+    prove before.has_wire(:port(wire.from), :bus(wire.to))
+  }
+
+  prove every wire in before.links { after.has_wire(:bus(wire.from), :bus(wire.to)) } by {
+    prove before.has_wire(:bus(wire.from), :bus(wire.to))
+  }
+
+  prove every wire in before.listens { after.has_wire(:bus(wire.from), :port(wire.to)) } by {
+    prove before.has_wire(:bus(wire.from), :port(wire.to))
+  }
 }
