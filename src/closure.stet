@@ -40,11 +40,7 @@ inline fn fill_groups(edit rows: BitRows, matrix: Matrix, groups: Groups) {
     every source: Int { rows.is_on(group, source) == carries(matrix, bus, source) }
   }
 
-  for at, wire in matrix.talks {
-    invariant has_talkers(rows, matrix.talks[..at], groups)
-
-    rows.set(groups.of_bus[wire.to], wire.from, true)
-  }
+  for wire in matrix.talks { rows.set(groups.of_bus[wire.to], wire.from, true) }
 
   spec talkers = rows
   settle(edit rows, groups)
@@ -66,6 +62,7 @@ fn settle(edit rows: BitRows, groups: Groups) {
     proof sweep.start_is_sound(old rows, groups.links)
     proof sweep.stays_sound(rows, old rows, order, old rows, groups.links)
     loop {
+      // However many sweeps it takes, none adds a source that the links don't bring.
       invariant rows.includes(old rows) and is_sound(rows, old rows, groups.links)
 
       spec before = rows

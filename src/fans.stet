@@ -54,7 +54,6 @@ pub fn Fans.of(wires: [Wire], first: Size, end: Size) -> Fans {
 
   // Each start is now at the end of its run, and moves back as the run is filled.
   var inputs = List.filled(starts[end - first], u32(0))
-  proof runs_are_in_order(wires, first)
   for at, wire in reverse wires {
     invariant starts[end - first] == run_start(wires, first, end)
     invariant every k in 0..end - first {

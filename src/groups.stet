@@ -74,9 +74,7 @@ pub fn Groups.of(links: [Wire], bus_count: Size) -> Groups {
 
   // Each parent is replaced by its group's number, which a root takes from the count.
   var count: Size = 0
-  spec forest = parents
   for bus in 0..bus_count {
-    invariant every i in bus..bus_count { parents[i] == forest[i] }
     invariant every i in 0..bus { parents[i] < count and parents[i] == parents[roots[i]] }
     invariant every i in 0..bus {
       every j in 0..bus {

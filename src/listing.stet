@@ -104,7 +104,6 @@ fn Listing.add_set<E>(edit self, wiring: Wiring, listener: Size, write: fn([u8])
 
     proof commas_join_names(wiring, @paths.sources)
     @write_if_full(write)
-    spec before = next
     next = @put_names(wiring, next)
     prove @text() == head + with_commas(wiring, @paths.sources[..next])
     @add(wiring.port_names.get(@paths.sources[next]))
@@ -125,7 +124,6 @@ fn Listing.add_paths<E>(edit self, wiring: Wiring, listener: Size, write: fn([u8
 
   var next = 0
   while next < @paths.sources.size {
-    invariant 0 <= next <= @paths.sources.size
     invariant @text() == (old self).text() + path_lines(wiring, entry, next)
 
     next = @put_paths(wiring, listener, next, proof_only((old self).text()))
@@ -149,14 +147,6 @@ simd fn Listing.put_names(edit self, wiring: Wiring, first: Size) -> Size {
   edit buffer = @buffer[..@write_size + margin]
   var at = @used, next = first
   while next < sources.size and at <= buffer.size - margin {
-    invariant first <= next <= sources.size
-      and (at <= buffer.size or (at == old @used and next == first))
-    invariant if next == first {
-      at == old @used and buffer == (old @buffer)[..buffer.size]
-    } else {
-      buffer[..at] == (old @buffer)[..old @used] + with_commas(wiring, sources[first..next])
-    }
-
     (block, size) = wiring.port_names.in_block(sources[next]) else break
     edit line = buffer[at..][..margin]
     line[..name_block].copy_from(block)
@@ -187,8 +177,6 @@ simd fn Listing.put_paths(
   edit buffer = @buffer[..@write_size + margin]
   var at = @used, next = first
   while next < sources.size and at <= buffer.size - margin {
-    invariant first <= next <= sources.size
-      and (at <= buffer.size or (at == old @used and next == first))
     invariant if next == first {
       at == old @used and buffer == (old @buffer)[..buffer.size]
     } else {
@@ -314,12 +302,6 @@ inline fn put_again(edit bytes: List<u8>, edit used: Size, tail: Tail) {
 
   var at = 0
   while at < tail.size {
-    invariant at >= 0 and bytes.size == (old bytes).size and used + at <= bytes.size
-    invariant every i in 0..used { bytes[i] == (old bytes)[i] }
-    invariant every i in used..used + min(at, tail.size) {
-      bytes[i] == (old bytes)[i - used + tail.start]
-    }
-
     bytes.copy32(tail.start + at, used + at)
     at += 32
   }

@@ -66,8 +66,6 @@ pub fn Mixes.of(listens: [Wire], groups: Groups, port_count: Size) -> Mixes {
   // is too hard to predict for a branch.
   var others = List.filled(listens.size, Wire { from: 0, to: 0 }), count: Size = 0
   for at, wire in listens {
-    invariant count <= at and every row in row_of { row <= empty }
-    invariant every i in 0..count { others[i].from < empty }
     invariant every port in 0..port_count {
       every group in 0..groups.count {
         (row_of[port] == group or is_wired(others[..count], group, port))
@@ -107,13 +105,11 @@ fn Mixes.mix_pairs(edit self, edit others: List<Wire>, empty: u32) {
   var pairs = List.filled(others.size + 1, Pair { a: empty, b: empty })
   var count: Size = 0, left: Size = 0
   for at in 0..others.size {
-    invariant count <= at and left <= at and pairs.size == others.size + 1
     invariant every position in recent { position < count or position == 0 }
     invariant count > 0 or pairs[0].a == empty
     invariant every i in 0..count { pairs[i].a <= empty and pairs[i].b <= empty }
     invariant every row in @row_of { row <= empty + count }
     invariant every i in at..others.size { others[i] == (old others)[i] }
-    invariant every i in 0..left { others[i].from < empty }
     invariant every port in 0..@row_of.size {
       every group in 0..Int(empty) {
         (is_mixed_in(pairs[..count], empty, group, @row_of[port])
@@ -157,19 +153,13 @@ fn Mixes.mix_the_rest(edit self, others: [Wire], empty: u32) {
   }
 
   last_shared = empty + u32(@pairs.size)
-  for at, wire in others {
-    invariant (old @pairs).is_prefix_of(@pairs) and @is_well_formed(empty)
+  for wire in others {
     invariant every extra in @extras { extra.to > last_shared }
+
+    // No two ports have the same mix beyond the shared ones, so an extra reaches just its own port.
     invariant every a in 0..@row_of.size {
       every b in 0..@row_of.size {
         if @row_of[a] == @row_of[b] and @row_of[a] > last_shared { a == b }
-      }
-    }
-
-    invariant every port in 0..@row_of.size {
-      every group in 0..Int(empty) {
-        @gives(empty, group, port)
-          == ((old self).gives(empty, group, port) or is_wired(others[..at], group, port))
       }
     }
 

@@ -105,7 +105,6 @@ pub inline fn Names.find_short(self, name: Short) -> Size? {
   spec home = at
   proof only_its_block_has_a_name(self, name)
   loop {
-    invariant at < @buckets.size
     invariant every passed in 0..@buckets.size {
       if is_between(home, passed, at) { lacks(self, name, passed, bucket_size) }
     }
@@ -182,8 +181,6 @@ simd fn hash_table(blocks: [[u8; block_size]], sizes: [ShortSize], room: Size) -
 
   var buckets = empty_buckets(room)
   for number in 0..sizes.size {
-    invariant room < capacity(buckets) and is_table_of(buckets, blocks, sizes, number)
-
     if sizes[number] != 0 {
       place(edit buckets, Short.from_block(blocks[number]), number)
     }

@@ -171,10 +171,6 @@ inline fn take_sources(edit sources: List<u32>, edit heard: [u64]) {
 
   sources.clear()
   for at in 0..heard.size {
-    invariant every i in 0..heard.size {
-      heard[i] == if i < at { 0 } else { (old heard)[i] }
-    }
-
     var word = replace(edit heard[at], 0)
     spec var from = 0
     while word != 0 {

@@ -95,11 +95,7 @@ fn Wiring.read_lines(edit self, edit line_number: Int, bytes: [u8]) {
   spec first = at
   spec text = bytes[at..]
   while at < bytes.size {
-    invariant first <= at
-      and @matrix.has_all_of(old @matrix)
-      and (at >= bytes.size or is_line_start(text, at - first))
     invariant @continues(old self, statements_in(text[..min(at, bytes.size) - first]))
-    invariant line_number > old line_number or (line_number == old line_number and at == first)
 
     spec before = self
     spec start = at - first
@@ -222,7 +218,6 @@ inline fn Wiring.short_port(edit self, name: Short, edit switches: Words) -> ()?
 
     spec at += 1
     switch = try switches.next()
-    prove words[at - 1] == switch.name()
     if switch != listen_only_word and switch != loopback_word { return none }
     port.is_listen_only |= switch == listen_only_word
     port.has_loopback |= switch == loopback_word
@@ -263,6 +258,10 @@ simd fn Wiring.short_feed(edit self, name: Short, take words: Words) -> ()? {
   @matrix.connect(programme, feed)
   @matrix.connect(feed, :port(presenter))
   proof feed_asks_for(self, said, programme, @matrix.bus_count - 1, [presenter])
+
+  // Taking these parts one at a time keeps the search short.
+  prove (old self).allows(said)
+  prove @adds_wires(old self, said)
 }
 
 inline fn Wiring.short_line_named(self, name: Short) -> Size? {
@@ -345,7 +344,6 @@ inline fn Words.of(bytes: [u8]) -> Words? {
     bits_below_the_first(stops, size, k)
   }
 
-  prove every k in 0..size { has_bit(printable | blank, k) }
   prove every k in 0..size {
     has_bit(printable, k) == is_in_word(code, k) and is_plain(code[k])
   }
@@ -366,7 +364,6 @@ inline fn Words.of(bytes: [u8]) -> Words? {
 inline fn Words.is_empty(self) -> Bool {
   claim result == @left().is_empty()
 
-  proof first_edges_are_a_word(@starts, @ends, @code, @taken)
   @starts == 0
 }
 

@@ -56,6 +56,8 @@ pub fn Sets.new(matrix: Matrix, take rows: BitRows, take row_of: List<u32>) -> S
   var keys = List.filled(matrix.keys.size + 1, Key { source: 0, next: 0 })
   for at, wire in matrix.keys {
     invariant every port, first in first_keys { is_latest(matrix.keys, first, port, at) }
+
+    // Each key so far leads to the one before it that goes to the same port.
     invariant are_chained(keys, matrix.keys, at)
 
     keys[at + 1] = Key { source: wire.from, next: replace(edit first_keys[wire.to], u32(at + 1)) }
@@ -102,10 +104,6 @@ pub fn Sets.matches(self, plain: BitRows) -> Bool {
 
   if plain.rows != @ports.size { return false }
   for listener in 0..@ports.size {
-    invariant every done in 0..listener {
-      every source: Size { @has(done, source) == plain.is_on(done, source) }
-    }
-
     (members, plain_members) = (@members(listener), plain.members(listener))
     proof bit_rows.rising_lists_are_equal(members, plain_members)
     if members != plain_members { return false }

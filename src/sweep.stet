@@ -48,7 +48,10 @@ pub fn plain_sweep(edit carried: BitRows, links: [Wire]) -> Bool {
   var has_gained = false
   proof start_is_sound(carried, links)
   for at, link in links {
+    // Rows only grow, and only by what the links bring.
     invariant carried.includes(old carried) and is_sound(carried, old carried, links)
+
+    // A link stays settled until the row that it comes from gains a source.
     invariant if not has_gained or is_downstream(links) {
       every i in 0..at { is_settled(carried, links[i]) }
     }

@@ -42,6 +42,7 @@ proof fn arrivals_are_carried(
   require arrives(talkers, groups.links, row, source)
   claim group_carries(matrix, groups, row, source)
 
+  // It's so of the groups that the source talks into,
   prove every wire in matrix.talks {
     if wire.from == source {
       group_carries(matrix, groups, groups.of_bus[wire.to], source)
@@ -51,6 +52,7 @@ proof fn arrivals_are_carried(
     one_bus_speaks_for_its_group(matrix, groups, wire.to, source)
   }
 
+  // and each link passes it on.
   prove every wire in matrix.links {
     if carries(matrix, wire.from, source) {
       group_carries(matrix, groups, groups.of_bus[wire.to], source)

@@ -76,7 +76,6 @@ proof fn continues_by_none(after: Wiring, before: Wiring) {
   prove every earlier: Description {
     if before.is_described_by(earlier.statements) { after.is_described_by(earlier.statements) }
   } by {
-    prove after.has_parts_of(earlier.statements)
     prove after.has_wires_of(earlier.statements)
     prove after.has_feeds_of(earlier.statements)
   }
@@ -112,9 +111,7 @@ proof fn continues_by_one(
     }
   } by {
     so_far = earlier.statements + statements
-    prove before.is_described_by(so_far)
     described_by_one_more(after, before, so_far, words)
-    prove so_far + [words] == earlier.statements + (statements + [words])
   }
 }
 
@@ -127,16 +124,6 @@ proof fn continues_by_many(
 ) {
   require before.continues(start, statements), after.continues(before, more)
   claim after.continues(start, statements + more)
-
-  prove every earlier: Description {
-    if start.is_described_by(earlier.statements) {
-      after.is_described_by(earlier.statements + (statements + more))
-    }
-  } by {
-    prove before.is_described_by(
-      Description { statements: earlier.statements + statements }.statements
-    )
-  }
 }
 
 spec fn is_line_start(bytes: [u8], at: Int) -> Bool {
@@ -150,13 +137,7 @@ proof fn lines_add_up(bytes: [u8], at: Int, end: Int) {
 
   if at > 0 {
     next = bytes.find_or_end('\n') + 1
-    prove next <= at
-      and bytes[..end].find_or_end('\n') == next - 1
-      and bytes[..at].find_or_end('\n') == next - 1
     lines_add_up(bytes[next..], at - next, end - next)
-    prove bytes[..end][next..] == bytes[next..][..end - next]
-      and bytes[..at][next..] == bytes[next..][..at - next]
-    prove bytes[next..][at - next..end - next] == bytes[at..end]
   }
 }
 
@@ -169,7 +150,6 @@ proof fn one_more_line(bytes: [u8], at: Int) {
 
   next = min(end + 1, bytes.size)
   lines_add_up(bytes, at, next)
-  prove bytes[at..next].find_or_end('\n') == end - at
 }
 
 // Only the text's first lines can have a byte-order mark.
@@ -185,9 +165,7 @@ proof fn text_adds_up(after: Wiring, before: Wiring, start: Wiring, text: [u8], 
     continues_by_many(after, before, start, [], statements_in(without_mark(more)))
   } else {
     rest = without_mark(text)
-    prove without_mark(text + more) == rest + more
     lines_add_up(rest + more, rest.size, rest.size + more.size)
-    continues_by_many(after, before, start, statements_in(rest), statements_in(more))
   }
 }
 

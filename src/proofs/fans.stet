@@ -16,14 +16,6 @@ spec fn place(wires: [Wire], first: Int, at: Int) -> Int {
   run_start(wires, first, wires[at].to) + count_to(wires[..at], wires[at].to)
 }
 
-proof fn runs_are_in_order(wires: [Wire], first: Int) {
-  claim every a: Int {
-    every b: Int {
-      if a <= b { run_start(wires, first, a) <= run_start(wires, first, b) }
-    }
-  }
-}
-
 proof fn place_is_in_run(wires: [Wire], first: Int, at: Int) {
   require 0 <= at < wires.size, first <= wires[at].to
   claim run_start(wires, first, wires[at].to)
@@ -35,20 +27,14 @@ proof fn places_differ(wires: [Wire], first: Int, i: Int, j: Int) {
   require 0 <= i < j < wires.size, first <= wires[i].to, first <= wires[j].to
   claim place(wires, first, i) != place(wires, first, j)
 
+  // Each is in its own run, and runs don't overlap.
   place_is_in_run(wires, first, i)
   place_is_in_run(wires, first, j)
-  runs_are_in_order(wires, first)
 }
 
 proof fn run_is_filled(wires: [Wire], to: Int, rank: Int) {
   require 0 <= rank < count_to(wires, to)
   claim any at in 0..wires.size { wires[at].to == to and count_to(wires[..at], to) == rank }
-
-  prove every size in 0..wires.size + 1 {
-    if rank < count_to(wires[..size], to) {
-      any at in 0..size { wires[at].to == to and count_to(wires[..at], to) == rank }
-    }
-  }
 }
 
 proof fn placed_wires_are_fans(fans: Fans, wires: [Wire], end: Int) {
@@ -66,12 +52,15 @@ proof fn placed_wires_are_fans(fans: Fans, wires: [Wire], end: Int) {
   claim fans.are_of(wires, fans.first, end)
 
   first = fans.first
+
+  // Each wire is in its run,
   prove every i in 0..wires.size {
     if first <= wires[i].to < end { fans.has(wires[i].from, wires[i].to) }
   } by {
     place_is_in_run(wires, first, i)
   }
 
+  // and each place in a run has a wire.
   prove every to in first..end {
     every at in fans.starts[to - first]..fans.starts[to - first + 1] {
       at < fans.inputs.size and is_wired(wires, fans.inputs[at], to)

@@ -35,11 +35,14 @@ proof fn joining_keeps_the_forest(parents: [u32], roots: [Int], links: [Wire], l
   claim are_joined(links, merged(roots, a, b))
 
   prove every bus in 0..roots.size { roots[roots[bus]] == roots[bus] }
+
+  // The two groups now flow to each other.
   prove every x in 0..roots.size {
     every y in 0..roots.size {
       if roots[x] == a and roots[y] == b { flows(links, x, y) and flows(links, y, x) }
     }
   } by {
+    // From x across the link to y, and back across its reverse.
     hearing.flows_along(links, x, link.from, link.to)
     hearing.flows_on(links, x, link.to, y)
     hearing.flows_along(links, y, link.to, link.from)

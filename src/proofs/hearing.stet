@@ -42,6 +42,8 @@ pub proof fn flows_on(links: [Wire], from: Int, middle: Int, to: Int) {
 
   flows_to_itself(links, from)
   if is_wired(links, from, middle) { flows_along(links, from, from, middle) }
+
+  // Being reached from `from` is something that every link passes on.
   prove every link in links {
     if flows(links, from, link.from) { flows(links, from, link.to) }
   } by {
@@ -79,6 +81,8 @@ pub proof fn carries_along(matrix: Matrix, from: Int, to: Int, source: Int) {
 
   flows_to_itself(matrix.links, to)
   if is_wired(matrix.links, from, to) { flows_on(matrix.links, from, to, to) }
+
+  // The chain from wherever the source talks goes on to `to`.
   prove every first in 0..matrix.bus_count {
     if flows(matrix.links, first, from) { flows(matrix.links, first, to) }
   } by {
@@ -113,9 +117,6 @@ pub proof fn hears_by_a_path(matrix: Matrix, listener: Size, source: Size) {
   require source != listener
   claim hears(matrix, listener, source)
     == any route: Route { is_path(matrix, source, route, listener) }
-
-  prove is_path(matrix, source, Route { buses: [] }, listener)
-    == talks_to(matrix, matrix.keys, source, listener)
 }
 
 pub proof fn growing_loses_no_source(before: Matrix, after: Matrix) {
@@ -126,15 +127,9 @@ pub proof fn growing_loses_no_source(before: Matrix, after: Matrix) {
     prove before.has_wire(:port(wire.from), :port(wire.to))
   }
 
-  prove every wire in before.talks { after.has_wire(:port(wire.from), :bus(wire.to)) } by {
-    prove before.has_wire(:port(wire.from), :bus(wire.to))
-  }
+  prove every wire in before.talks { after.has_wire(:port(wire.from), :bus(wire.to)) }
 
-  prove every wire in before.links { after.has_wire(:bus(wire.from), :bus(wire.to)) } by {
-    prove before.has_wire(:bus(wire.from), :bus(wire.to))
-  }
+  prove every wire in before.links { after.has_wire(:bus(wire.from), :bus(wire.to)) }
 
-  prove every wire in before.listens { after.has_wire(:bus(wire.from), :port(wire.to)) } by {
-    prove before.has_wire(:bus(wire.from), :port(wire.to))
-  }
+  prove every wire in before.listens { after.has_wire(:bus(wire.from), :port(wire.to)) }
 }

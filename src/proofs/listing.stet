@@ -72,10 +72,6 @@ proof fn tail_is_onward(wiring: Wiring, hops: [Hop], listener: Size, from: Node,
     == onward(wiring, from, buses_from(hops, at), listener)
 
   if at != last_hop {
-    if hops[at].next != last_hop {
-      wiring.links_bring_the_programme(hops[at].bus, hops[hops[at].next].bus)
-    }
-
     tail_is_onward(wiring, hops, listener, :bus(hops[at].bus), hops[at].next)
   }
 }

@@ -19,9 +19,7 @@ proof fn a_name_has_one_block(a: Short, b: Short) {
   claim a.name().size == a.size() and (a.size() == 0 or is_short(a.name()))
 
   if a.name() == b.name() {
-    prove every at in 0..block_size { a.byte(at) == b.byte(at) } by {
-      prove at >= a.size() or a.name()[at] == a.byte(at)
-    }
+    prove every at in 0..block_size { a.byte(at) == b.byte(at) }
   }
 }
 
@@ -89,7 +87,6 @@ proof fn only_its_block_has_a_name(names: Names, name: Short) {
 proof fn only_the_map_has_a_long_name(names: Names, name: [u8]) {
   claim is_short(name) or is_position(names.long.get(name), names.list(), name)
 
-  prove every number, listed in names.list() { names.sizes[number] == 0 or is_short(listed) }
   prove every entry in names.long.entry_list() { names.list()[entry.value] == entry.key }
 }
 

@@ -126,8 +126,6 @@ proof fn path_is_met(matrix: Matrix, hops: [Hop], listener: Size, source: Int, r
 
   if route.buses.size > 0 {
     route_is_met(matrix, hops, listener, route, route.buses[route.buses.size - 1], 0)
-  } else {
-    prove enters(matrix, hops, listener, source, last_hop)
   }
 }
 
@@ -155,6 +153,7 @@ proof fn entering_is_hearing(matrix: Matrix, hops: [Hop], listener: Size, source
   claim hears(matrix, listener, source)
     == any hop in 0..hops.size { enters(matrix, hops, listener, source, hop) }
 
+  // A source is heard just if it has a path, so paths and hops have to match both ways.
   hearing.hears_by_a_path(matrix, listener, source)
   prove every route: Route {
     if is_path(matrix, source, route, listener) {

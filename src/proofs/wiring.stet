@@ -69,8 +69,6 @@ proof fn feed_asks_for(
       }
     }
   }
-
-  names_tell_nodes_apart(wiring)
 }
 
 proof fn names_tell_nodes_apart(wiring: Wiring) {
