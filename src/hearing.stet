@@ -1,4 +1,5 @@
-// What it means for a port to hear a source. None of this runs: both methods are proved against it.
+// What it means for a port to hear a source, and by which path. None of this runs: the walk, the
+// closure and the search that `show` uses are each proved against it.
 part proofs/hearing
 
 import ./bit_rows { BitRows, is_rising }
