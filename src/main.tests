@@ -136,3 +136,13 @@ test "lines are put together across reads, however long they are" with scenarios
 test "a byte-order mark is dropped only at the start" with scenarios {
   expect_plain_answer(each("\u{feff}", "\u{feff}port a", "\u{feff}\u{feff}", "\n\u{feff}port a"))
 }
+
+test "a comment doesn't swallow the lines after a lone carriage return" with scenarios {
+  description = each(studio.replace("\n", "\r"), concat(["port a # first\rport b\nkey a a\n"]))
+  with_tool(() => {
+    expect run_command("show -", input: description) == CommandResult {
+      exit_code: 1,
+      stderr: "reach: line 1: the line has a break in it that isn't LF or CR LF\n",
+    }
+  })
+}
