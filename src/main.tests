@@ -1,4 +1,5 @@
 // These tests run the real main on a simulated machine.
+import random
 import server/scenarios { CommandResult, run_command }
 import ./descriptions { Author, any_description }
 import ./plain
@@ -143,6 +144,30 @@ test "a comment doesn't swallow the lines after a lone carriage return" with sce
     expect run_command("show -", input: description) == CommandResult {
       exit_code: 1,
       stderr: "reach: line 1: the line has a break in it that isn't LF or CR LF\n",
+    }
+  })
+}
+
+// These are all the other breaks that Unicode has. An editor may show each as the end of a line.
+test "no statement is quietly lost to the way that a line ends" (seed: Int) with scenarios {
+  other_end = each("\r", "\u{b}", "\u{c}", "\u{85}", "\u{2028}", "\u{2029}")
+  var author = Author(seed), rng = random.stream(seed, 1), retyped = ""
+  description = author.description(40)
+  lines = description.lines()
+  if lines.is_empty() { return }
+
+  (chosen, is_throughout) = (rng.below(lines.size), rng.chance(0.2))
+  for at, line in lines {
+    retyped.add(if rng.chance(0.7) { "{line} # so" } else { "{line}" })
+    retyped.add(if is_throughout or at == chosen { other_end } else { "\n" })
+  }
+
+  with_tool(() => {
+    run = run_command("show -", input: retyped)
+    if run.exit_code == 1 {
+      expect run.stdout == "" and run.stderr.starts_with("reach: line ")
+    } else {
+      expect run == CommandResult { stdout: plain.show(description) }
     }
   })
 }
