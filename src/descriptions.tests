@@ -17,7 +17,7 @@ pub fn any_description(seed: Int) -> List<u8> {
   var bytes = author.description(100).into_bytes()
   if author.rng.chance(0.2) { _ = bytes.pop() }
   while not bytes.is_empty() and author.rng.chance(0.33) {
-    damage = " \n#ab01\0\u{b}\u{7f}é".bytes
+    damage = " \n#ab01\0\r\u{b}\u{c}\u{7f}é".bytes
     bytes[author.rng.below(bytes.size)] = damage[author.rng.below(damage.size)]
   }
 
@@ -84,10 +84,10 @@ fn Author.new_name(edit self) -> Text {
 fn Author.laid_out(edit self, words: [Text]) -> Text {
   if @is_tidy { return "{words.join(" ")}\n" }
 
-  var line = @pick(["", "", "", " ", "\t", "\n", "# port\n", " ".repeat(60)])
-  line.add(words.join(@pick([" ", " ", " ", "  ", "\t", "\r", " \u{c}"])))
+  var line = @pick(["", "", "", " ", "\t", "\r", " \u{c}", "\n", "# port\n", " ".repeat(60)])
+  line.add(words.join(@pick([" ", " ", " ", "  ", "\t"])))
   line.add(@pick(["", "", "", " ", "#", " # \u{1b} #é", "#".repeat(70)]))
-  line + @pick(["\n", "\r\n"])
+  line + @pick(["\n", "\r\n", "\r\r\n"])
 }
 
 fn Author.pick(edit self, choices: [Text]) -> Text { choices[@rng.below(choices.size)] }

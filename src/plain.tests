@@ -40,6 +40,10 @@ fn Studio.read_line(edit self, line: [u8]) {
     fail Mistake.unprintable
   }
 
+  if line.trim().utf8_lossy().chars.any(char => Int(char) is 0x0a..=0x0d | 0x85 | 0x2028 | 0x2029) {
+    fail Mistake.stray_break
+  }
+
   keyword = words.first() else return
   statement = Statement.from_name(keyword) else fail Mistake.unknown_statement(keyword)
   match (statement, words[1..]) {

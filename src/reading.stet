@@ -320,8 +320,8 @@ spec fn Words.left(self) -> List<List<u8>> {
   @code[@taken..].word_list()
 }
 
-// There are none unless the line ends in its block, and has only printable ASCII, spaces, tabs and
-// returns before any comment.
+// There are none unless the line ends in its block, and has only printable ASCII, spaces and tabs
+// before its LF or CR LF. That goes for its comment too, which could hide a stray break.
 inline fn Words.of(bytes: [u8]) -> Words? {
   require bytes.size == line_reach
   claim if result is some(words) {
@@ -333,10 +333,12 @@ inline fn Words.of(bytes: [u8]) -> Words? {
   line_ends = masks.bitmask_x64(k => bytes[k] == '\n')
   stops = line_ends | masks.bitmask_x64(k => bytes[k] == '#')
   printable = masks.bitmask_x64(k => bytes[k] -% '!' <= '~' - '!')
-  blank = masks.bitmask_x64(k => (bytes[k] == ' ') | (bytes[k] == '\t') | (bytes[k] == '\r'))
-  in_statement = ~stops & (stops -% 1)
-  if line_ends == 0 or in_statement & ~(printable | blank) != 0 { return none }
+  returns = masks.bitmask_x64(k => bytes[k] == '\r') & (line_ends >> 1)
+  blank = masks.bitmask_x64(k => (bytes[k] == ' ') | (bytes[k] == '\t')) | returns
+  in_line = ~line_ends & (line_ends -% 1)
+  if line_ends == 0 or in_line & ~(printable | blank) != 0 { return none }
 
+  in_statement = ~stops & (stops -% 1)
   in_words = printable & in_statement
   spec size = masks.first_set_bit(stops)
   spec code = bytes[..size]

@@ -61,6 +61,7 @@ pub table Statement | form: Str {
 pub type Mistake =
   | not_utf8
   | unprintable
+  | stray_break
   | unknown_statement(Text)
   | malformed(Statement)
   | declared_twice(Text)
@@ -71,6 +72,7 @@ pub fn Mistake.message(self) -> Text {
   match self {
     :not_utf8 => "the line isn't UTF-8"
     :unprintable => "the line has a control character"
+    :stray_break => "the line has a break in it that isn't LF or CR LF"
     :unknown_statement(word) =>
       "\"{word}\" isn't one of {Statement.all.map(statement => statement.name).join(", ")}"
     :malformed(statement) => "expected \"{statement.form}\""
@@ -91,7 +93,13 @@ pub fn Wiring.read_line(edit self, line: [u8]) {
   claim if succeeds { @follows(old self, words_in(line)) } else { identical(self, old self) }
 
   // A line of printable text is refused only if its statement isn't allowed.
-  claim if (old self).allows(words_in(line)) { succeeds or fails :not_utf8 or fails :unprintable }
+  claim if (old self).allows(words_in(line)) {
+    succeeds
+      or fails :not_utf8
+      or fails :unprintable
+      or (fails :stray_break and has_stray_break(line))
+  }
+
   claim @matrix.has_all_of(old @matrix)
 
   // No statement takes a source away from anyone, whether it's a key, a join or any other.
@@ -107,6 +115,8 @@ pub fn Wiring.read_line(edit self, line: [u8]) {
   if words.any(word => word.chars.any(char => char.is_unsafe_to_print())) {
     fail Mistake.unprintable
   }
+
+  if has_stray_break(line) { fail Mistake.stray_break }
 
   keyword = words.first() else return
   statement = Statement.from_name(keyword) else fail Mistake.unknown_statement(keyword)
@@ -124,6 +134,15 @@ pub fn Wiring.read_line(edit self, line: [u8]) {
     (:key, [talker, target]) => @press(@port_named(talker), @find(target, Kind.all).node())
     else => fail Mistake.malformed(statement)
   }
+}
+
+// Unicode's line breaks, apart from LF.
+const other_breaks: List<Text> = ["\r", "\u{b}", "\u{c}", "\u{85}", "\u{2028}", "\u{2029}"]
+
+// An editor may show such a line as two, and the second would be lost in the first one's comment.
+fn has_stray_break(line: [u8]) -> Bool {
+  text = line.trim()
+  other_breaks.any(other => text.contains(other))
 }
 
 pub fn Wiring.port_named(self, name: Str) -> Size {

@@ -72,6 +72,8 @@ test "each mistake is explained" {
   expect complaint("join a b") == `"b" is a port, not a line`
   expect complaint("feed ear from a to b\njoin ear one") == `"ear" is a feed, not a port or a line`
   expect complaint("port \u{1b}[2J") == "the line has a control character"
+  expect complaint(each("key a\rb", "key a\u{c}b", "# so\u{2028}key a b"))
+    == "the line has a break in it that isn't LF or CR LF"
 
   var wiring = Wiring.new()
   expect wiring.read_line([0xff]) fails :not_utf8
@@ -150,6 +152,8 @@ test "blocks match lines with each kind of name in each place" {
 test "blocks match lines with any byte in a name or a comment" {
   byte = u8(each(0..256))
   expect_blocks_match_lines(concat(["port a #", [byte], "\nport b", [byte], "\nkey a b"]))
+  expect_blocks_match_lines(concat(["port a #", [byte], "port b"]))
+  expect_blocks_match_lines(concat(["port", [byte], "a"]))
 }
 
 test "blocks match lines that end around a block's end" {
