@@ -4,6 +4,7 @@ import extra/timing
 import ./closure
 import ./generate
 import ./matrix { Matrix }
+import ./sets { Sets }
 import ./walk
 
 // The spec asks for up to a few thousand ports.
@@ -19,6 +20,12 @@ pub data MethodsDiffer { ports: Int }
 
 // Times both methods, once they have given identical sets for every matrix.
 pub fn measure(ports: PortCount, seed: Int, time_per_method: Duration) -> Measurement {
+  // The summary says that the sets were identical, so there's no time without those comparisons.
+  claim if succeeds {
+    Sets.matches.calls.size == matrices_per_size
+      and every Sets.matches returned are_identical { are_identical }
+  }
+
   matrices = List.filled_by(matrices_per_size, at => generate.broadcast_centre(ports, seed +% at))
   var buses = 0, sources = 0
   for matrix in matrices {

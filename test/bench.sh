@@ -12,6 +12,9 @@ sizes_timed() {
 cat out
 [ "$(sizes_timed)" = '64 256 1024 4096 ' ]
 
+# Each time is under its own method. At this size the closure is hundreds of times as fast.
+awk '$1 == 4096 { exit !($4 < $6) }' out
+
 "$PROGRAM" bench -n 1 -n 10000 --seed -7 --time 0s > out
 cat out
 [ "$(sizes_timed)" = '1 10000 ' ]
