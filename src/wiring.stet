@@ -92,12 +92,16 @@ pub fn Wiring.new() -> Wiring {
 pub fn Wiring.read_line(edit self, line: [u8]) {
   claim if succeeds { @follows(old self, words_in(line)) } else { identical(self, old self) }
 
-  // A line of printable text is refused only if its statement isn't allowed.
+  // An allowed statement is refused only for the characters in its line, and never for plain ones.
   claim if (old self).allows(words_in(line)) {
     succeeds
       or fails :not_utf8
       or fails :unprintable
       or (fails :stray_break and has_stray_break(line))
+  }
+
+  claim if (old self).allows(words_in(line)) and every byte in line { byte is ' '..='~' | '\t' } {
+    succeeds
   }
 
   claim @matrix.has_all_of(old @matrix)
