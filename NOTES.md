@@ -6,6 +6,13 @@
   audible, so an interrupt dims the programme and doesn't cut it off.
 - **Which way does sound cross a nested party line?** The spec doesn't say. An inner line is a member
   of the outer one, as a port is, so sound goes both ways. `listen` wires one way only.
+- **Should `#` inside a word begin a comment?** It does, so `port mic#1 listen-only` quietly declares
+  a port `mic` that can talk. It could count only at the start of a word. That would allow such
+  names, but `key a b# now` would become a mistake.
+- **Should a source be called dimmed if it also arrives at full level?** One shortest path is
+  printed, and `(dimmed)` is about that path alone. So a guest who's on both a presenter's
+  interrupted feed and her party line is marked or not by the order of the statements. The report
+  could prefer an undimmed path, or print every path.
 
 ## Rules that must always hold
 1. A port hears exactly the sources that its wiring brings to it, however deep the lines nest.
@@ -18,8 +25,7 @@
 ## Other rules that a user would notice
 - Ports, and the sources in a set, are printed in the order they were declared. With `--port`, ports
   are printed in the order asked for.
-- A source that arrives by several paths is printed with one shortest path. `(dimmed)` is about that
-  path alone, so the source may also arrive undimmed by another.
+- A source that arrives by several paths is printed with one shortest path.
 - Ports, lines and feeds share one set of names. Case matters, and control characters are refused.
 - A listen-only port may have keys and join lines, but sends nothing and dims nothing. With loopback
   it still hears itself.
@@ -27,4 +33,6 @@
 - Lines may nest in a loop. A repeated key or join, a key from a port to itself and a line that joins
   itself are accepted, and change no set.
 - Reading stops at the first mistake, and then no sets are printed.
-- Ports and buses are numbered in 32 bits, so a wiring can have about three billion of each.
+- A file that shrinks while it's read is refused. One that grows, or is replaced by a rename, is read
+  as it was. One that's overwritten in place may be read as part old and part new, with no warning.
+- Ports and buses are numbered in 32 bits, so a wiring can have about 1.6 billion of each.
