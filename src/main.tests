@@ -171,3 +171,61 @@ test "no statement is quietly lost to the way that a line ends" (seed: Int) with
     }
   })
 }
+
+test "a # inside a name doesn't cut its statement short" with scenarios {
+  description = "port host#1\nport guest\nport pgm\nfeed ear from pgm to host#1 guest\n"
+  expected = """
+    host#1 hears 1 source: pgm
+      pgm -> ear -> host#1
+    guest hears 1 source: pgm
+      pgm -> ear -> guest
+    pgm hears no sources
+
+    """
+  with_tool(() => {
+    expect run_command("show -", input: description) == CommandResult { stdout: expected }
+  })
+}
+
+test "names that differ only from a # on are different names" with scenarios {
+  description = """
+    #port mic#2
+    port mic
+    port mic#1 listen-only #spare
+    port mic#2 loopback\t# née mic#3
+    line pl#
+      #join mic pl#
+    join mic#1 pl#
+    join mic#2 pl#
+    feed ear#1 from pl# to mic #mic#1
+
+    """
+  expected = """
+    mic#2 hears 1 source: mic#2
+      mic#2 -> mic#2 (loopback)
+    mic hears 1 source: mic#2
+      mic#2 -> pl# -> ear#1 -> mic
+    mic#1 hears 1 source: mic#2
+      mic#2 -> pl# -> mic#1
+
+    """
+  with_tool(() => {
+    scenarios.write_file("show.wiring", description)
+    expect run_command("show show.wiring --port mic#2 --port mic --port mic#1")
+      == CommandResult { stdout: expected }
+  })
+}
+
+test "a # inside a word or at its end doesn't hide a mistake" with scenarios {
+  (description, message) = each(
+    ("port desk\nport cam#1\nkey desk cam#2\n", `line 3: "cam#2" hasn't been declared`),
+    ("port a\nport b\nkey a b# now\n", `line 3: expected "key PORT TARGET"`),
+    ("port a loopback#x\n", `line 1: expected "port NAME [listen-only] [loopback]"`),
+    ("port #1\n", `line 1: expected "port NAME [listen-only] [loopback]"`),
+  )
+
+  with_tool(() => {
+    expect run_command("show -", input: description)
+      == CommandResult { exit_code: 1, stderr: "reach: {message}\n" }
+  })
+}
