@@ -4,12 +4,16 @@ import random
 pub type Author {
   rng: random.Rng,
   is_tidy: Bool,
+  sign: Text,
   ports: List<Text> = [],
   lines: List<Text> = [],
   feeds: List<Text> = [],
 }
 
-pub fn Author.new(seed: Int) -> Author { Author { rng: random.new(seed), is_tidy: seed % 2 == 0 } }
+// Some names have the sign inside them or at their end. The seed decides all the rest.
+pub fn Author.new(seed: Int, sign: Str = "#") -> Author {
+  Author { rng: random.new(seed), is_tidy: seed % 2 == 0, sign }
+}
 
 // One in three is then damaged in a place or two, which usually makes a mistake.
 pub fn any_description(seed: Int) -> List<u8> {
@@ -72,7 +76,7 @@ fn Author.statement(edit self) -> List<Text> {
 
 // Names come in every length around a word's or a vector's, and often differ only in the middle.
 fn Author.new_name(edit self) -> Text {
-  number = @ports.size + @lines.size + @feeds.size
+  number = "{@ports.size + @lines.size + @feeds.size}{if @rng.chance(0.3) { @sign } else { "" }}"
   if @is_tidy {
     return "{"a".repeat(@rng.below(10))}{number}{"b".repeat(@rng.below(10))}"
   }
@@ -86,7 +90,7 @@ fn Author.laid_out(edit self, words: [Text]) -> Text {
 
   var line = @pick(["", "", "", " ", "\t", "\r", " \u{c}", "\n", "# port\n", " ".repeat(60)])
   line.add(words.join(@pick([" ", " ", " ", "  ", "\t"])))
-  line.add(@pick(["", "", "", " ", "#", " # \u{1b} #é", "#".repeat(70)]))
+  line.add(@pick(["", "", "", " ", "\t#", " #a b", " # \u{1b} #é", " {"#".repeat(70)}"]))
   line + @pick(["\n", "\r\n", "\r\r\n"])
 }
 

@@ -229,3 +229,14 @@ test "a # inside a word or at its end doesn't hide a mistake" with scenarios {
       == CommandResult { exit_code: 1, stderr: "reach: {message}\n" }
   })
 }
+
+// A sign that another format might give a meaning is just one more letter of a name.
+test "no sign in a name changes what a description means" (seed: Int) with scenarios {
+  sign = each("#", "##", ";", "//", "\\", "\"", ",", "=")
+  var with_letter = Author(seed, "Z"), with_sign = Author(seed, sign)
+  expected = plain.show(with_letter.description(40)).replace("Z", sign)
+  description = with_sign.description(40)
+  with_tool(() => {
+    expect run_command("show -", input: description) == CommandResult { stdout: expected }
+  })
+}

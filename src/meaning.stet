@@ -2,8 +2,12 @@
 // proved against it. A statement is a list of words, and a blank line's has none.
 part of wiring
 
-// The words of a line, before any comment.
-pub spec fn words_in(line: [u8]) -> List<List<u8>> { line.cut('#').0.word_list() }
+// The words of a line, each of them whole, up to the first that begins a comment.
+pub spec fn words_in(line: [u8]) -> List<List<u8>> {
+  opaque
+  words = line.word_list()
+  words[..words.find_where(word => word.first() == '#') else words.size]
+}
 
 spec fn declares_port(words: [List<u8>]) -> Bool { words.size >= 2 and words[0] == "port" }
 

@@ -33,9 +33,12 @@ pub fn show(description: [u8], ports: [Text] = []) -> Text {
 }
 
 fn Studio.read_line(edit self, line: [u8]) {
-  (code, _) = line.cut('#')
-  text = code.utf8() else fail Mistake.not_utf8
-  words = text.words().list()
+  var words = List<Str>()
+  for word in line.words() {
+    if word.starts_with("#") { break }
+    words.push(word.utf8() else fail Mistake.not_utf8)
+  }
+
   if words.any(word => word.chars.any(char => char.is_unsafe_to_print())) {
     fail Mistake.unprintable
   }

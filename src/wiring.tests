@@ -56,7 +56,7 @@ test "only an interrupted feed's programme is dimmed" {
 }
 
 test "comments, blank lines and spacing are ignored" {
-  expect heard("\n  # key b a\n\tkey  a\tb# now\n") == ["", "a", ""]
+  expect heard("\n  # key b a\n\tkey  a\tb #now\n") == ["", "a", ""]
   expect heard("port zoë\nkey zoë a") == ["zoë", "", "", ""]
 }
 
