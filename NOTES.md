@@ -6,9 +6,6 @@
   audible, so an interrupt dims the programme and doesn't cut it off.
 - **Which way does sound cross a nested party line?** The spec doesn't say. An inner line is a member
   of the outer one, as a port is, so sound goes both ways. `listen` wires one way only.
-- **Should `#` inside a word begin a comment?** It does, so `port mic#1 listen-only` quietly declares
-  a port `mic` that can talk. It could count only at the start of a word. That would allow such
-  names, but `key a b# now` would become a mistake.
 - **Should a source be called dimmed if it also arrives at full level?** One shortest path is
   printed, and `(dimmed)` is about that path alone. So a guest who's on both a presenter's
   interrupted feed and her party line is marked or not by the order of the statements. The report
@@ -21,6 +18,7 @@
 4. A listen-only port is in no other port's set.
 5. Pressing one more talk key or joining one more party line never takes a source away from anyone.
 6. Every source in a set is printed with a path that's really wired.
+7. Every word of a statement, up to the first that begins with `#`, is read whole.
 
 ## Other rules that a user would notice
 - Ports, and the sources in a set, are printed in the order they were declared. With `--port`, ports

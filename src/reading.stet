@@ -331,8 +331,9 @@ inline fn Words.of(bytes: [u8]) -> Words? {
   }
 
   line_ends = masks.bitmask_x64(k => bytes[k] == '\n')
-  stops = line_ends | masks.bitmask_x64(k => bytes[k] == '#')
   printable = masks.bitmask_x64(k => bytes[k] -% '!' <= '~' - '!')
+  comments = masks.bitmask_x64(k => bytes[k] == '#') & ~(printable <<% 1)
+  stops = line_ends | comments
   returns = masks.bitmask_x64(k => bytes[k] == '\r') & (line_ends >> 1)
   blank = masks.bitmask_x64(k => (bytes[k] == ' ') | (bytes[k] == '\t')) | returns
   in_line = ~line_ends & (line_ends -% 1)
@@ -352,7 +353,20 @@ inline fn Words.of(bytes: [u8]) -> Words? {
 
   prove every k in 0..64 { has_bit(in_words, k) == is_in_word(code, k) }
   prove masks.first_set_bit(line_ends) == bytes.find_or_end('\n')
-  prove code == bytes[..masks.first_set_bit(line_ends)].cut('#').0
+  spec line = bytes[..masks.first_set_bit(line_ends)]
+  prove code.word_list() == words_in(line) by {
+    prove every k in 0..line.size { has_bit(in_line, k) } by {
+      bits_below_the_first(line_ends, line.size, k)
+    }
+
+    prove every k in 0..line.size { has_bit(printable, k) == not line[k].is_space() }
+    prove every k in 0..line.size { has_bit(comments, k) == begins_comment(line, k) }
+    words_end_at_the_comment(line, size)
+    prove code == line[..size]
+  }
+
+  prove code[0..].word_list() == words_in(bytes[..masks.first_set_bit(line_ends) + 1 - 1])
+  proof edges_of_words(in_words, code)
   Words {
     bytes,
     starts: in_words & ~(in_words <<% 1),

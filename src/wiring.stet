@@ -111,8 +111,7 @@ pub fn Wiring.read_line(edit self, line: [u8]) {
     hearing.growing_loses_no_source(old @matrix, @matrix)
   }
 
-  (code, _) = line.cut('#')
-  text = code.utf8() else fail Mistake.not_utf8
+  text = without_comment(line).utf8() else fail Mistake.not_utf8
   words = text.words().list()
   spec said = words_in(line)
   prove words == said
@@ -138,6 +137,22 @@ pub fn Wiring.read_line(edit self, line: [u8]) {
     (:key, [talker, target]) => @press(@port_named(talker), @find(target, Kind.all).node())
     else => fail Mistake.malformed(statement)
   }
+}
+
+// A # begins a comment only where a word would begin.
+fn without_comment(line: [u8]) -> [u8] {
+  claim result.is_prefix_of(line) and result.word_list() == words_in(line)
+
+  var end = line.find_or_end('#')
+  while 0 < end < line.size and not line[end - 1].is_space() {
+    invariant end == line.size or line[end] == '#'
+    invariant every at in 0..end { not begins_comment(line, at) }
+
+    end += 1 + line[end + 1..].find_or_end('#')
+  }
+
+  proof words_end_at_the_comment(line, end)
+  line[..end]
 }
 
 // Unicode's line breaks, apart from LF.

@@ -154,6 +154,7 @@ test "blocks match lines with any byte in a name or a comment" {
   expect_blocks_match_lines(concat(["port a #", [byte], "\nport b", [byte], "\nkey a b"]))
   expect_blocks_match_lines(concat(["port a #", [byte], "port b"]))
   expect_blocks_match_lines(concat(["port", [byte], "a"]))
+  expect_blocks_match_lines(concat(["port a", [byte], "#b loopback"]))
 }
 
 test "blocks match lines that end around a block's end" {

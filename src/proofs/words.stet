@@ -1,5 +1,35 @@
-// Why a line's bit masks give its words.
+// Why a line's bytes before its comment, and their bit masks, give its words.
 part of wiring
+
+spec fn begins_comment(line: [u8], at: Int) -> Bool {
+  0 <= at < line.size and line[at] == '#' and (at == 0 or line[at - 1].is_space())
+}
+
+proof fn words_end_at_the_comment(line: [u8], end: Int) {
+  require end == line.size or begins_comment(line, end)
+  require every at in 0..end { not begins_comment(line, at) }
+  decreases line.size
+  claim line[..end].word_list() == words_in(line)
+
+  code = line[..end]
+  start = line.word_start(0)
+  prove code.word_start(0) == start
+  if start < end {
+    stop = line.word_end(start + 1)
+    prove stop <= end and code.word_end(start + 1) == stop
+    prove not begins_comment(line, start)
+    rest = line[stop..]
+    prove every at in 0..end - stop { not begins_comment(rest, at) } by {
+      prove not begins_comment(line, stop + at)
+    }
+
+    words_end_at_the_comment(rest, end - stop)
+    prove code[stop..] == rest[..end - stop]
+    prove code.word_list() == [line[start..stop]] + code[stop..].word_list()
+    prove line.word_list() == [line[start..stop]] + rest.word_list()
+    prove words_in(line) == [line[start..stop]] + words_in(rest)
+  }
+}
 
 // Whether a byte is one that the reader of blocks accepts in a statement.
 spec fn is_plain(byte: u8) -> Bool { byte is ' '..='~' | '\t' | '\r' }
@@ -22,6 +52,12 @@ spec fn are_word_edges(starts: u64, ends: u64, code: [u8], taken: Int) -> Bool {
 proof fn bits_below_the_first(mask: u64, first: Int, k: Int) {
   require 0 <= k < 64, mask != 0, first == masks.first_set_bit(mask)
   claim has_bit(~mask & (mask -% 1), k) == (k < first) by bits
+}
+
+proof fn edges_of_words(in_words: u64, code: [u8]) {
+  require code.size < line_block, every byte in code { is_plain(byte) }
+  require every k in 0..64 { has_bit(in_words, k) == is_in_word(code, k) }
+  claim are_word_edges(in_words & ~(in_words <<% 1), ~in_words & (in_words <<% 1), code, 0)
 }
 
 proof fn first_edges_are_a_word(starts: u64, ends: u64, code: [u8], taken: Int) {
