@@ -240,3 +240,119 @@ test "no sign in a name changes what a description means" (seed: Int) with scena
     expect run_command("show -", input: description) == CommandResult { stdout: expected }
   })
 }
+
+fn expect_entries(description: Str, options: Str, entries: Str) {
+  with_tool(() => {
+    expect run_command("show - {options}", input: description)
+      == CommandResult { stdout: "{entries}\n" }
+  })
+}
+
+test "a source that also arrives at full level isn't called dimmed" with scenarios {
+  parts = "port guest\nport director\nport anna\nline pgm\nline green\nkey guest pgm\n"
+  (feed, listens) = ("feed ear from pgm to anna\n", "listen green pgm\nlisten anna green\n")
+  entries = """
+    anna hears 2 sources: guest, director
+      guest -> pgm -> green -> anna
+      director -> ear -> anna
+    """
+  wires = each(feed + listens, listens + feed)
+  expect_entries("{parts}{wires}key director ear\n", "--port anna", entries)
+}
+
+test "a longer path at full level is preferred, for each port and source apart" with scenarios {
+  description = """
+    port guest
+    port music
+    port director
+    port anna
+    port ben
+    line pgm
+    line green
+    line floor
+    line stage
+    key guest pgm
+    key music pgm
+    feed ear from pgm to anna ben
+    key director ear
+    key guest green
+    join green floor
+    join floor stage
+    listen anna stage
+
+    """
+  entries = """
+    anna hears 3 sources: guest, music, director
+      guest -> green -> floor -> stage -> anna
+      music -> pgm -> ear (dimmed) -> anna
+      director -> ear -> anna
+    ben hears 3 sources: guest, music, director
+      guest -> pgm -> ear (dimmed) -> ben
+      music -> pgm -> ear (dimmed) -> ben
+      director -> ear -> ben
+    """
+  expect_entries(description, "--port anna --port ben", entries)
+}
+
+test "a feed that only a listen-only port keys is at full level" with scenarios {
+  description = """
+    port guest
+    port director
+    port monitor listen-only
+    port anna
+    line pgm
+    line delay
+    key guest pgm
+    listen delay pgm
+    feed left from pgm to anna
+    feed right from delay to anna
+    key director left
+    key monitor right
+
+    """
+  entries = """
+    anna hears 2 sources: guest, director
+      guest -> pgm -> delay -> right -> anna
+      director -> left -> anna
+    """
+  expect_entries(description, "--port anna", entries)
+}
+
+test "a source whose paths are all dimmed has the shortest of them" with scenarios {
+  description = """
+    port guest
+    port director
+    port producer
+    port anna
+    line pgm
+    line delay
+    key guest pgm
+    listen delay pgm
+    feed right from delay to anna
+    feed left from pgm to anna
+    key director left
+    key producer right
+    key producer pgm
+
+    """
+  entries = """
+    anna hears 3 sources: guest, director, producer
+      guest -> pgm -> left (dimmed) -> anna
+      director -> left -> anna
+      producer -> right -> anna
+    """
+  expect_entries(description, "--port anna", entries)
+}
+
+test "a port that's a feed's programme is dimmed only if it has no other way" with scenarios {
+  feed = "port guest\nport desk\nport anna\nline a\nline b\nfeed ear from guest to anna\n"
+  (more, path) = each(
+    ("", "ear (dimmed)"),
+    ("key guest a\njoin a b\nlisten anna b\n", "a -> b"),
+    ("key guest ear\n", "ear"),
+    ("key guest a\nfeed other from a to anna\nkey desk other\n", "ear (dimmed)"),
+  )
+
+  entries = "anna hears 2 sources: guest, desk\n  guest -> {path} -> anna\n  desk -> ear -> anna"
+  expect_entries("{feed}key desk ear\n{more}", "--port anna", entries)
+}
