@@ -48,7 +48,8 @@ pub fn Author.key_or_join(edit self) -> List<Text>? {
   ["key", @pick(copy @ports), @pick(@ports + @lines + @feeds)]
 }
 
-fn Author.statement(edit self) -> List<Text> {
+// The words of one more statement.
+pub fn Author.statement(edit self) -> List<Text> {
   kind = @rng.below(if @ports.is_empty() { 2 } else if @lines.is_empty() { 4 } else { 14 })
   match kind {
     0 | 1 => {

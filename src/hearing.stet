@@ -4,6 +4,7 @@ part proofs/hearing
 
 import ./bit_rows { BitRows, is_rising }
 import ./matrix { Matrix, Wire, is_wired }
+import ./wiring { Wiring }
 
 pub spec data Route { buses: List<Int> }
 
@@ -64,10 +65,28 @@ pub spec fn is_path(matrix: Matrix, source: Int, route: Route, listener: Int) ->
     and is_wired(matrix.listens, last, listener)
 }
 
-pub spec fn is_shortest_path(matrix: Matrix, source: Int, route: Route, listener: Int) -> Bool {
+// Whether any bus of a source's route earns the mark "(dimmed)". If none does, it's at full level.
+pub spec fn is_dimmed_route(wiring: Wiring, source: Size, route: Route) -> Bool {
   opaque
-  is_path(matrix, source, route, listener) and every other: Route {
-    if is_path(matrix, source, other, listener) { route.buses.size <= other.buses.size }
+  (every bus in route.buses { 0 <= bus < wiring.matrix.bus_count }) and any at, bus in route.buses {
+    wiring.is_dimmed(
+      if at == 0 { :port(source) } else { :bus(Size(route.buses[at - 1])) },
+      Size(bus),
+    )
+  }
+}
+
+// A path at full level beats any that's dimmed. At the same level, the shorter one wins.
+pub spec fn is_best_path(wiring: Wiring, source: Size, route: Route, listener: Int) -> Bool {
+  opaque
+  is_path(wiring.matrix, source, route, listener) and every other: Route {
+    if is_path(wiring.matrix, source, other, listener) {
+      if is_dimmed_route(wiring, source, other) == is_dimmed_route(wiring, source, route) {
+        route.buses.size <= other.buses.size
+      } else {
+        is_dimmed_route(wiring, source, other)
+      }
+    }
   }
 }
 
@@ -80,16 +99,18 @@ pub spec fn is_audible_set(sources: [Size], matrix: Matrix, listener: Int) -> Bo
 // What `show` says of one port: its sources, and the route of each.
 pub spec data Entry { listener: Size, sources: List<Size>, routes: List<Route> }
 
-pub spec fn Entry.is_right(self, matrix: Matrix) -> Bool {
+pub spec fn Entry.has_right_set(self, matrix: Matrix) -> Bool {
   is_audible_set(@sources, matrix, @listener)
-    and @routes.size == @sources.size
-    and every at, source in @sources {
-      if source == @listener {
-        @routes[at].buses.size == 0
-      } else {
-        is_shortest_path(matrix, source, @routes[at], @listener)
-      }
+}
+
+pub spec fn Entry.is_right(self, wiring: Wiring) -> Bool {
+  @has_right_set(wiring.matrix) and @routes.size == @sources.size and every at, source in @sources {
+    if source == @listener {
+      @routes[at].buses.size == 0
+    } else {
+      is_best_path(wiring, source, @routes[at], @listener)
     }
+  }
 }
 
 // Whether every port still hears all that it did.

@@ -63,7 +63,7 @@ pub fn describe<E>(
     invariant every port in listeners { listing.paths.can_trace(wiring.matrix, port) }
     invariant report.is_right(wiring, listeners[..at]) and listing.text() == report.text(wiring)
 
-    listing.paths.trace(wiring.matrix, listener)
+    listing.paths.trace(wiring, listener)
     spec report = Report { entries: report.entries + [listing.paths.entry(listener)] }
     listing.add_set(wiring, listener, write)
     listing.word_tails(wiring, listener)
@@ -116,7 +116,7 @@ fn Listing.add_set<E>(edit self, wiring: Wiring, listener: Size, write: fn([u8])
 }
 
 fn Listing.add_paths<E>(edit self, wiring: Wiring, listener: Size, write: fn([u8]) fails E) {
-  proved require @has_tails(wiring, listener), @paths.entry(listener).is_right(wiring.matrix)
+  proved require @has_tails(wiring, listener), @paths.entry(listener).is_right(wiring)
   spec entry = (old @paths).entry(listener)
   claim if succeeds {
     @text() == (old self).text() + path_lines(wiring, entry, entry.sources.size)

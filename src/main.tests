@@ -356,3 +356,55 @@ test "a port that's a feed's programme is dimmed only if it has no other way" wi
   entries = "anna hears 2 sources: guest, desk\n  guest -> {path} -> anna\n  desk -> ear -> anna"
   expect_entries("{feed}key desk ear\n{more}", "--port anna", entries)
 }
+
+// The same statements in another order, in which each name is still declared before it's used.
+fn shuffled(take statements: List<List<Text>>, edit rng: random.Rng) -> Text {
+  feeds = statements.filter(words => words[0] == "feed").map(words => words[1])
+  rng.shuffle(edit statements)
+  statements.sort_by(words => match words {
+    ["port" | "line", ..] => 0
+    ["key", _, target] if feeds.has(target) => 2
+    else => 1
+  })
+
+  statements.map(words => "{words.join(" ")}\n").join("")
+}
+
+// The description that results if each feed that's cut into has silence for its programme.
+fn with_programmes_cut(statements: [List<Text>]) -> Text {
+  mute = statements.filter(words => words.has("listen-only")).map(words => words[1])
+  keyed = statements.filter_map(words => {
+    if words is ["key", talker, target] and not mute.has(talker) { target } else { none }
+  })
+
+  var text = "line silence\n"
+  for words in statements {
+    if words[0] == "feed" and keyed.has(words[1]) {
+      text.add("feed {words[1]} from silence {words[4..].join(" ")}\n")
+    } else {
+      text.add("{words.join(" ")}\n")
+    }
+  }
+
+  text
+}
+
+// This needs no search for paths, and so shares no mistake with the plain version's.
+test "a source is dimmed just if cutting the programme would silence it" (seed: Int)
+    with scenarios {
+  var author = Author(seed), rng = random.stream(seed, 1)
+  statements = List.filled_by(rng.below(80), _ => author.statement())
+  description = shuffled(statements, edit rng)
+  with_tool(() => {
+    at_full_level = printed_sets(with_programmes_cut(statements))
+    run = run_command("show -", input: description)
+    expect run.exit_code == 0
+    for line in run.stdout.lines() {
+      if not line.starts_with(" ") or line.ends_with("(loopback)") { continue }
+
+      words = line.words().list()
+      (source, listener) = (words[0], words[words.size - 1])
+      expect words.has("(dimmed)") == not at_full_level[listener].has(source)
+    }
+  })
+}

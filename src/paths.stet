@@ -4,8 +4,9 @@ part proofs/paths
 import masks
 import ./bit_rows { is_rising }
 import ./fans { Fans }
-import ./hearing { Entry, Route, flows, hears, is_path, is_route, is_shortest_path }
+import ./hearing { Entry, Route, flows, hears, is_best_path, is_path, is_route }
 import ./matrix { Matrix, Wire, is_wired }
+import ./wiring { Wiring }
 
 // A bus that the listener hears, and the hop that its sound takes next.
 pub data Hop { bus: u32, next: u32 }
@@ -92,13 +93,14 @@ pub fn Paths.new(matrix: Matrix, first: Size, end: Size) -> Paths {
   }
 }
 
-pub simd fn Paths.trace(edit self, matrix: Matrix, listener: Size) {
-  proved require @can_trace(matrix, listener)
-  claim @entry(listener).is_right(matrix) and are_linked(@hops, matrix)
+pub simd fn Paths.trace(edit self, wiring: Wiring, listener: Size) {
+  proved require @can_trace(wiring.matrix, listener)
+  claim @entry(listener).is_right(wiring) and are_linked(@hops, wiring.matrix)
   claim every next: Size {
-    if (old self).can_trace(matrix, next) { @can_trace(matrix, next) }
+    if (old self).can_trace(wiring.matrix, next) { @can_trace(wiring.matrix, next) }
   }
 
+  matrix = wiring.matrix
   @find_hops(matrix, listener)
 
   // The farthest hops go first, so that a source with several ends up with its nearest.
@@ -138,15 +140,15 @@ pub simd fn Paths.trace(edit self, matrix: Matrix, listener: Size) {
 
   prove every source in @sources {
     if source != listener {
-      is_shortest_path(
-        matrix,
+      is_best_path(
+        wiring,
         source,
         Route { buses: buses_from(@hops, @first_hops[source]) },
         listener,
       )
     }
   } by {
-    nearest_is_shortest(matrix, @hops, listener, source, @first_hops[source])
+    nearest_is_best(wiring, @hops, listener, source, @first_hops[source])
   }
 }
 

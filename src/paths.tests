@@ -3,6 +3,30 @@ import ./matrix { Node }
 import ./tangles { Tangle, Wire, tangle, wide_tangle }
 import ./walk
 
+fn name_of(node: Node) -> Text {
+  match node {
+    :port(port) => "p{port}"
+    :bus(bus) => "l{bus}"
+  }
+}
+
+// Every bus is a line, so nothing is dimmed.
+fn wiring_of(wired: Tangle) -> Wiring {
+  var wiring = Wiring.new()
+  for at, port in wired.ports {
+    listen_only = if port.is_listen_only { "listen-only" } else { "" }
+    wiring.read_line("port p{at} {listen_only} {if port.has_loopback { "loopback" } else { "" }}")
+  }
+
+  for bus in 0..wired.buses { wiring.read_line("line l{bus}") }
+  for wire in wired.wires {
+    (from, to) = (name_of(wire.from), name_of(wire.to))
+    wiring.read_line(if wire.from is :port(_) { "key {from} {to}" } else { "listen {to} {from}" })
+  }
+
+  wiring
+}
+
 fn expect_shortest_wired_path(paths: Paths, wired: Tangle, source: Size, listener: Size) {
   if source == listener {
     expect paths.first_hops[source] == last_hop
@@ -25,10 +49,11 @@ fn expect_shortest_wired_path(paths: Paths, wired: Tangle, source: Size, listene
 
 test "every source that's heard has a wired path, and none is shorter" (seed: Int) {
   wired = tangle(seed)
-  matrix = wired.matrix()
+  wiring = wiring_of(wired)
+  matrix = wiring.matrix
   var paths = Paths.new(matrix, 0, matrix.ports.size)
   for listener, sources in wired.expected_sets() {
-    paths.trace(matrix, listener)
+    paths.trace(wiring, listener)
     expect paths.sources.map(source => Size(source)) == sources
     for source in sources { expect_shortest_wired_path(paths, wired, source, listener) }
   }
@@ -37,14 +62,15 @@ test "every source that's heard has a wired path, and none is shorter" (seed: In
 // The model is too slow for every source here, so the sets are the walk's.
 test "any range of a wide matrix's ports can be traced, in any order" (seed: Int) {
   wired = wide_tangle(seed)
-  matrix = wired.matrix()
+  wiring = wiring_of(wired)
+  matrix = wiring.matrix
   sets = walk.audible_sets(matrix)
   var rng = random.stream(seed, 1)
   first = rng.below(matrix.ports.size)
   last = rng.between(first, matrix.ports.size - 1)
   var paths = Paths.new(matrix, first, last + 1)
   for listener in [last, first, rng.between(first, last), last] {
-    paths.trace(matrix, listener)
+    paths.trace(wiring, listener)
     expect paths.sources.map(source => Size(source)) == sets.members(listener)
     if rng.choice(paths.sources) is some(source) {
       expect_shortest_wired_path(paths, wired, source, listener)

@@ -96,13 +96,17 @@ fn Studio.find(self, name: Str, allowed: [Kind]) -> Size {
   at
 }
 
+fn Part.dims(self, input: Size) -> Bool {
+  not @interrupters.is_empty() and not @interrupters.has(input)
+}
+
 // Where the sound of each part that reaches a listener goes next. The nearest are met first.
-fn Studio.next_hops(self, listener: Size) -> Map<Size, Size> {
+fn Studio.next_hops(self, listener: Size, may_be_dimmed: Bool) -> Map<Size, Size> {
   var next_hops = Map<Size, Size>(), met: List<Size> = [listener], next = 0
   while next < met.size {
     to = met[next]
     for input in @parts[to].inputs {
-      if next_hops.has(input) { continue }
+      if next_hops.has(input) or (@parts[to].dims(input) and not may_be_dimmed) { continue }
       next_hops[input] = to
       if @parts[input].kind is not :port { met.push(input) }
     }
@@ -115,23 +119,22 @@ fn Studio.next_hops(self, listener: Size) -> Map<Size, Size> {
 
 fn Studio.describe(self, listener: Size) -> Text {
   name = @parts[listener].name
-  next_hops = @next_hops(listener)
+  at_full_level = @next_hops(listener, may_be_dimmed: false)
+  at_any_level = @next_hops(listener, may_be_dimmed: true)
   var sources = List<Str>(), paths = ""
   for source, part in @parts {
     if source == listener {
       if not part.has_loopback { continue }
       paths.add("  {name} -> {name} (loopback)\n")
     } else {
-      if part.kind is not :port or part.is_listen_only or not next_hops.has(source) { continue }
+      if part.kind is not :port or part.is_listen_only or not at_any_level.has(source) { continue }
+      next_hops = if at_full_level.has(source) { at_full_level } else { at_any_level }
       paths.add("  {part.name}")
       var from = source
       while from != listener {
         to = @parts[next_hops[from]]
         paths.add(" -> {to.name}")
-        if not to.interrupters.is_empty() and not to.interrupters.has(from) {
-          paths.add(" (dimmed)")
-        }
-
+        if to.dims(from) { paths.add(" (dimmed)") }
         from = next_hops[from]
       }
 

@@ -1,7 +1,7 @@
 // The spec's rules, stated of the walk, of the closure, and of any entry in a report. What `show`
 // writes is proved to be made of such entries, by `listing.describe`.
 import ./closure
-import ./hearing { Entry }
+import ./hearing { Entry, Route, is_dimmed_route, is_path }
 import ./matrix { Matrix, Node }
 import ./walk
 import ./wiring { Description, Wiring }
@@ -14,7 +14,7 @@ pub proof fn methods_agree(matrix: Matrix) {
 }
 
 pub proof fn show_agrees_with_both_methods(matrix: Matrix, entry: Entry, source: Size) {
-  require entry.is_right(matrix)
+  require entry.has_right_set(matrix)
 
   spec is_shown = entry.sources.has(source)
   claim if walk.audible_sets(matrix) returns sets { sets.is_on(entry.listener, source) == is_shown }
@@ -29,7 +29,7 @@ pub proof fn a_port_hears_itself_only_by_loopback(matrix: Matrix, port: Size, en
   spec has_loopback = matrix.ports[port].has_loopback
   claim if walk.audible_sets(matrix) returns sets { sets.is_on(port, port) == has_loopback }
   claim if closure.audible_sets(matrix) returns sets { sets.has(port, port) == has_loopback }
-  claim if entry.is_right(matrix) and entry.listener == port {
+  claim if entry.has_right_set(matrix) and entry.listener == port {
     entry.sources.has(port) == has_loopback
   }
 }
@@ -43,7 +43,7 @@ pub proof fn nobody_else_hears_a_listen_only_port(
   require port < matrix.ports.size, matrix.ports[port].is_listen_only, other != port
   claim if walk.audible_sets(matrix) returns sets { not sets.is_on(other, port) }
   claim if closure.audible_sets(matrix) returns sets { not sets.has(other, port) }
-  claim if entry.is_right(matrix) and entry.listener == other { not entry.sources.has(port) }
+  claim if entry.has_right_set(matrix) and entry.listener == other { not entry.sources.has(port) }
 }
 
 // A private word stays private. A port that talks into no line or feed is heard only by the ports
@@ -53,7 +53,7 @@ pub proof fn a_direct_key_is_private(matrix: Matrix, talker: Size, other: Size, 
   require not matrix.has_wire(:port(talker), :port(other)), other != talker
   claim if walk.audible_sets(matrix) returns sets { not sets.is_on(other, talker) }
   claim if closure.audible_sets(matrix) returns sets { not sets.has(other, talker) }
-  claim if entry.is_right(matrix) and entry.listener == other { not entry.sources.has(talker) }
+  claim if entry.has_right_set(matrix) and entry.listener == other { not entry.sources.has(talker) }
 }
 
 // Whatever is added to a description, whether keys, joins or other statements, each port's entry
@@ -68,7 +68,7 @@ pub proof fn more_statements_take_no_source_away(
 ) {
   require before.is_described_by(description.statements)
   require after.is_described_by(description.statements + more.statements)
-  require was.is_right(before.matrix), now.is_right(after.matrix), was.listener == now.listener
+  require was.is_right(before), now.is_right(after), was.listener == now.listener
   claim every source in was.sources { now.sources.has(source) }
   claim before.port_names.list().is_prefix_of(after.port_names.list())
 
@@ -89,4 +89,16 @@ pub proof fn only_an_interrupted_programme_is_dimmed(
     == studio.is_interrupted_programme(description.statements, from, bus)
 
   wiring.dimming_follows_the_statements(studio, description.statements, from, bus)
+}
+
+// An engineer takes "(dimmed)" to mean that the interrupt works, so no other way may get round it.
+pub proof fn a_source_is_dimmed_only_if_every_path_is(studio: Wiring, entry: Entry, at: Size) {
+  require entry.is_right(studio), at < entry.sources.size, entry.sources[at] != entry.listener
+
+  spec source = entry.sources[at]
+  claim is_dimmed_route(studio, source, entry.routes[at]) == every route: Route {
+    if is_path(studio.matrix, source, route, entry.listener) {
+      is_dimmed_route(studio, source, route)
+    }
+  }
 }

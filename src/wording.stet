@@ -13,9 +13,8 @@ pub spec fn is_report(text: [u8], wiring: Wiring, listeners: [u32]) -> Bool {
 }
 
 pub spec fn Report.is_right(self, wiring: Wiring, listeners: [u32]) -> Bool {
-  @entries.size == listeners.size and every at, entry in @entries {
-    entry.listener == listeners[at] and entry.is_right(wiring.matrix)
-  }
+  @entries.size == listeners.size
+    and every at, entry in @entries { entry.listener == listeners[at] and entry.is_right(wiring) }
 }
 
 pub spec fn Report.text(self, wiring: Wiring) -> [u8] {

@@ -129,11 +129,12 @@ proof fn path_is_met(matrix: Matrix, hops: [Hop], listener: Size, source: Int, r
   }
 }
 
-proof fn nearest_is_shortest(matrix: Matrix, hops: [Hop], listener: Size, source: Int, hop: Int) {
-  require is_search(matrix, hops, listener, hops.size),
-    is_nearest(matrix, hops, listener, source, 0, hop)
-  claim is_shortest_path(matrix, source, Route { buses: buses_from(hops, hop) }, listener)
+proof fn nearest_is_best(wiring: Wiring, hops: [Hop], listener: Size, source: Size, hop: Int) {
+  require is_search(wiring.matrix, hops, listener, hops.size),
+    is_nearest(wiring.matrix, hops, listener, source, 0, hop)
+  claim is_best_path(wiring, source, Route { buses: buses_from(hops, hop) }, listener)
 
+  matrix = wiring.matrix
   if hop > 0 { hops_are_wired(matrix, hops, listener, hop) }
   prove every farther in hop..hops.size {
     buses_from(hops, hop).size <= buses_from(hops, farther).size
