@@ -6,10 +6,6 @@
   audible, so an interrupt dims the programme and doesn't cut it off.
 - **Which way does sound cross a nested party line?** The spec doesn't say. An inner line is a member
   of the outer one, as a port is, so sound goes both ways. `listen` wires one way only.
-- **Should a source be called dimmed if it also arrives at full level?** One shortest path is
-  printed, and `(dimmed)` is about that path alone. So a guest who's on both a presenter's
-  interrupted feed and her party line is marked or not by the order of the statements. The report
-  could prefer an undimmed path, or print every path.
 
 ## Rules that must always hold
 1. A port hears exactly the sources that its wiring brings to it, however deep the lines nest.
@@ -17,13 +13,16 @@
 3. A port never hears itself unless its loopback is switched on.
 4. A listen-only port is in no other port's set.
 5. Pressing one more talk key or joining one more party line never takes a source away from anyone.
-6. Every source in a set is printed with a path that's really wired.
+6. Every source in a set is printed with a path that's really wired, and no path at the same level is
+   shorter. A path is at full level if it has no `(dimmed)` mark.
 7. Every word of a statement, up to the first that begins with `#`, is read whole.
+8. A source is marked `(dimmed)` exactly when every path from it to that port is dimmed, whatever
+   the order of the statements.
 
 ## Other rules that a user would notice
 - Ports, and the sources in a set, are printed in the order they were declared. With `--port`, ports
   are printed in the order asked for.
-- A source that arrives by several paths is printed with one shortest path.
+- Among a source's equally good paths, any one may be printed.
 - Ports, lines and feeds share one set of names. Case matters, and control characters are refused.
 - A listen-only port may have keys and join lines, but sends nothing and dims nothing. With loopback
   it still hears itself.

@@ -1,10 +1,11 @@
-// Finds a listener's sources, and the shortest path by which each arrives.
+// Finds a listener's sources, and the best path by which each arrives: a shortest one at full
+// level, or else a shortest one that's dimmed.
 part proofs/paths
 
 import masks
 import ./bit_rows { is_rising }
 import ./fans { Fans }
-import ./hearing { Entry, Route, flows, hears, is_best_path, is_path, is_route }
+import ./hearing { Entry, Route, flows, hears, is_best_path, is_dimmed_route, is_path, is_route }
 import ./matrix { Matrix, Wire, is_wired }
 import ./wiring { Wiring }
 
@@ -24,7 +25,8 @@ pub type Paths {
   // In the order that the ports were declared.
   pub readonly sources: List<u32> = [],
 
-  // Nearest first.
+  // Those at full level, nearest first, and then the dimmed ones in the same way. A feed that's cut
+  // into has one of each: the first for those who cut in, and the second for its programme.
   pub readonly hops: List<Hop> = [],
 
   // For each port that's among the sources, the hop that its sound takes first.
@@ -101,9 +103,10 @@ pub simd fn Paths.trace(edit self, wiring: Wiring, listener: Size) {
   }
 
   matrix = wiring.matrix
-  @find_hops(matrix, listener)
+  first_dimmed = @find_hops(wiring, listener)
+  spec search = Search { hops: @hops, first_dimmed, listener }
 
-  // The farthest hops go first, so that a source with several ends up with its nearest.
+  // The worst hops go first, so that a source with several ends up with its best.
   for at in reverse 1..@hops.size {
     invariant every bus in 0..@is_met.size {
       if @is_met[bus] {
@@ -114,15 +117,36 @@ pub simd fn Paths.trace(edit self, wiring: Wiring, listener: Size) {
     invariant every source: Size {
       if is_marked(@heard, source) {
         source < @first_hops.size
-          and is_nearest(matrix, @hops, listener, source, at, @first_hops[source])
+          and search.is_first_entered(wiring, source, at, @first_hops[source])
       } else {
-        every hop in at..@hops.size { not enters(matrix, @hops, listener, source, hop) }
+        every hop in at..@hops.size { not search.enters(wiring, source, hop) }
       }
     }
 
     bus = @hops[at].bus
     @is_met[bus] = false
-    note_sources(edit @heard, edit @first_hops, @talks.into(bus), u32(at))
+    talkers = @talks.into(bus)
+    spec was_heard = @heard
+    spec old_hops = @first_hops
+    proof talkers_enter(wiring, search, talkers, at)
+    if @hops[at].is_interrupted(wiring) and at < first_dimmed {
+      note_cutting_in(edit @heard, edit @first_hops, talkers, u32(at), wiring, bus)
+    } else {
+      note_sources(edit @heard, edit @first_hops, talkers, u32(at))
+    }
+
+    prove every source: Size {
+      if search.enters(wiring, source, at) {
+        is_marked(@heard, source) and source < @first_hops.size and @first_hops[source] == at
+      } else {
+        is_marked(@heard, source) == is_marked(was_heard, source)
+          and @first_hops.get(source) == old_hops.get(source)
+      }
+    }
+  }
+
+  prove every source: Size {
+    search.enters(wiring, source, last_hop) == is_wired(matrix.keys, source, listener)
   }
 
   note_sources(edit @heard, edit @first_hops, @keys.into(listener), last_hop)
@@ -135,7 +159,7 @@ pub simd fn Paths.trace(edit self, wiring: Wiring, listener: Size) {
   prove every source: Size {
     if source != listener { is_marked(heard, source) == hears(matrix, listener, source) }
   } by {
-    entering_is_hearing(matrix, @hops, listener, source)
+    entering_is_hearing(wiring, search, source)
   }
 
   prove every source in @sources {
@@ -148,7 +172,7 @@ pub simd fn Paths.trace(edit self, wiring: Wiring, listener: Size) {
       )
     }
   } by {
-    nearest_is_best(wiring, @hops, listener, source, @first_hops[source])
+    first_entered_is_best(wiring, search, source, @first_hops[source])
   }
 }
 
@@ -197,22 +221,65 @@ inline fn take_sources(edit sources: List<u32>, edit heard: [u64]) {
   }
 }
 
-// A breadth-first search against the flow of sound.
-inline fn Paths.find_hops(edit self, matrix: Matrix, listener: Size) {
-  proved require @can_trace(matrix, listener)
-  claim is_search(matrix, @hops, listener, @hops.size) and marks(@is_met, @hops)
+// A breadth-first search against the flow of sound, which leaves the dimmed programmes until it has
+// met all that's at full level. Returns where the dimmed hops begin.
+//
+// It needn't meet a line twice. Only ports listen to feeds, so whatever reaches a line that's heard
+// at full level is heard at full level too.
+inline fn Paths.find_hops(edit self, wiring: Wiring, listener: Size) -> Size {
+  proved require @can_trace(wiring.matrix, listener)
+  claim Search { hops: @hops, first_dimmed: result, listener }.is_finished(wiring)
+  claim marks(@is_met, @hops)
 
+  proof wiring.only_a_last_bus_is_interrupted()
   @hops.clear()
   @hops.push(Hop { bus: 0, next: last_hop })
   add_hops(edit @hops, edit @is_met, @listens.into(listener), last_hop)
   var at = 1
   while at < @hops.size {
     invariant 1 <= at <= @hops.size and marks(@is_met, @hops)
-    invariant is_search(matrix, @hops, listener, at)
+    invariant Search { hops: @hops, first_dimmed: @hops.size, listener }.has_followed(wiring, at)
 
-    add_hops(edit @hops, edit @is_met, @links.into(@hops[at].bus), u32(at))
+    hop = @hops[at]
+    if not hop.is_interrupted(wiring) {
+      add_hops(edit @hops, edit @is_met, @links.into(hop.bus), u32(at))
+    }
+
     at += 1
   }
+
+  first_dimmed = @hops.size
+  for full in 1..first_dimmed {
+    invariant marks(@is_met, @hops)
+      and every dimmed in first_dimmed..@hops.size { @hops[dimmed].next == last_hop }
+
+    invariant Search { hops: @hops, first_dimmed, listener }.has_followed(wiring, first_dimmed)
+    invariant Search { hops: @hops, first_dimmed, listener }.has_programmes(wiring, full)
+
+    hop = @hops[full]
+    if hop.next != last_hop { break }
+    if hop.is_interrupted(wiring) { @hops.push(hop) }
+  }
+
+  while at < @hops.size {
+    invariant first_dimmed <= at <= @hops.size and marks(@is_met, @hops)
+    invariant Search { hops: @hops, first_dimmed, listener }.has_followed(wiring, at)
+    invariant Search { hops: @hops, first_dimmed, listener }.has_programmes(wiring, first_dimmed)
+
+    spec before = Search { hops: @hops, first_dimmed, listener }
+    inputs = @links.into(@hops[at].bus)
+    prove are_inputs(inputs, wiring.matrix.links, @hops[at].bus)
+    add_hops(edit @hops, edit @is_met, inputs, u32(at))
+    proof dimmed_hop_is_followed(wiring, before, @hops, inputs, at)
+    at += 1
+  }
+
+  first_dimmed
+}
+
+// A feed always leads straight to the listener, and that's the quicker test.
+inline fn Hop.is_interrupted(self, wiring: Wiring) -> Bool {
+  @next == last_hop and wiring.is_interrupted(@bus)
 }
 
 inline fn add_hops(edit hops: List<Hop>, edit is_met: [Bool], buses: [u32], next: u32) {
@@ -229,17 +296,29 @@ inline fn add_hops(edit hops: List<Hop>, edit is_met: [Bool], buses: [u32], next
 }
 
 inline fn note_sources(edit heard: [u64], edit first_hops: [u32], sources: [u32], hop: u32) {
-  claim every source: Size {
-    is_marked(heard, source)
-      == (is_marked(old heard, source) or any noted in sources { noted == source })
-  }
-
-  claim every source in sources { source < first_hops.size and first_hops[source] == hop }
-  claim every source in 0..first_hops.size {
-    first_hops[source] == (old first_hops)[source] or any noted in sources { noted == source }
-  }
+  claim are_noted(heard, first_hops, old heard, old first_hops, sources, hop)
 
   for source in sources {
+    first_hops[source] = hop
+    mark(edit heard, source, true)
+  }
+}
+
+// The same for those who talk into a feed, leaving out its programme if that's dimmed.
+inline fn note_cutting_in(
+  edit heard: [u64],
+  edit first_hops: [u32],
+  sources: [u32],
+  hop: u32,
+  wiring: Wiring,
+  feed: Size,
+) {
+  proved require feed < wiring.matrix.bus_count
+  spec noted = sources.filter(source => not wiring.is_dimmed(:port(source), feed))
+  claim are_noted(heard, first_hops, old heard, old first_hops, noted, hop)
+
+  for source in sources {
+    if wiring.is_dimmed(:port(source), feed) { continue }
     first_hops[source] = hop
     mark(edit heard, source, true)
   }

@@ -39,6 +39,9 @@ pub type Wiring {
     if @buses[link.to] is :feed(feed) { feed.programme == :bus(link.from) }
   }
 
+  // A feed goes only to ports.
+  claim every link in @matrix.links { @buses[link.from] is :line }
+
 spec fn are_distinct(ports: [List<u8>], buses: [List<u8>]) -> Bool {
   (every j in 0..ports.size {
     every i in 0..j { ports[i] != ports[j] }

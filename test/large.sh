@@ -26,11 +26,25 @@ timeout 60 "$PROGRAM" show deep > out
 bottom hears 1 source: top' ]
 [ "$(grep -o -- '->' out | wc -l)" -eq 400002 ]
 
-# A large broadcast centre's whole report, from a file and from a pipe. The sum is of what the
-# program printed before it was tuned.
+# The same chain is now the programme of 20,000 feeds to one more port, and all are cut into. A
+# search for each feed would take minutes. Then the port also listens to the chain's far end.
+awk 'BEGIN {
+  print "port desk\nport anna"
+  for (i = 0; i < 20000; i++) print "feed f" i " from l0 to anna\nkey desk f" i
+}' >> deep
+timeout 60 "$PROGRAM" show deep --port anna > out
+grep -qx '  top -> l0 -> f0 (dimmed) -> anna' out
+[ "$(grep -c '(dimmed)' out)" -eq 2 ]
+echo 'listen anna l199999' >> deep
+timeout 60 "$PROGRAM" show deep --port anna > out
+[ "$(grep -c '(dimmed)' out)" -eq 0 ]
+[ "$(grep '^  top' out | grep -o -- '->' | wc -l)" -eq 200001 ]
+
+# A large broadcast centre's whole report, from a file and from a pipe. The sum is of a report
+# whose paths were checked by a separate program.
 awk -f "$(dirname "$0")/centre.awk" > centre
-[ "$("$PROGRAM" show centre | cksum)" = '4001239385 463451048' ]
-[ "$(cat centre | "$PROGRAM" show - | cksum)" = '4001239385 463451048' ]
+[ "$("$PROGRAM" show centre | cksum)" = '2494686035 463736856' ]
+[ "$(cat centre | "$PROGRAM" show - | cksum)" = '2494686035 463736856' ]
 
 # 70,000 ports, each keyed by the next, which is more than the reader makes room for.
 awk 'BEGIN {

@@ -85,3 +85,7 @@ pub proof fn Wiring.links_bring_the_programme(self, from: Size, bus: Size) {
   require @matrix.has_wire(:bus(from), :bus(bus))
   claim @is_dimmed(:bus(from), bus) == @is_interrupted(bus)
 }
+
+pub proof fn Wiring.only_a_last_bus_is_interrupted(self) {
+  claim every link in @matrix.links { not @is_interrupted(link.from) }
+}
