@@ -1,11 +1,7 @@
 # Notes
 
 ## Open questions about the spec
-- **Does an interrupt silence the programme?** The spec says that a feed "cuts into" a programme
-  mix, and also that a talk key never removes a source. Both hold only if the programme stays
-  audible, so an interrupt dims the programme and doesn't cut it off.
-- **Which way does sound cross a nested party line?** The spec doesn't say. An inner line is a member
-  of the outer one, as a port is, so sound goes both ways. `listen` wires one way only.
+None.
 
 ## Rules that must always hold
 1. A port hears exactly the sources that its wiring brings to it, however deep the lines nest.
@@ -20,6 +16,8 @@
    the order of the statements.
 
 ## Other rules that a user would notice
+- An interrupt dims the programme, and never silences it.
+- A nested line carries sound both ways.
 - Ports, and the sources in a set, are printed in the order they were declared. With `--port`, ports
   are printed in the order asked for.
 - Among a source's equally good paths, any one may be printed.
