@@ -9,8 +9,8 @@ None.
 3. A port never hears itself unless its loopback is switched on.
 4. A listen-only port is in no other port's set.
 5. Pressing one more talk key or joining one more party line never takes a source away from anyone.
-6. Every source in a set is printed with a path that's really wired, and no path at the same level is
-   shorter. A path is at full level if it has no `(dimmed)` mark.
+6. Every source in a set is printed with a path that's really wired, and no path at the same level
+   is shorter. A path is at full level if it has no `(dimmed)` mark.
 7. Every word of a statement, up to the first that begins with `#`, is read whole.
 8. A source is marked `(dimmed)` exactly when every path from it to that port is dimmed, whatever
    the order of the statements.

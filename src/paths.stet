@@ -257,7 +257,7 @@ inline fn Paths.find_hops(edit self, wiring: Wiring, listener: Size) -> Size {
     invariant Search { hops: @hops, first_dimmed, listener }.has_programmes(wiring, full)
 
     hop = @hops[full]
-    if hop.next != last_hop { break }
+    if hop.next != last_hop { break }  // No feed is any farther away.
     if hop.is_interrupted(wiring) { @hops.push(hop) }
   }
 

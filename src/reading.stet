@@ -351,7 +351,6 @@ inline fn Words.of(bytes: [u8]) -> Words? {
     has_bit(printable, k) == is_in_word(code, k) and is_plain(code[k])
   }
 
-  prove every k in 0..64 { has_bit(in_words, k) == is_in_word(code, k) }
   prove masks.first_set_bit(line_ends) == bytes.find_or_end('\n')
   spec line = bytes[..masks.first_set_bit(line_ends)]
   prove code.word_list() == words_in(line) by {
@@ -359,13 +358,9 @@ inline fn Words.of(bytes: [u8]) -> Words? {
       bits_below_the_first(line_ends, line.size, k)
     }
 
-    prove every k in 0..line.size { has_bit(printable, k) == not line[k].is_space() }
-    prove every k in 0..line.size { has_bit(comments, k) == begins_comment(line, k) }
     words_end_at_the_comment(line, size)
-    prove code == line[..size]
   }
 
-  prove code[0..].word_list() == words_in(bytes[..masks.first_set_bit(line_ends) + 1 - 1])
   proof edges_of_words(in_words, code)
   Words {
     bytes,

@@ -37,6 +37,7 @@ spec fn marks(is_met: [Bool], hops: [Hop]) -> Bool {
   }
 }
 
+// One listener's hops. Those before `first_dimmed` are at full level.
 spec data Search { hops: List<Hop>, first_dimmed: Int, listener: Size }
 
 // Whether a bus is wired straight into a hop, at the hop's level.
@@ -149,8 +150,6 @@ proof fn talkers_enter(wiring: Wiring, search: Search, talkers: [u32], hop: Int)
           and hop < search.first_dimmed
           and wiring.is_dimmed(:port(source), bus)))
   }
-
-  wiring.only_a_last_bus_is_interrupted()
 }
 
 proof fn later_hops_are_no_nearer(wiring: Wiring, search: Search, i: Int, j: Int) {
@@ -181,26 +180,6 @@ spec fn ends_dimmed(wiring: Wiring, buses: [Int]) -> Bool {
   buses.size > 1
     and 0 <= buses[buses.size - 1] < wiring.matrix.bus_count
     and wiring.is_interrupted(Size(buses[buses.size - 1]))
-}
-
-proof fn dimming_is_at_the_end(wiring: Wiring, source: Size, route: Route, listener: Size) {
-  require is_path(wiring.matrix, source, route, listener)
-  claim is_dimmed_route(wiring, source, route)
-    == (ends_dimmed(wiring, route.buses)
-      or (route.buses.size == 1 and wiring.is_dimmed(:port(source), Size(route.buses[0]))))
-
-  buses = route.buses
-  wiring.only_a_last_bus_is_interrupted()
-  prove every at in 0..buses.size - 1 {
-    0 <= buses[at] < wiring.matrix.bus_count and not wiring.is_interrupted(Size(buses[at]))
-  } by {
-    prove is_wired(wiring.matrix.links, buses[at], buses[at + 1])
-  }
-
-  if buses.size > 1 {
-    prove is_wired(wiring.matrix.links, buses[buses.size - 2], buses[buses.size - 1])
-    wiring.links_bring_the_programme(Size(buses[buses.size - 2]), Size(buses[buses.size - 1]))
-  }
 }
 
 proof fn early_hops_are_at_full_level(wiring: Wiring, search: Search, at: Int) {
@@ -244,14 +223,7 @@ proof fn full_route_is_met(wiring: Wiring, search: Search, route: Route, last: I
   }
 
   bus = route.buses[from]
-  if from + 1 < route.buses.size {
-    full_route_is_met(wiring, search, route, last, from + 1)
-    wiring.only_a_last_bus_is_interrupted()
-    prove is_wired(wiring.matrix.links, bus, route.buses[from + 1])
-    prove from + 2 == route.buses.size
-      or is_wired(wiring.matrix.links, route.buses[from + 1], route.buses[from + 2])
-    prove not wiring.is_interrupted(Size(route.buses[from + 1]))
-  }
+  if from + 1 < route.buses.size { full_route_is_met(wiring, search, route, last, from + 1) }
 
   prove any hop in 0..search.first_dimmed {
     search.leads_to(wiring, bus, hop) and search.distance(hop) < route.buses.size - from
@@ -289,20 +261,13 @@ proof fn dimmed_route_is_met(wiring: Wiring, search: Search, route: Route, last:
   bus = route.buses[from]
   if from + 1 == route.buses.size {
     input_is_met(wiring, search, bus, last_hop)
+
+    // The route ends at the feed's second hop, which is its programme's.
     prove any at in search.first_dimmed..search.hops.size {
       search.hops[at].bus == bus and search.hops[at].next == last_hop
     }
-
-    prove search.distance(last_hop) == 0
   } else {
     dimmed_route_is_met(wiring, search, route, last, from + 1)
-    wiring.only_a_last_bus_is_interrupted()
-    prove is_wired(wiring.matrix.links, bus, route.buses[from + 1])
-    prove not wiring.is_interrupted(Size(bus))
-    prove any hop in 1..search.hops.size {
-      search.leads_to(wiring, bus, hop)
-        and (hop < search.first_dimmed or search.distance(hop) < route.buses.size - from)
-    }
 
     prove every hop in 1..search.hops.size {
       if search.leads_to(wiring, bus, hop) {
@@ -330,7 +295,6 @@ proof fn path_is_met(wiring: Wiring, search: Search, source: Size, route: Route)
       }
   }
 
-  dimming_is_at_the_end(wiring, source, route, search.listener)
   if route.buses.size == 0 {
     prove search.enters(wiring, source, last_hop) and search.distance(last_hop) == 0
   } else {
@@ -339,9 +303,6 @@ proof fn path_is_met(wiring: Wiring, search: Search, source: Size, route: Route)
       dimmed_route_is_met(wiring, search, route, last, 0)
     } else {
       full_route_is_met(wiring, search, route, last, 0)
-      wiring.only_a_last_bus_is_interrupted()
-      prove route.buses.size == 1 or is_wired(wiring.matrix.links, route.buses[0], route.buses[1])
-      prove not wiring.is_dimmed(:port(source), Size(route.buses[0]))
     }
   }
 }
@@ -355,7 +316,6 @@ proof fn entered_hop_is_a_path(wiring: Wiring, search: Search, source: Size, hop
 
   if hop > 0 { hops_are_wired(wiring, search, hop) }
   if 0 < hop < search.first_dimmed { early_hops_are_at_full_level(wiring, search, hop) }
-  dimming_is_at_the_end(wiring, source, route, search.listener)
 }
 
 proof fn first_entered_is_best(wiring: Wiring, search: Search, source: Size, hop: Int) {

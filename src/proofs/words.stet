@@ -15,19 +15,10 @@ proof fn words_end_at_the_comment(line: [u8], end: Int) {
   start = line.word_start(0)
   prove code.word_start(0) == start
   if start < end {
+    // The first word is whole, since no comment begins inside it or right after it.
     stop = line.word_end(start + 1)
     prove stop <= end and code.word_end(start + 1) == stop
-    prove not begins_comment(line, start)
-    rest = line[stop..]
-    prove every at in 0..end - stop { not begins_comment(rest, at) } by {
-      prove not begins_comment(line, stop + at)
-    }
-
-    words_end_at_the_comment(rest, end - stop)
-    prove code[stop..] == rest[..end - stop]
-    prove code.word_list() == [line[start..stop]] + code[stop..].word_list()
-    prove line.word_list() == [line[start..stop]] + rest.word_list()
-    prove words_in(line) == [line[start..stop]] + words_in(rest)
+    words_end_at_the_comment(line[stop..], end - stop)
   }
 }
 
