@@ -14,6 +14,10 @@ None.
 7. Every word of a statement, up to the first that begins with `#`, is read whole.
 8. A source is marked `(dimmed)` exactly when every path from it to that port is dimmed, whatever
    the order of the statements.
+9. Without `--port`, an answer of `live` lists exactly the differences, in sources and dimming,
+   between what `show` would print for the wiring before the event and after it.
+10. `key`, `join` and `listen` never report a loss, and `release` and `leave` never report a gain.
+11. A refused event changes no later answer.
 
 ## Other rules that a user would notice
 - An interrupt dims the programme, and never silences it.
@@ -31,3 +35,12 @@ None.
 - A file that shrinks while it's read is refused. One that grows, or is replaced by a rename, is read
   as it was. One that's overwritten in place may be read as part old and part new, with no warning.
 - Ports and buses are numbered in 32 bits, so a wiring can have about 1.6 billion of each.
+- `live` reads FILE once, and never writes it. A mistake in FILE or a bad `--port` ends it before any
+  event is read.
+- An event's words are counted first, then its names are checked from the left, and only then can
+  there be nothing to release or leave. `release` takes the names that `key` does, and `leave` those
+  of `join`.
+- `release` takes away only keys. It doesn't take a port off a line that it has joined, or out of a
+  feed whose programme it is.
+- A statement that carries no sound, such as a port's key to itself, can still be taken away once.
+- A byte-order mark is dropped at the start of the events, as it is in a description.
