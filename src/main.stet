@@ -3,6 +3,7 @@ import io
 import system
 import ./bench
 import ./listing
+import ./live { Rehearsal }
 import ./wiring { Mistake, Wiring, statements_in, without_mark }
 
 // Works out which sources each port of an intercom matrix hears.
@@ -10,11 +11,14 @@ data Options { command: Command }
 
 type Command =
   | show(file: cli.FileOrDash, Show)  // print what each port hears, and by which paths
+  | live(file: cli.File, Live)        // press and release keys, and print who gains and loses what
   | bench(Bench)                      // time the closure against the walk, on generated matrices
 
 data Show {
   ports: List<Text>,  // print only this port
 }
+
+data Live {}
 
 data Bench {
   sizes: List<bench.PortCount>,  // time N ports, and not 64, 256, 1024 and 4096
@@ -24,6 +28,7 @@ data Bench {
 
 Options is cli.Cli { command as "COMMAND" }
 Show is cli.Cli { ports as "-p --port NAME" }
+Live is cli.Cli
 Bench is cli.Cli { sizes as "-n --ports N" }
 
 // Why a run stopped. The code is 1 for a mistake in the wiring, 2 for an argument that can't be
@@ -46,11 +51,8 @@ fn read_wiring(file: cli.FileOrDash) -> Wiring {
   var wiring = Wiring.new(), line_number = 0
   wiring.read_all(edit line_number, io.reader_or_stdin(file.path())) catch e {
     fail match e {
-      Mistake(mistake) => Failure {
-        exit_code: 1,
-        message: "line {line_number}: {mistake.message()}",
-      }
-      io.Error(reason) => Failure { exit_code: 2, message: "{reason}" }
+      Mistake(mistake) => bad_wiring(line_number, mistake)
+      io.Error(reason) => unreadable(reason)
     }
   }
 
@@ -90,6 +92,42 @@ fn show(file: cli.FileOrDash, options: Show) {
   }
 }
 
+// A line at a time, and only once, since the file may be a pipe.
+fn read_rehearsal(file: cli.File) -> Rehearsal {
+  var wiring = Wiring.new(), line_number = 0
+  io.reader(file.path()).each_line(line => {
+    line_number += 1
+    wiring.read_line(line)
+  }) catch e {
+    fail match e {
+      Mistake(mistake) => bad_wiring(line_number, mistake)
+      io.Error(reason) => unreadable(reason)
+    }
+  }
+
+  Rehearsal(wiring)
+}
+
+// Returns whether every event was accepted.
+fn run_live(file: cli.File, _options: Live) -> Bool {
+  var rehearsal = read_rehearsal(file), line_number = 0, is_all_accepted = true
+  io.stdin().each_line(line => {
+    line_number += 1
+
+    // Each answer is written out by itself, so that a panel can wait for it.
+    io.with_stdout(add => rehearsal.answer(line, add) catch Mistake(mistake) {
+      is_all_accepted = false
+      add("line {line_number} refused: {mistake.message()}\n")
+    }) catch e {
+      fail lost_output(e)
+    }
+  }) catch io.Error(reason) {
+    fail unreadable(reason)
+  }
+
+  is_all_accepted
+}
+
 fn run_bench(options: Bench) {
   sizes: List<bench.PortCount> = if options.sizes.is_empty() {
     [64, 256, 1024, 4096]
@@ -104,6 +142,12 @@ fn run_bench(options: Bench) {
   io.with_stdout(add => add(bench.summary(measurements))) catch e { fail lost_output(e) }
 }
 
+fn bad_wiring(line_number: Int, mistake: Mistake) -> Failure {
+  Failure { exit_code: 1, message: "line {line_number}: {mistake.message()}" }
+}
+
+fn unreadable(error: io.Error) -> Failure { Failure { exit_code: 2, message: "{error}" } }
+
 fn lost_output(error: io.Error) -> Failure {
   Failure { exit_code: 3, message: "the output is incomplete: {error}" }
 }
@@ -112,6 +156,7 @@ fn main() -> u8 {
   options = cli.read<Options>("reach") catch e { return cli.report(e) }
   match options.command {
     :show(file, show_options) => show(file, show_options)
+    :live(file, live_options) => if not run_live(file, live_options) { return 1 }
     :bench(bench_options) => run_bench(bench_options)
   } catch failure {
     return io.report(failure.exit_code, "reach: {system.unquoted_line(failure.message)}")

@@ -1,5 +1,5 @@
 // Reads a wiring description, a line at a time, into a matrix and the names of its parts.
-part meaning, reading, proofs/descriptions, proofs/wiring, proofs/words
+part events, meaning, reading, proofs/descriptions, proofs/wiring, proofs/words
 
 import io
 import masks
@@ -70,6 +70,8 @@ pub type Mistake =
   | declared_twice(Text)
   | undeclared(Text)
   | wrong_kind(name: Text, kind: Kind, allowed: List<Kind>)
+  | unknown_event(Text)
+  | malformed_event(Verb)
 
 pub fn Mistake.message(self) -> Text {
   match self {
@@ -83,6 +85,8 @@ pub fn Mistake.message(self) -> Text {
     :undeclared(name) => "\"{name}\" hasn't been declared"
     :wrong_kind(name, kind, allowed) =>
       "\"{name}\" is a {kind.name}, not a {allowed.map(other => other.name).join(" or a ")}"
+    :unknown_event(word) => "\"{word}\" isn't one of {Verb.all.map(verb => verb.name).join(", ")}"
+    :malformed_event(verb) => "expected \"{verb.form}\""
   }
 }
 
@@ -114,16 +118,9 @@ pub fn Wiring.read_line(edit self, line: [u8]) {
     hearing.growing_loses_no_source(old @matrix, @matrix)
   }
 
-  text = without_comment(line).utf8() else fail Mistake.not_utf8
-  words = text.words().list()
+  words = split_line(line)
   spec said = words_in(line)
   prove words == said
-  if words.any(word => word.chars.any(char => char.is_unsafe_to_print())) {
-    fail Mistake.unprintable
-  }
-
-  if has_stray_break(line) { fail Mistake.stray_break }
-
   keyword = words.first() else return
   statement = Statement.from_name(keyword) else fail Mistake.unknown_statement(keyword)
   match (statement, words[1..]) {
@@ -140,6 +137,18 @@ pub fn Wiring.read_line(edit self, line: [u8]) {
     (:key, [talker, target]) => @press(@port_named(talker), @find(target, Kind.all).node())
     else => fail Mistake.malformed(statement)
   }
+}
+
+// The words of a statement or an event.
+pub fn split_line(line: [u8]) -> List<Str> {
+  text = without_comment(line).utf8() else fail Mistake.not_utf8
+  words = text.words().list()
+  if words.any(word => word.chars.any(char => char.is_unsafe_to_print())) {
+    fail Mistake.unprintable
+  }
+
+  if has_stray_break(line) { fail Mistake.stray_break }
+  words
 }
 
 // A # begins a comment only where a word would begin.

@@ -27,3 +27,43 @@ expect_failure 3 'the output is incomplete' bench -n 1 --time 0s > /dev/full
 { "$PROGRAM" show large 2> err || echo $? > code; } | head -n 1 > out
 [ "$(cat code)" = 141 ]
 [ ! -s err ]
+
+# `live` ends in the same ways, even after a refused event, and however much input is left.
+expect_failure 2 "it's a folder" live folder < /dev/null > out
+expect_failure 2 "it's a folder" live small < folder >> out
+[ ! -s out ]
+yes 'show a' | expect_failure 3 'the output is incomplete' live small > /dev/full
+echo 'show nobody' | expect_failure 3 'the output is incomplete' live small > /dev/full
+
+rm code
+yes 'show a' | { "$PROGRAM" live small 2> err || echo $? > code; } | head -n 1 > out
+[ "$(cat code)" = 141 ]
+[ ! -s err ]
+
+# A panel waits for each answer before it sends the next event. FILE is a pipe here too.
+mkfifo wiring events answers
+timeout 60 "$PROGRAM" live wiring < events > answers &
+live=$!
+exec 3> events 4< answers
+timeout 60 cp small wiring
+ask() {
+  printf "$1" >&3
+  read -r answer <&4
+  [ "$answer" = "$2" ]
+}
+
+ask 'x\n' "line 1 refused: \"x\" isn't one of show"
+ask 'show a\n# and then half of a line\nsho' 'a hears no sources'
+ask 'w a\n' 'a hears no sources'
+exec 3>&-
+code=0
+wait $live || code=$?
+[ $code = 1 ]
+
+# Lost output ends it at once, while the panel is still connected.
+timeout 60 "$PROGRAM" live small < events > /dev/full 2> err &
+live=$!
+exec 3> events
+echo 'show a' >&3
+wait $live || code=$?
+[ $code = 3 ]
