@@ -163,6 +163,13 @@ pub inline fn BitRows.store_union(edit self, row: Size, a: Size, b: Size) {
   )
 }
 
+// Turns on each bit in which two other tables differ.
+pub simd fn BitRows.add_differences(edit self, a: BitRows, b: BitRows) {
+  require a.words.size == @words.size, b.words.size == @words.size
+
+  for at in 0..@words.size { @words[at] |= a.words[at] ^ b.words[at] }
+}
+
 inline fn store_words(edit into: [u64], a: [u64], b: [u64]) {
   require a.size == into.size, b.size == into.size
   claim every at in 0..into.size { into[at] == a[at] | b[at] }

@@ -133,6 +133,17 @@ pub inline fn Matrix.join(edit self, member: Node, line: Size) {
   @connect(:bus(line), member)
 }
 
+// A copy that has no keys from port to port, and only some of the wires that go into buses.
+pub inline fn Matrix.through_buses(self, is_kept: fn(Node, Size) -> Bool) -> Matrix {
+  Matrix {
+    ports: @ports,
+    bus_count: @bus_count,
+    talks: @talks.filter(wire => is_kept(:port(wire.from), wire.to)),
+    links: @links.filter(wire => is_kept(:bus(wire.from), wire.to)),
+    listens: @listens,
+  }
+}
+
 pub fn Wire.new(from: Size, to: Size) -> Wire { Wire { from: u32(from), to: u32(to) } }
 
 pub fn Wire.reversed(self) -> Wire { Wire { from: @to, to: @from } }

@@ -147,3 +147,19 @@ fn Studio.describe(self, listener: Size) -> Text {
   if sources.is_empty() { return "{name} hears no sources\n" }
   "{name} hears {sources.size.with_noun("source", "sources")}: {sources.join(", ")}\n{paths}"
 }
+
+// For each port in a report, its sources, and whether each is marked as dimmed.
+pub fn read_back(report: Str) -> Map<Text, Map<Text, Bool>> {
+  var entries = Map<Text, Map<Text, Bool>>(), listener = ""
+  for line in report.lines() {
+    words = line.words().list()
+    if line.starts_with(" ") {
+      entries[listener][words[0]] = words.has("(dimmed)")
+    } else {
+      listener = words[0]
+      entries[listener] = Map()
+    }
+  }
+
+  entries
+}

@@ -78,6 +78,14 @@ pub fn Sets.new(matrix: Matrix, take rows: BitRows, take row_of: List<u32>) -> S
 pub fn Sets.members(self, listener: Size) -> List<Size> {
   claim is_rising(result) and every source: Size { result.has(source) == @has(listener, source) }
 
+  @row(listener).members(0)
+}
+
+// The same, as a table of one row.
+pub fn Sets.row(self, listener: Size) -> BitRows {
+  claim result.rows == 1 and result.row_words == @port_count().ceil_div(64)
+  claim every source: Int { result.is_on(0, source) == @has(listener, source) }
+
   var set = BitRows.new(1, @ports.size), at = @first_keys[listener]
   set.add_row(0, @rows, @row_of[listener])
   while at != 0 {
@@ -92,7 +100,7 @@ pub fn Sets.members(self, listener: Size) -> List<Size> {
   }
 
   set.set(0, listener, @ports[listener].has_loopback)
-  set.members(0)
+  set
 }
 
 // Whether these are the sets in a table that has a whole row for each port.
