@@ -48,6 +48,31 @@ pub fn Author.key_or_join(edit self) -> List<Text>? {
   ["key", @pick(copy @ports), @pick(@ports + @lines + @feeds)]
 }
 
+// The words of an event for `live`. About one in eight has a word too many, too few or wrong.
+pub fn Author.event(edit self) -> List<Text> {
+  if @ports.is_empty() { return ["show", "nobody"] }
+
+  port = @pick(copy @ports)
+  var words: List<Text> = match @rng.below(if @lines.is_empty() { 4 } else { 8 }) {
+    0 => ["show", port]
+    1 => ["key", port, @pick(copy @ports)]
+    2 if not @feeds.is_empty() => ["key", port, @pick(copy @feeds)]
+    2 | 3 => ["key", port, @pick(@ports + @lines)]
+    4 | 5 => [@pick(["join", "listen"]), port, @pick(copy @lines)]
+    else => [@pick(["join", "listen"]), @pick(copy @lines), @pick(copy @lines)]
+  }
+
+  other = @pick(@ports + @lines + @feeds + ["port", "line", "nobody", "\u{1b}"])
+  match @rng.below(32) {
+    0 => words.push(other)
+    1 => _ = words.pop()
+    2 | 3 => words[@rng.below(words.size)] = other
+    else => {}
+  }
+
+  words
+}
+
 // The words of one more statement.
 pub fn Author.statement(edit self) -> List<Text> {
   kind = @rng.below(if @ports.is_empty() { 2 } else if @lines.is_empty() { 4 } else { 14 })
@@ -86,7 +111,7 @@ fn Author.new_name(edit self) -> Text {
   "{@pick(["a", "b", "é", "key"]).repeat(@rng.below(longest))}{number}{"b".repeat(@rng.below(12))}"
 }
 
-fn Author.laid_out(edit self, words: [Text]) -> Text {
+pub fn Author.laid_out(edit self, words: [Text]) -> Text {
   if @is_tidy { return "{words.join(" ")}\n" }
 
   var line = @pick(["", "", "", " ", "\t", "\r", " \u{c}", "\n", "# port\n", " ".repeat(60)])

@@ -1,7 +1,8 @@
 // These tests run the real main on a simulated machine.
 import server/scenarios { CommandResult, becomes_true, run_command, start_command }
-import ./descriptions { any_description }
+import ./descriptions { Author, any_description }
 import ./main
+import ./plain
 
 const studio = """
   port director
@@ -79,5 +80,45 @@ test "each answer is written before the program waits for more" with scenarios {
     panel.close_input()
     expect panel.wait_for_exit(1s) == 1
     expect panel.stdout().ends_with("sources\nline 4 refused: expected \"show PORT\"\n")
+  })
+}
+
+test "--port picks whose changes are listed, and in what order" with scenarios {
+  answers = """
+    join director pgm: 2 changes
+      green gains director
+      anna gains director
+    key anna guest: no change
+    director hears 2 sources: anna, guest
+      anna -> pgm -> director
+      guest -> pgm -> director
+
+    """
+  with_wiring(studio, () => {
+    events = "join director pgm\nkey anna guest\nshow director\n"
+    expect run_command("live w --port green --port anna --port green", input: events)
+      == CommandResult { stdout: answers }
+
+    bad = each("pgm", "nobody")
+    expect run_command("live w -p anna -p {bad}", input: events) == run_command("show w -p {bad}")
+  })
+}
+
+test "a large count has commas" with scenarios {
+  ports = List.filled_by(1204, at => "p{at}")
+  description = "port a\nline l\n{ports.map(port => "port {port}\nlisten {port} l\n").join("")}"
+  changes = ports.map(port => "\n  {port} gains a").join("")
+  expect_answers(description, "key a l", "key a l: 1,204 changes{changes}")
+}
+
+test "live matches the plain version on any events" (seed: Int) with scenarios {
+  var author = Author(seed)
+  description = author.description(if seed % 3 == 0 { 60 } else { 25 })
+  events = List.filled_by(40, _ => author.laid_out(author.event())).join("")
+  ports = if seed % 5 == 0 { author.some_ports() } else { [] }
+  (answers, has_refused) = plain.live(description, events, ports)
+  with_wiring(description, () => {
+    expect run_command("live w{ports.map(name => " --port {name}").join("")}", input: events)
+      == CommandResult { exit_code: Int(has_refused), stdout: answers }
   })
 }

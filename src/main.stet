@@ -4,7 +4,7 @@ import system
 import ./bench
 import ./listing
 import ./live { Rehearsal }
-import ./wiring { Mistake, Wiring, statements_in, without_mark }
+import ./wiring { LiveWiring, Mistake, Wiring, statements_in, without_mark }
 
 // Works out which sources each port of an intercom matrix hears.
 data Options { command: Command }
@@ -18,7 +18,9 @@ data Show {
   ports: List<Text>,  // print only this port
 }
 
-data Live {}
+data Live {
+  ports: List<Text>,  // list only this port's changes
+}
 
 data Bench {
   sizes: List<bench.PortCount>,  // time N ports, and not 64, 256, 1024 and 4096
@@ -28,7 +30,7 @@ data Bench {
 
 Options is cli.Cli { command as "COMMAND" }
 Show is cli.Cli { ports as "-p --port NAME" }
-Live is cli.Cli
+Live is cli.Cli { ports as "-p --port NAME" }
 Bench is cli.Cli { sizes as "-n --ports N" }
 
 // Why a run stopped. The code is 1 for a mistake in the wiring, 2 for an argument that can't be
@@ -68,6 +70,18 @@ spec fn are_asked_for(listeners: [u32], wiring: Wiring, names: [Text]) -> Bool {
   }
 }
 
+fn ports_asked_for(wiring: Wiring, names: [Text]) -> List<u32> {
+  claim if succeeds { are_asked_for(result, wiring, names) }
+
+  if names.is_empty() {
+    return List.filled_by(wiring.port_names.count(), port => u32(port))
+  }
+
+  names.map(name => u32(wiring.port_named(name))) catch mistake {
+    fail Failure { exit_code: 2, message: "--port: {mistake.message()}" }
+  }
+}
+
 fn show(file: cli.FileOrDash, options: Show) {
   // It writes one report, of the wiring that it read and the ports that were asked for.
   claim listing.describe.calls.size <= 1
@@ -79,25 +93,18 @@ fn show(file: cli.FileOrDash, options: Show) {
   }
 
   wiring = read_wiring(file)
-  listeners = if options.ports.is_empty() {
-    List.filled_by(wiring.port_names.count(), port => u32(port))
-  } else {
-    options.ports.map(name => u32(wiring.port_named(name))) catch mistake {
-      fail Failure { exit_code: 2, message: "--port: {mistake.message()}" }
-    }
-  }
-
+  listeners = ports_asked_for(wiring, options.ports)
   io.with_stdout(add => _ = listing.describe(wiring, listeners, add)) catch e {
     fail lost_output(e)
   }
 }
 
 // A line at a time, and only once, since the file may be a pipe.
-fn read_rehearsal(file: cli.File) -> Rehearsal {
-  var wiring = Wiring.new(), line_number = 0
+fn read_live_wiring(file: cli.File) -> LiveWiring {
+  var studio = LiveWiring.new(), line_number = 0
   io.reader(file.path()).each_line(line => {
     line_number += 1
-    wiring.read_line(line)
+    studio.read_line(line)
   }) catch e {
     fail match e {
       Mistake(mistake) => bad_wiring(line_number, mistake)
@@ -105,12 +112,14 @@ fn read_rehearsal(file: cli.File) -> Rehearsal {
     }
   }
 
-  Rehearsal(wiring)
+  studio
 }
 
 // Returns whether every event was accepted.
-fn run_live(file: cli.File, _options: Live) -> Bool {
-  var rehearsal = read_rehearsal(file), line_number = 0, is_all_accepted = true
+fn run_live(file: cli.File, options: Live) -> Bool {
+  studio = read_live_wiring(file)
+  listeners = ports_asked_for(studio.wiring, Set.of(options.ports).keys())
+  var rehearsal = Rehearsal(studio, listeners), line_number = 0, is_all_accepted = true
   io.stdin().each_line(line => {
     line_number += 1
 

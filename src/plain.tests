@@ -1,5 +1,5 @@
-// The plain version of `show`, which the tuned one has to match byte for byte. It shares nothing
-// with the program but the wording of mistakes.
+// The plain versions of `show` and `live`, which the tuned ones have to match byte for byte. They
+// share nothing with the program but the wording of a description's mistakes.
 import ./wiring { Kind, Mistake, Statement }
 
 data Part {
@@ -32,7 +32,7 @@ pub fn show(description: [u8], ports: [Text] = []) -> Text {
   report
 }
 
-fn Studio.read_line(edit self, line: [u8]) {
+fn words_of(line: [u8]) -> List<Str> {
   var words = List<Str>()
   for word in line.words() {
     if word.starts_with("#") { break }
@@ -47,6 +47,11 @@ fn Studio.read_line(edit self, line: [u8]) {
     fail Mistake.stray_break
   }
 
+  words
+}
+
+fn Studio.read_line(edit self, line: [u8]) {
+  words = words_of(line)
   keyword = words.first() else return
   statement = Statement.from_name(keyword) else fail Mistake.unknown_statement(keyword)
   match (statement, words[1..]) {
@@ -162,4 +167,75 @@ pub fn read_back(report: Str) -> Map<Text, Map<Text, Bool>> {
   }
 
   entries
+}
+
+type Refusal { reason: Text }
+
+// What `live` prints, and whether it refused any event. The description has no mistake. Like its
+// user before there was such a command, this edits the description and compares two reports.
+pub fn live(description: Str, events: Str, ports: [Text] = []) -> (Text, Bool) {
+  var lines = description.trim_prefix("\u{feff}").lines().map(line => words_of(line).join(" "))
+  var answers = "", has_refused = false
+  for at, event in events.lines() {
+    answers.add(answer(edit lines, event, ports) catch e {
+      has_refused = true
+      reason = match e {
+        Mistake(mistake) => mistake.message()
+        Refusal(refusal) => refusal.reason
+      }
+
+      "line {at + 1} refused: {reason}\n"
+    })
+  }
+
+  (answers, has_refused)
+}
+
+fn answer(edit lines: List<Text>, event: Str, ports: [Text]) -> Text {
+  words = words_of(event)
+  var studio = Studio {}
+  for line in lines { studio.read_line(line) }
+
+  before = show(lines.join("\n"))
+  match words {
+    [] => return ""
+    ["show", port] => return studio.describe(studio.find(port, [:port]))
+    ["show", ..] => fail Refusal { reason: `expected "show PORT"` }
+    ["key" | "join" | "listen", ..] => {
+      studio.read_line(event)
+      lines.push(words.join(" "))
+    }
+    else => fail Refusal { reason: "\"{words[0]}\" isn't one of key, join, listen, show" }
+  }
+
+  changes = differences(before, show(lines.join("\n")), ports)
+  count = match changes.size {
+    0 => "no change"
+    1 => "1 change"
+    else => "{changes.size.with_commas()} changes"
+  }
+
+  "{words.join(" ")}: {count}\n{changes.join("")}"
+}
+
+fn differences(before: Str, after: Str, ports: [Text]) -> List<Text> {
+  (was, now) = (read_back(before), read_back(after))
+  var changes = List<Text>(), listeners = List<Text>()
+  for port in if ports.is_empty() { now.keys() } else { copy ports } { listeners.push_unique(port) }
+  for listener in listeners {
+    for source in now.keys() {
+      change = match (was[listener].get(source), now[listener].get(source)) {
+        (none, some(false)) => "gains {source}"
+        (none, some(true)) => "gains {source} (dimmed)"
+        (some(_), none) => "loses {source}"
+        (some(false), some(true)) => "now hears {source} dimmed"
+        (some(true), some(false)) => "now hears {source} at full level"
+        else => continue
+      }
+
+      changes.push("  {listener} {change}\n")
+    }
+  }
+
+  changes
 }

@@ -1,5 +1,5 @@
 // Reads a wiring description, a line at a time, into a matrix and the names of its parts.
-part events, meaning, reading, proofs/descriptions, proofs/wiring, proofs/words
+part editing, events, meaning, reading, proofs/descriptions, proofs/wiring, proofs/words
 
 import io
 import masks
