@@ -8,6 +8,9 @@ pub type Author {
   ports: List<Text> = [],
   lines: List<Text> = [],
   feeds: List<Text> = [],
+
+  // The names in each key, join and listen so far.
+  pairs: List<(Text, Text)> = [],
 }
 
 // Some names have the sign inside them or at their end. The seed decides all the rest.
@@ -31,7 +34,12 @@ pub fn any_description(seed: Int) -> List<u8> {
 // Has fewer statements than the limit, and no mistake.
 pub fn Author.description(edit self, limit: Size) -> Text {
   var text = if @rng.chance(0.1) { "\u{feff}" } else { "" }
-  for _ in 0..@rng.below(limit) { text.add(@laid_out(@statement())) }
+  for _ in 0..@rng.below(limit) {
+    words = @statement()
+    @remember(words)
+    text.add(@laid_out(words))
+  }
+
   text
 }
 
@@ -62,6 +70,21 @@ pub fn Author.event(edit self) -> List<Text> {
     else => [@pick(["join", "listen"]), @pick(copy @lines), @pick(copy @lines)]
   }
 
+  // Half are about an earlier pair, since that's where statements overlap and can be taken away.
+  if @rng.choice(@pairs) is some((first, second)) and @rng.chance(0.5) {
+    verbs: List<Text> = if not @lines.has(second) {
+      ["key", "release", "release"]
+    } else if @lines.has(first) {
+      ["join", "listen", "leave", "leave"]
+    } else {
+      ["key", "release", "join", "listen", "leave"]
+    }
+
+    is_reversed = @rng.chance(if @lines.has(first) { 0.4 } else { 0.05 })
+    words = [@pick(verbs)] + if is_reversed { [second, first] } else { [first, second] }
+  }
+
+  @remember(words)
   other = @pick(@ports + @lines + @feeds + ["port", "line", "nobody", "\u{1b}"])
   match @rng.below(32) {
     0 => words.push(other)
@@ -71,6 +94,10 @@ pub fn Author.event(edit self) -> List<Text> {
   }
 
   words
+}
+
+fn Author.remember(edit self, words: [Text]) {
+  if words is ["key" | "join" | "listen", first, second] { @pairs.push((first, second)) }
 }
 
 // The words of one more statement.

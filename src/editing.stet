@@ -24,6 +24,7 @@ pub fn LiveWiring.read_line(edit self, line: [u8]) {
 pub fn LiveWiring.apply(edit self, change: Edit) {
   match change {
     :add(tie) => @add(tie)
+    :remove(tie) => if tie.how is :key { @release(tie) } else { @leave(tie) }
   }
 }
 
@@ -37,6 +38,51 @@ pub fn LiveWiring.is_keyed(self, talker: Size, listener: Size) -> Bool {
 fn LiveWiring.add(edit self, tie: Tie) {
   is_new = if tie.how is :key { @keys.add(tie) } else { @memberships.add(tie) }
   if is_new { @wiring.add(tie) }
+}
+
+fn LiveWiring.release(edit self, key: Tie) {
+  if not @keys.swap_remove(key) { fail Mistake.nothing_to(:release) }
+
+  @wiring.stop_talking(key.first, key.second, @memberships.has(Tie { ..key, how: :join }))
+}
+
+fn LiveWiring.leave(edit self, join: Tie) {
+  listen = Tie { ..join, how: :listen }
+  if not @memberships.has(join) and not @memberships.has(listen) { fail Mistake.nothing_to(:leave) }
+
+  @memberships.retain(tie => tie != join and tie != listen)
+  if join.first is :port(_) {
+    @wiring.stop_listening(join.first, join.second)
+    @wiring.stop_talking(join.first, join.second, @keys.has(Tie { ..join, how: :key }))
+  } else {
+    @wiring.nest_again(@memberships)
+  }
+}
+
+fn Wiring.stop_listening(edit self, port: Node, line: Node) { @matrix.disconnect(line, port) }
+
+// A feed's programme keeps its wire, and so does a port that another statement has talking there.
+fn Wiring.stop_talking(edit self, port: Node, target: Node, is_still_tied: Bool) {
+  @matrix.disconnect(port, target)
+  if is_still_tied { @matrix.connect(port, target) }
+  if target is :bus(bus) and edit @buses[bus] is :feed(feed) {
+    if feed.programme == port {
+      feed.is_keyed_by_programme = false
+      @matrix.connect(port, target)
+    }
+
+    feed.is_interrupted = feed.is_keyed_by_programme
+      or @matrix.talks.any(wire => wire.to == bus and feed.programme != :port(wire.from))
+  }
+}
+
+// Makes all the links between lines afresh. Several statements can ask for the same link, and the
+// first of them decides which of two equally good paths is printed.
+fn Wiring.nest_again(edit self, memberships: Set<Tie>) {
+  @matrix.retain_links(link => @buses[link.to] is :feed(_))
+  for tie in memberships {
+    if tie.first is :bus(_) { @add(tie) }
+  }
 }
 
 fn Wiring.add(edit self, tie: Tie) {

@@ -3,8 +3,10 @@ part of wiring
 
 pub table Verb | form: Str {
   key          | Statement.key.form
+  release      | "release PORT TARGET"
   join         | Statement.join.form
   listen       | Statement.listen.form
+  leave        | "leave MEMBER LINE"
   show         | "show PORT"
 }
 
@@ -12,7 +14,9 @@ pub table Verb | form: Str {
 pub data Tie { how: How, first: Node, second: Node }
 pub type How = key | join | listen
 
-pub type Edit = add(Tie)
+// A `leave` is known by its join, and takes away the listen of the same names too.
+pub type Edit = add(Tie) | remove(Tie)
+
 pub type Event = change(Edit) | show(Size)
 
 pub fn Wiring.event_in(self, words: [Str]) -> Event {
@@ -21,8 +25,10 @@ pub fn Wiring.event_in(self, words: [Str]) -> Event {
   verb = Verb.from_name(words[0]) else fail Mistake.unknown_event(words[0])
   match (verb, words[1..]) {
     (:key, [talker, target]) => :change(:add(@tie_named(:key, talker, target)))
+    (:release, [talker, target]) => :change(:remove(@tie_named(:key, talker, target)))
     (:join, [member, line]) => :change(:add(@tie_named(:join, member, line)))
     (:listen, [listener, line]) => :change(:add(@tie_named(:listen, listener, line)))
+    (:leave, [member, line]) => :change(:remove(@tie_named(:join, member, line)))
     (:show, [port]) => :show(@port_named(port))
     else => fail Mistake.malformed_event(verb)
   }
@@ -36,9 +42,8 @@ fn Wiring.tie_named(self, how: How, first: Str, second: Str) -> Tie {
   }
 }
 
-// The key, if that's what this is about.
-pub fn Edit.key(self) -> Tie? {
+pub fn Edit.tie(self) -> Tie {
   match self {
-    :add(tie) => if tie.how is :key { tie } else { none }
+    :add(tie) | :remove(tie) => tie
   }
 }

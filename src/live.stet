@@ -32,7 +32,7 @@ pub fn Rehearsal.answer<E>(edit self, line: [u8], write: fn([u8]) fails E) {
 
 fn Rehearsal.apply(edit self, event: Edit) -> List<Change> {
   // A key from port to port changes at most what the one hears of the other.
-  if event.key() is some(Tie { first: :port(source), second: :port(listener), .. }) {
+  if event.tie() is Tie { how: :key, first: :port(source), second: :port(listener) } {
     was = @level(listener, source)
     @studio.apply(event)
     now = @level(listener, source)

@@ -122,3 +122,167 @@ test "live matches the plain version on any events" (seed: Int) with scenarios {
       == CommandResult { exit_code: Int(has_refused), stdout: answers }
   })
 }
+
+test "an interrupt dims the programme until it's released" with scenarios {
+  events = "key director ear\nshow anna\nrelease guest pgm\nkey guest pgm\nrelease director ear\n"
+  answers = """
+    key director ear: 2 changes
+      anna gains director
+      anna now hears guest dimmed
+    anna hears 2 sources: director, guest
+      director -> ear -> anna
+      guest -> pgm -> ear (dimmed) -> anna
+    release guest pgm: 2 changes
+      anna loses guest
+      green loses guest
+    key guest pgm: 2 changes
+      anna gains guest (dimmed)
+      green gains guest
+    release director ear: 2 changes
+      anna loses director
+      anna now hears guest at full level
+    """
+  expect_answers(studio, events, answers)
+}
+
+test "sound that another statement brings stays" with scenarios {
+  description = "port a\nport b\nline l\njoin a l\njoin b l\nkey a b\nkey a b\n"
+  events = """
+    key a l
+    release a l
+    release a b
+    show b
+    key a l
+    listen a l
+    leave a l
+    release a l
+    release a b
+    """
+  answers = """
+    key a l: no change
+    release a l: no change
+    release a b: no change
+    b hears 1 source: a
+      a -> l -> b
+    key a l: no change
+    listen a l: no change
+    leave a l: 1 change
+      a loses b
+    release a l: 1 change
+      b loses a
+    line 9 refused: nothing to release
+    """
+  expect_answers(description, events, answers, exit_code: 1)
+}
+
+test "a feed is dimmed while anyone but its programme cuts in" with scenarios {
+  description = """
+    port pgm
+    port director
+    port producer
+    port anna
+    port booth listen-only
+    feed ear from pgm to anna
+    key booth ear
+    """
+  events = """
+    key director ear
+    key producer ear
+    release director ear
+    key pgm ear
+    release pgm ear
+    release producer ear
+    release booth ear
+    """
+  answers = """
+    key director ear: 2 changes
+      anna now hears pgm dimmed
+      anna gains director
+    key producer ear: 1 change
+      anna gains producer
+    release director ear: 1 change
+      anna loses director
+    key pgm ear: 1 change
+      anna now hears pgm at full level
+    release pgm ear: 1 change
+      anna now hears pgm dimmed
+    release producer ear: 2 changes
+      anna now hears pgm at full level
+      anna loses producer
+    release booth ear: no change
+    """
+  expect_answers(description, events, answers)
+}
+
+test "lines that nest in a loop are left one statement at a time" with scenarios {
+  description = """
+    port a
+    port b
+    port c loopback
+    line x
+    line y
+    line z
+    join a x
+    join b y
+    join c z
+    join x y
+    join y z
+    """
+  events = "join z x\nleave x y\nleave z y\nleave y z\nlisten y x\nkey c c\n"
+  answers = """
+    join z x: no change
+    leave x y: no change
+    line 3 refused: nothing to leave
+    leave y z: 4 changes
+      a loses b
+      b loses a
+      b loses c
+      c loses b
+    listen y x: 2 changes
+      b gains a
+      b gains c
+    key c c: no change
+    """
+  expect_answers(description, events, answers, exit_code: 1)
+}
+
+test "a source that also arrives at full level isn't dimmed by an interrupt" with scenarios {
+  events = "listen anna pgm\nrelease director ear\nkey director ear\nleave anna pgm\n"
+  answers = """
+    listen anna pgm: 1 change
+      anna now hears guest at full level
+    release director ear: 1 change
+      anna loses director
+    key director ear: 1 change
+      anna gains director
+    leave anna pgm: 1 change
+      anna now hears guest dimmed
+    """
+  expect_answers(studio + "key director ear\n", events, answers)
+}
+
+test "each refusal gives its line and its reason" with scenarios {
+  events = "# rehearsal\n\nkey director ana\nport extra\nrelease director\n"
+    + "leave anna ear\nshow pgm\nleave anna pgm\n  key\tdirector   anna # cue\r\nshow extra"
+  answers = """
+    line 3 refused: "ana" hasn't been declared
+    line 4 refused: "port" isn't one of key, release, join, listen, leave, show
+    line 5 refused: expected "release PORT TARGET"
+    line 6 refused: "ear" is a feed, not a line
+    line 7 refused: "pgm" is a line, not a port
+    line 8 refused: nothing to leave
+    key director anna: 1 change
+      anna gains director
+    line 10 refused: "extra" hasn't been declared
+    """
+  expect_answers(studio, events, answers, exit_code: 1)
+}
+
+test "after a leave, show picks the path that it would for the edited file" with scenarios {
+  parts = "port a\nport b\nline x\nline y\nline z\nline out\nkey a x\nkey a z\nlisten b out\n"
+  others = each("listen out x\nlisten out z\n", "listen out z\njoin out x\n")
+  with_wiring("{parts}join x out\n{others}", () => {
+    expect run_command("live w", input: "leave x out\nshow b\n").stdout
+      == "leave x out: no change\n{plain.show(parts + others, ["b"])}"
+  })
+}

@@ -133,6 +133,20 @@ pub inline fn Matrix.join(edit self, member: Node, line: Size) {
   @connect(:bus(line), member)
 }
 
+// Takes away every wire from one node to another. The rest keep their order.
+pub fn Matrix.disconnect(edit self, from: Node, to: Node) {
+  match (from, to) {
+    (:port(talker), :port(listener)) => remove(edit @keys, Wire(talker, listener))
+    (:port(talker), :bus(bus)) => remove(edit @talks, Wire(talker, bus))
+    (:bus(input), :bus(bus)) => remove(edit @links, Wire(input, bus))
+    (:bus(bus), :port(listener)) => remove(edit @listens, Wire(bus, listener))
+  }
+}
+
+fn remove(edit wires: List<Wire>, wire: Wire) { wires.retain(other => other != wire) }
+
+pub inline fn Matrix.retain_links(edit self, is_kept: fn(Wire) -> Bool) { @links.retain(is_kept) }
+
 // A copy that has no keys from port to port, and only some of the wires that go into buses.
 pub inline fn Matrix.through_buses(self, is_kept: fn(Node, Size) -> Bool) -> Matrix {
   Matrix {

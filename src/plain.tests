@@ -205,7 +205,19 @@ fn answer(edit lines: List<Text>, event: Str, ports: [Text]) -> Text {
       studio.read_line(event)
       lines.push(words.join(" "))
     }
-    else => fail Refusal { reason: "\"{words[0]}\" isn't one of key, join, listen, show" }
+    ["release", port, target] => {
+      _ = (studio.find(port, [:port]), studio.find(target, Kind.all))
+      take_away(edit lines, ["key {port} {target}"], "release")
+    }
+    ["release", ..] => fail Refusal { reason: `expected "release PORT TARGET"` }
+    ["leave", member, line] => {
+      _ = (studio.find(member, [:port, :line]), studio.find(line, [:line]))
+      take_away(edit lines, ["join {member} {line}", "listen {member} {line}"], "leave")
+    }
+    ["leave", ..] => fail Refusal { reason: `expected "leave MEMBER LINE"` }
+    else => fail Refusal {
+      reason: "\"{words[0]}\" isn't one of key, release, join, listen, leave, show",
+    }
   }
 
   changes = differences(before, show(lines.join("\n")), ports)
@@ -216,6 +228,11 @@ fn answer(edit lines: List<Text>, event: Str, ports: [Text]) -> Text {
   }
 
   "{words.join(" ")}: {count}\n{changes.join("")}"
+}
+
+fn take_away(edit lines: List<Text>, statements: [Text], verb: Str) {
+  if not lines.any(line => statements.has(line)) { fail Refusal { reason: "nothing to {verb}" } }
+  lines.retain(line => not statements.has(line))
 }
 
 fn differences(before: Str, after: Str, ports: [Text]) -> List<Text> {

@@ -72,6 +72,7 @@ pub type Mistake =
   | wrong_kind(name: Text, kind: Kind, allowed: List<Kind>)
   | unknown_event(Text)
   | malformed_event(Verb)
+  | nothing_to(Verb)
 
 pub fn Mistake.message(self) -> Text {
   match self {
@@ -87,6 +88,7 @@ pub fn Mistake.message(self) -> Text {
       "\"{name}\" is a {kind.name}, not a {allowed.map(other => other.name).join(" or a ")}"
     :unknown_event(word) => "\"{word}\" isn't one of {Verb.all.map(verb => verb.name).join(", ")}"
     :malformed_event(verb) => "expected \"{verb.form}\""
+    :nothing_to(verb) => "nothing to {verb.name}"
   }
 }
 
