@@ -1,5 +1,5 @@
 #!/bin/bash
-# Times the three jobs of a large broadcast centre: PROGRAM=tmp/reach slow/load.sh
+# Times the jobs of a large broadcast centre: PROGRAM=tmp/reach slow/load.sh
 set -eu -o pipefail
 
 centre=$(dirname "$0")/../test/centre.awk
@@ -13,6 +13,10 @@ time for _ in {1..10}; do "$PROGRAM" show "$work/wiring" > /dev/null; done
 
 TIMEFORMAT='%R s for the full report, 10 times, into a pipe'
 time for _ in {1..10}; do "$PROGRAM" show "$work/wiring" | cat > /dev/null; done
+
+TIMEFORMAT='%R s for 1,000 live keys and releases on lines and feeds'
+awk -f "$centre" -v cues=500 > "$work/cues"
+time "$PROGRAM" live "$work/wiring" < "$work/cues" > /dev/null
 
 TIMEFORMAT='%R s for one port, after each of 1,000 key presses'
 time while read -r key talker listener; do

@@ -286,3 +286,35 @@ test "after a leave, show picks the path that it would for the edited file" with
       == "leave x out: no change\n{plain.show(parts + others, ["b"])}"
   })
 }
+
+// These two rules are checked on the answers alone, and so share no mistake with the plain version.
+test "adding loses nothing, and taking away gains nothing" (seed: Int) with scenarios {
+  var author = Author(seed), verb = ""
+  description = author.description(60)
+  events = List.filled_by(100, _ => author.event().join(" ")).join("\n")
+  with_wiring(description, () => {
+    for line in run_command("live w", input: events).stdout.lines() {
+      words = line.words().list()
+      if not line.starts_with(" ") { verb = words[0] }
+      if words[1] == "loses" { expect verb is "release" | "leave" }
+      if words[1] == "gains" { expect verb is "key" | "join" | "listen" }
+    }
+  })
+}
+
+test "a refused event changes no later answer" (seed: Int) with scenarios {
+  var author = Author(seed), others = ""
+  description = author.description(60)
+  var events = List.filled_by(100, _ => author.event().join(" "))
+  with_wiring(description, () => {
+    for line in run_command("live w", input: events.join("\n")).stdout.lines() {
+      if line.words().list() is ["line", number, "refused:", ..] and number.to_int() is some(n) {
+        events[n - 1] = ""
+      } else {
+        others.add("{line}\n")
+      }
+    }
+
+    expect run_command("live w", input: events.join("\n")) == CommandResult { stdout: others }
+  })
+}

@@ -160,3 +160,25 @@ test "blocks match lines with any byte in a name or a comment" {
 test "blocks match lines that end around a block's end" {
   expect_blocks_match_lines("{parts}key a{" ".repeat(each(54..62))}b")
 }
+
+test "wires don't pile up, however often the same events come round" {
+  round = each(
+    "key a b\nkey a b\nrelease a b\nkey b c",
+    "join a one\nkey a one\nrelease a one",
+    "key a one\njoin a one\nlisten a one\nleave a one",
+    "key a ear\nkey c ear\nrelease a ear",
+    "join one two\njoin two one\nleave one two",
+  )
+
+  var studio = LiveWiring.new(), matrices = List<Matrix>()
+  for line in "{parts}feed ear from a to b".lines() { studio.read_line(line) }
+  for _ in 0..3 {
+    for line in round.lines() {
+      if studio.wiring.event_in(split_line(line)) is :change(event) { studio.apply(event) }
+    }
+
+    matrices.push(studio.wiring.matrix)
+  }
+
+  expect matrices[2] == matrices[1]
+}

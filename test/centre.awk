@@ -1,6 +1,7 @@
 # Prints the wiring of a large broadcast centre: 4,000 ports, 500 lines nested in four productions,
 # 2,000 point-to-point keys and 200 feeds that are being cut into. With `-v presses=N`, it prints N
-# more key presses for that wiring instead.
+# more key presses for that wiring instead. With `-v cues=N`, it prints N keys to lines and feeds
+# instead, and releases each once ten more have been pressed.
 
 # awk's own rand() differs from one awk to the next.
 function below(n) {
@@ -17,7 +18,13 @@ BEGIN {
   split("studio gallery truck news", productions)
   state = presses + 1
   for (i = 0; i < presses; i++) print "key", any_port(), any_port()
-  if (presses) exit
+  for (i = 0; cues && i < cues + 10; i++) {
+    held[i] = port(i % 4000) " " (below(2) ? line(below(500)) : "ifb-feed-" below(200))
+    if (i < cues) print "key", held[i]
+    if (i >= 10) print "release", held[i - 10]
+  }
+
+  if (presses || cues) exit
 
   for (i = 0; i < 4000; i++) {
     print "port", port(i) (below(10) ? "" : " listen-only") (below(20) ? "" : " loopback")
