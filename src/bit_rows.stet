@@ -165,7 +165,13 @@ pub inline fn BitRows.store_union(edit self, row: Size, a: Size, b: Size) {
 
 // Turns on each bit in which two other tables differ.
 pub simd fn BitRows.add_differences(edit self, a: BitRows, b: BitRows) {
-  require a.words.size == @words.size, b.words.size == @words.size
+  require a.rows == @rows, a.row_words == @row_words, b.rows == @rows, b.row_words == @row_words
+  claim @has_shape_of(old self)
+  claim every r: Int {
+    every c: Int {
+      @is_on(r, c) == ((old self).is_on(r, c) or a.is_on(r, c) != b.is_on(r, c))
+    }
+  }
 
   for at in 0..@words.size { @words[at] |= a.words[at] ^ b.words[at] }
 }

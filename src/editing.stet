@@ -3,25 +3,51 @@
 part of wiring
 
 pub type LiveWiring {
-  pub readonly wiring: Wiring = Wiring.new(),
+  pub readonly wiring: Wiring,
   keys: Set<Tie> = Set(),
 
   // The joins and listens, in the order that they were made.
   memberships: Set<Tie> = Set(),
-}
 
-pub fn LiveWiring.new() -> LiveWiring { LiveWiring {} }
+  // The description as it would now be, if each event had been an edit of the file.
+  pub readonly statements: ProofOnly<List<List<List<u8>>>> = proof_only([]),
+}
+  claim @wiring.is_described_by(@statements)
+  claim @wiring.has_ties_of(@statements, @keys, @memberships)
+
+pub fn LiveWiring.new() -> LiveWiring {
+  claim result.statements == []
+
+  LiveWiring { wiring: Wiring.new() }
+}
 
 // Reads a line of the description.
 pub fn LiveWiring.read_line(edit self, line: [u8]) {
-  @wiring.read_line(line)
-  if split_line(line) is [keyword, first, second] and How.from_name(keyword) is some(how) {
-    tie = @wiring.tie_named(how, first, second)
-    _ = if how is :key { @keys.add(tie) } else { @memberships.add(tie) }
+  claim if succeeds { @statements == old @statements + [words_in(line)] }
+
+  words = split_line(line)
+  tie = if words is [keyword, first, second] and How.from_name(keyword) is some(how) {
+    @wiring.tie_named(how, first, second)
+  } else {
+    none
   }
+
+  @wiring.read_line(line)
+  if tie is some(new) { _ = hold(edit @keys, edit @memberships, new) }
+  proof one_more_is_tied(@wiring, old self, words_in(line), tie, @keys, @memberships)
+  @statements = proof_only(@statements + [words_in(line)])
 }
 
 pub fn LiveWiring.apply(edit self, change: Edit) {
+  proved require @wiring.can_tie(change.tie())
+  spec event = (old @wiring).spells(change)
+  claim fails == finds_nothing(event, old @statements)
+  claim if succeeds {
+    @statements == edited(old @statements, event)
+  } else {
+    identical(self, old self)
+  }
+
   match change {
     :add(tie) => @add(tie)
     :remove(tie) => if tie.how is :key { @release(tie) } else { @leave(tie) }
@@ -30,45 +56,101 @@ pub fn LiveWiring.apply(edit self, change: Edit) {
 
 // Whether there's a wire from one port to another.
 pub fn LiveWiring.is_keyed(self, talker: Size, listener: Size) -> Bool {
+  claim result == @wiring.matrix.has_wire(:port(talker), :port(listener))
+
+  proof described_is_tied(self)
   @keys.has(Tie { how: :key, first: :port(talker), second: :port(listener) })
     and @wiring.matrix.can_send(:port(talker))
 }
 
+// Returns false if it's held already.
+fn hold(edit keys: Set<Tie>, edit memberships: Set<Tie>, tie: Tie) -> Bool {
+  if tie.how is :key { keys.add(tie) } else { memberships.add(tie) }
+}
+
 // A repeat makes no more wires, or they would pile up in a long run.
 fn LiveWiring.add(edit self, tie: Tie) {
-  is_new = if tie.how is :key { @keys.add(tie) } else { @memberships.add(tie) }
-  if is_new { @wiring.add(tie) }
+  proved require @wiring.can_tie(tie)
+  spec words = (old @wiring).spells(:add(tie))
+  claim @statements == old @statements + [words]
+
+  if hold(edit @keys, edit @memberships, tie) {
+    @wiring.add(tie)
+  } else {
+    proof a_repeat_changes_nothing(old self, tie)
+  }
+
+  proof one_more_is_tied(@wiring, old self, words, tie, @keys, @memberships)
+  @statements = proof_only(@statements + [words])
 }
 
 fn LiveWiring.release(edit self, key: Tie) {
+  proved require @wiring.can_tie(key), key.how is :key
+  spec event = (old @wiring).spells(:remove(key))
+  claim fails == finds_nothing(event, old @statements)
+  claim if succeeds {
+    @statements == edited(old @statements, event)
+  } else {
+    identical(self, old self)
+  }
+
+  proof described_is_tied(self)
+  proof ties_are_found(self, key)
   if not @keys.swap_remove(key) { fail Mistake.nothing_to(:release) }
 
-  @wiring.stop_talking(key.first, key.second, @memberships.has(Tie { ..key, how: :join }))
+  @wiring.cut_port(key, @memberships.has(Tie { ..key, how: :join }))
+  proof cut_port_is_tied(@wiring, old self, key, @keys, @memberships)
+  proof the_rest_are_described(@wiring, old self, key, @keys, @memberships)
+  @statements = proof_only(edited(@statements, event))
 }
 
-fn LiveWiring.leave(edit self, join: Tie) {
-  listen = Tie { ..join, how: :listen }
+fn LiveWiring.leave(edit self, tie: Tie) {
+  proved require @wiring.can_tie(tie), tie.how is not :key
+  spec event = (old @wiring).spells(:remove(tie))
+  claim fails == finds_nothing(event, old @statements)
+  claim if succeeds {
+    @statements == edited(old @statements, event)
+  } else {
+    identical(self, old self)
+  }
+
+  proof described_is_tied(self)
+  proof ties_are_found(self, tie)
+  (join, listen) = (Tie { ..tie, how: :join }, Tie { ..tie, how: :listen })
   if not @memberships.has(join) and not @memberships.has(listen) { fail Mistake.nothing_to(:leave) }
 
-  @memberships.retain(tie => tie != join and tie != listen)
-  if join.first is :port(_) {
-    @wiring.stop_listening(join.first, join.second)
-    @wiring.stop_talking(join.first, join.second, @keys.has(Tie { ..join, how: :key }))
+  @memberships.retain(other => other != join and other != listen)
+  prove are_left(@keys, @memberships, old self, tie)
+  if tie.first is :port(_) {
+    @wiring.cut_port(tie, @keys.has(Tie { ..tie, how: :key }))
+    proof cut_port_is_tied(@wiring, old self, tie, @keys, @memberships)
   } else {
     @wiring.nest_again(@memberships)
+    proof nested_again_is_tied(@wiring, old self, tie, @keys, @memberships)
   }
+
+  proof the_rest_are_described(@wiring, old self, tie, @keys, @memberships)
+  @statements = proof_only(edited(@statements, event))
 }
 
-fn Wiring.stop_listening(edit self, port: Node, line: Node) { @matrix.disconnect(line, port) }
+// Takes away the wires of a port's key or join. It goes on talking if another statement has it talk
+// there, or if it's the programme of that feed.
+fn Wiring.cut_port(edit self, tie: Tie, is_still_talking: Bool) {
+  proved require @can_tie(tie), tie.first is :port(_)
+  claim @has_port_cut(old self, tie, is_still_talking)
 
-// A feed's programme keeps its wire, and so does a port that another statement has talking there.
-fn Wiring.stop_talking(edit self, port: Node, target: Node, is_still_tied: Bool) {
+  (port, target) = (tie.first, tie.second)
+  if tie.how is not :key { @matrix.disconnect(target, port) }
   @matrix.disconnect(port, target)
-  if is_still_tied { @matrix.connect(port, target) }
+  if is_still_talking { @matrix.connect(port, target) }
   if target is :bus(bus) and edit @buses[bus] is :feed(feed) {
     if feed.programme == port {
       feed.is_keyed_by_programme = false
       @matrix.connect(port, target)
+    }
+
+    prove every wire in @matrix.talks {
+      @matrix.has(:port(wire.from)) and @matrix.has_wire(:port(wire.from), :bus(wire.to))
     }
 
     feed.is_interrupted = feed.is_keyed_by_programme
@@ -79,13 +161,38 @@ fn Wiring.stop_talking(edit self, port: Node, target: Node, is_still_tied: Bool)
 // Makes all the links between lines afresh. Several statements can ask for the same link, and the
 // first of them decides which of two equally good paths is printed.
 fn Wiring.nest_again(edit self, memberships: Set<Tie>) {
+  proved require every tie in memberships { @can_tie(tie) and tie.how is not :key }
+  claim @is_nested_by(old self, memberships)
+
   @matrix.retain_links(link => @buses[link.to] is :feed(_))
   for tie in memberships {
+    invariant @has_same_parts(old self) and @buses == old @buses
+    invariant every from: Node {
+      every to: Node {
+        @matrix.has_wire(from, to)
+          == if (old self).are_lines(from, to) {
+            any done in memberships { not _rest.has(done) and done.wires(from, to) }
+          } else {
+            (old @matrix).has_wire(from, to)
+          }
+      }
+    }
+
     if tie.first is :bus(_) { @add(tie) }
   }
 }
 
 fn Wiring.add(edit self, tie: Tie) {
+  proved require @can_tie(tie)
+  claim @follows(old self, (old self).spells(:add(tie)))
+  claim @has_same_parts(old self) and (@buses == old @buses or @is_feed(tie.second))
+  claim every from: Node {
+    every to: Node {
+      @matrix.has_wire(from, to)
+        == ((old @matrix).has_wire(from, to) or (tie.wires(from, to) and @matrix.can_send(from)))
+    }
+  }
+
   match (tie.how, tie.first, tie.second) {
     (:key, :port(talker), target) => @press(talker, target)
     (:join, member, :bus(line)) => @matrix.join(member, line)

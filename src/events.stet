@@ -19,8 +19,36 @@ pub type Edit = add(Tie) | remove(Tie)
 
 pub type Event = change(Edit) | show(Size)
 
+// Whether a tie's parts are of the kinds that its statement takes.
+pub spec fn Wiring.can_tie(self, tie: Tie) -> Bool {
+  @matrix.has(tie.first)
+    and @matrix.has(tie.second)
+    and if tie.how is :key {
+      tie.first is :port(_)
+    } else {
+      not @is_feed(tie.first) and tie.second is :bus(_) and not @is_feed(tie.second)
+    }
+}
+
+pub spec fn Wiring.spells(self, change: Edit) -> List<List<u8>> {
+  verb: List<u8> = match change {
+    :add(tie) => keyword_of(tie.how)
+    :remove(tie) => if tie.how is :key { "release" } else { "leave" }
+  }
+
+  [verb, @name_of(change.tie().first), @name_of(change.tie().second)]
+}
+
 pub fn Wiring.event_in(self, words: [Str]) -> Event {
   require not words.is_empty()
+  spec said = words.map(word => word.bytes)
+  claim succeeds == @allows_event(said)
+  claim if succeeds {
+    match result {
+      :change(change) => @can_tie(change.tie()) and said == @spells(change)
+      :show(port) => port < @matrix.ports.size and said == ["show", @name_of(:port(port))]
+    }
+  }
 
   verb = Verb.from_name(words[0]) else fail Mistake.unknown_event(words[0])
   match (verb, words[1..]) {
@@ -35,6 +63,14 @@ pub fn Wiring.event_in(self, words: [Str]) -> Event {
 }
 
 fn Wiring.tie_named(self, how: How, first: Str, second: Str) -> Tie {
+  claim succeeds == @allows([keyword_of(how), first, second])
+  claim if succeeds {
+    @can_tie(result)
+      and result.how == how
+      and @name_of(result.first) == first
+      and @name_of(result.second) == second
+  }
+
   if how is :key {
     Tie { how, first: @find(first, [:port]).node(), second: @find(second, Kind.all).node() }
   } else {

@@ -3,6 +3,7 @@
 part proofs/hearing
 
 import ./bit_rows { BitRows, is_rising }
+import ./levels { Change, Level }
 import ./matrix { Matrix, Wire, is_wired }
 import ./wiring { Wiring }
 
@@ -111,6 +112,18 @@ pub spec fn Entry.is_right(self, wiring: Wiring) -> Bool {
       is_best_path(wiring, source, @routes[at], @listener)
     }
   }
+}
+
+// A source is dimmed if it's heard, but only by dimmed paths.
+pub spec fn level_of(wiring: Wiring, listener: Size, source: Size) -> Level {
+  opaque
+  if not hears(wiring.matrix, listener, source) { return :silent }
+
+  is_full = source == listener or any route: Route {
+    is_path(wiring.matrix, source, route, listener) and not is_dimmed_route(wiring, source, route)
+  }
+
+  if is_full { :full } else { :dimmed }
 }
 
 // Whether every port still hears all that it did.

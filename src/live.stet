@@ -31,6 +31,8 @@ pub fn Rehearsal.answer<E>(edit self, line: [u8], write: fn([u8]) fails E) {
 }
 
 fn Rehearsal.apply(edit self, event: Edit) -> List<Change> {
+  proved require @studio.wiring.can_tie(event.tie())
+
   // A key from port to port changes at most what the one hears of the other.
   if event.tie() is Tie { how: :key, first: :port(source), second: :port(listener) } {
     was = @level(listener, source)

@@ -135,6 +135,12 @@ pub inline fn Matrix.join(edit self, member: Node, line: Size) {
 
 // Takes away every wire from one node to another. The rest keep their order.
 pub fn Matrix.disconnect(edit self, from: Node, to: Node) {
+  claim every a: Node {
+    every b: Node {
+      @has_wire(a, b) == ((old self).has_wire(a, b) and not (a == from and b == to))
+    }
+  }
+
   match (from, to) {
     (:port(talker), :port(listener)) => remove(edit @keys, Wire(talker, listener))
     (:port(talker), :bus(bus)) => remove(edit @talks, Wire(talker, bus))

@@ -243,3 +243,48 @@ pub spec fn Wiring.continues(self, before: Wiring, statements: [List<List<u8>>])
     }
   }
 }
+
+// Whether an event of `live` has the right words and names.
+pub spec fn Wiring.allows_event(self, event: [List<u8>]) -> Bool {
+  if event.size == 2 { return event[0] == "show" and @is_port(event[1]) }
+  if event.size != 3 { return event.size == 0 }
+
+  if event[0] == "release" {
+    @allows(["key", event[1], event[2]])
+  } else if event[0] == "leave" {
+    @allows(["join", event[1], event[2]])
+  } else {
+    is_addition(event) and @allows(event)
+  }
+}
+
+pub spec fn is_addition(event: [List<u8>]) -> Bool {
+  event.size == 3 and (event[0] == "key" or event[0] == "join" or event[0] == "listen")
+}
+
+pub spec fn is_removal(event: [List<u8>]) -> Bool {
+  event.size == 3 and (event[0] == "release" or event[0] == "leave")
+}
+
+spec fn takes_away(event: [List<u8>], words: [List<u8>]) -> Bool {
+  is_removal(event)
+    and if event[0] == "release" {
+      says(words, "key", event[1], event[2])
+    } else {
+      says(words, "join", event[1], event[2]) or says(words, "listen", event[1], event[2])
+    }
+}
+
+pub spec fn finds_nothing(event: [List<u8>], statements: [List<List<u8>>]) -> Bool {
+  is_removal(event) and not any words in statements { takes_away(event, words) }
+}
+
+// A description as an event leaves it.
+pub spec fn edited(statements: [List<List<u8>>], event: List<List<u8>>) -> List<List<List<u8>>> {
+  if is_addition(event) { return statements + [event] }
+  if is_removal(event) {
+    statements.filter(words => not takes_away(event, words))
+  } else {
+    statements
+  }
+}

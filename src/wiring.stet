@@ -1,5 +1,12 @@
 // Reads a wiring description, a line at a time, into a matrix and the names of its parts.
-part editing, events, meaning, reading, proofs/descriptions, proofs/wiring, proofs/words
+part editing
+part events
+part meaning
+part reading
+part proofs/descriptions
+part proofs/editing
+part proofs/wiring
+part proofs/words
 
 import io
 import masks

@@ -1,0 +1,82 @@
+// Why cutting the dimmed wires leaves just the sources that are at full level.
+part of levels
+
+spec fn is_cut_from(cut: Matrix, wiring: Wiring, may_be_dimmed: Bool) -> Bool {
+  cut.ports == wiring.matrix.ports
+    and cut.bus_count == wiring.matrix.bus_count
+    and cut.keys.is_empty()
+    and cut.listens == wiring.matrix.listens
+    and every from: Node {
+      every bus: Size {
+        cut.has_wire(from, :bus(bus))
+          == (bus < cut.bus_count
+            and wiring.matrix.has_wire(from, :bus(bus))
+            and (may_be_dimmed or not wiring.is_dimmed(from, bus)))
+      }
+    }
+}
+
+proof fn path_is_kept(
+  wiring: Wiring,
+  cut: Matrix,
+  may_be_dimmed: Bool,
+  source: Size,
+  route: Route,
+  listener: Size,
+) {
+  require is_cut_from(cut, wiring, may_be_dimmed)
+  claim is_path(cut, source, route, listener)
+    == (route.buses.size > 0
+      and is_path(wiring.matrix, source, route, listener)
+      and (may_be_dimmed or not is_dimmed_route(wiring, source, route)))
+
+  buses = route.buses
+  if buses.size > 0 and every bus in buses { 0 <= bus < cut.bus_count } {
+    prove cut.has_wire(:port(source), :bus(Size(buses[0])))
+      == (is_wired(wiring.matrix.talks, source, buses[0])
+        and (may_be_dimmed or not wiring.is_dimmed(:port(source), Size(buses[0]))))
+    prove every at in 1..buses.size {
+      is_wired(cut.links, buses[at - 1], buses[at])
+        == (is_wired(wiring.matrix.links, buses[at - 1], buses[at])
+          and (may_be_dimmed or not wiring.is_dimmed(:bus(Size(buses[at - 1])), Size(buses[at]))))
+    } by {
+      prove cut.has_wire(:bus(Size(buses[at - 1])), :bus(Size(buses[at])))
+        == is_wired(cut.links, buses[at - 1], buses[at])
+    }
+  }
+}
+
+proof fn hearing_is_arriving(wiring: Wiring, cut: Matrix, may_be_dimmed: Bool) {
+  require is_cut_from(cut, wiring, may_be_dimmed)
+  claim every listener: Size {
+    every source: Size {
+      hears(cut, listener, source) == arrives(wiring, listener, source, may_be_dimmed)
+    }
+  } by {
+    if source != listener {
+      hearing.hears_by_a_path(cut, listener, source)
+      prove every route: Route {
+        is_path(cut, source, route, listener)
+          == (route.buses.size > 0
+            and is_path(wiring.matrix, source, route, listener)
+            and (may_be_dimmed or not is_dimmed_route(wiring, source, route)))
+      } by {
+        path_is_kept(wiring, cut, may_be_dimmed, source, route, listener)
+      }
+    }
+  }
+}
+
+pub proof fn level_is_by_key_or_bus(wiring: Wiring, listener: Size, source: Size) {
+  claim level_of(wiring, listener, source)
+    == if source != listener and is_wired(wiring.matrix.keys, source, listener) {
+      Level.full
+    } else {
+      bus_level(wiring, listener, source)
+    }
+
+  if source != listener {
+    hearing.hears_by_a_path(wiring.matrix, listener, source)
+    prove not is_dimmed_route(wiring, source, Route { buses: [] })
+  }
+}
