@@ -15,6 +15,22 @@ pub type LiveWiring {
   claim @wiring.is_described_by(@statements)
   claim @wiring.has_ties_of(@statements, @keys, @memberships)
 
+// Whether an edit has only added wires or only taken them away, and just those that it may.
+pub spec fn Wiring.differs_only_by(self, before: Wiring, change: Edit) -> Bool {
+  tie = change.tie()
+  @has_same_parts(before)
+    and (@buses == before.buses or tie.second is :bus(_))
+    and every from: Node {
+      every to: Node {
+        if @matrix.has_wire(from, to) != before.matrix.has_wire(from, to) {
+          @matrix.has_wire(from, to) == (change is :add(_))
+            and ((from, to) == (tie.first, tie.second)
+              or (tie.how is not :key and (to, from) == (tie.first, tie.second)))
+        }
+      }
+    }
+}
+
 pub fn LiveWiring.new() -> LiveWiring {
   claim result.statements == []
 
@@ -48,6 +64,8 @@ pub fn LiveWiring.apply(edit self, change: Edit) {
     identical(self, old self)
   }
 
+  claim @wiring.differs_only_by(old @wiring, change)
+
   match change {
     :add(tie) => @add(tie)
     :remove(tie) => if tie.how is :key { @release(tie) } else { @leave(tie) }
@@ -73,6 +91,7 @@ fn LiveWiring.add(edit self, tie: Tie) {
   proved require @wiring.can_tie(tie)
   spec words = (old @wiring).spells(:add(tie))
   claim @statements == old @statements + [words]
+  claim @wiring.differs_only_by(old @wiring, :add(tie))
 
   if hold(edit @keys, edit @memberships, tie) {
     @wiring.add(tie)
@@ -94,6 +113,8 @@ fn LiveWiring.release(edit self, key: Tie) {
     identical(self, old self)
   }
 
+  claim @wiring.differs_only_by(old @wiring, :remove(key))
+
   proof described_is_tied(self)
   proof ties_are_found(self, key)
   if not @keys.swap_remove(key) { fail Mistake.nothing_to(:release) }
@@ -113,6 +134,8 @@ fn LiveWiring.leave(edit self, tie: Tie) {
   } else {
     identical(self, old self)
   }
+
+  claim @wiring.differs_only_by(old @wiring, :remove(tie))
 
   proof described_is_tied(self)
   proof ties_are_found(self, tie)

@@ -126,6 +126,39 @@ pub spec fn level_of(wiring: Wiring, listener: Size, source: Size) -> Level {
   if is_full { :full } else { :dimmed }
 }
 
+// Whether these are just the differences in what some ports hear, by listener and then by source.
+pub spec fn are_differences(
+  changes: [Change],
+  before: Wiring,
+  after: Wiring,
+  listeners: [u32],
+) -> Bool {
+  (every change in changes {
+    listeners.has(change.listener)
+      and change.was == level_of(before, change.listener, change.source)
+      and change.now == level_of(after, change.listener, change.source)
+      and change.was != change.now
+  })
+    and (every listener in listeners {
+      every source: Size {
+        if level_of(before, listener, source) != level_of(after, listener, source) {
+          any change in changes { change.listener == listener and change.source == source }
+        }
+      }
+    })
+    and every j in 0..changes.size {
+      every i in 0..j { comes_before(changes[i], changes[j], listeners) }
+    }
+}
+
+pub spec fn comes_before(first: Change, second: Change, listeners: [u32]) -> Bool {
+  if first.listener == second.listener { return first.source < second.source }
+
+  any j in 0..listeners.size {
+    listeners[j] == second.listener and any i in 0..j { listeners[i] == first.listener }
+  }
+}
+
 // Whether every port still hears all that it did.
 pub spec fn loses_no_source(before: Matrix, after: Matrix) -> Bool {
   every listener: Int {

@@ -1,7 +1,13 @@
 // Carries out the events of `live`, and words their answers.
-import ./levels { Change, Level, Levels }
+part proofs/live
+
+import ./hearing { are_differences, level_of }
+import ./levels { Change, Level, Levels, bus_level }
 import ./listing
-import ./wiring { Edit, LiveWiring, Tie, Wiring, split_line }
+import ./wiring {
+  Edit, LiveWiring, Mistake, Tie, Wiring, edited, finds_nothing, is_addition, is_removal,
+  split_line, words_in,
+}
 
 pub type Rehearsal {
   studio: LiveWiring,
@@ -10,21 +16,62 @@ pub type Rehearsal {
   // The ports whose changes are listed, in that order.
   listeners: List<u32>,
 }
+  // The levels are never out of date.
+  claim every listener: Size {
+    every source: Size {
+      @levels.level(listener, source) == bus_level(@studio.wiring, listener, source)
+    }
+  }
 
-pub fn Rehearsal.new(take studio: LiveWiring, take listeners: List<u32>) -> Rehearsal {
+  claim every j in 0..@listeners.size {
+    every i in 0..j { @listeners[i] != @listeners[j] }
+  }
+
+// A listener that's given twice counts once.
+pub fn Rehearsal.new(take studio: LiveWiring, listeners: [u32]) -> Rehearsal {
+  claim identical(result.studio, studio)
+  claim every port: u32 { result.listeners.has(port) == listeners.has(port) }
+
   levels = Levels.of(studio.wiring)
-  Rehearsal { studio, levels, listeners }
+  Rehearsal { studio, levels, listeners: Set.of(listeners).keys() }
 }
 
 // Fails with a Mistake, and writes nothing, if the event is refused.
 pub fn Rehearsal.answer<E>(edit self, line: [u8], write: fn([u8]) fails E) {
+  spec event = words_in(line)
+  claim if succeeds { @studio.statements == edited(old @studio.statements, event) }
+  spec is_good =
+    (old @studio).wiring.allows_event(event) and not finds_nothing(event, old @studio.statements)
+  claim if succeeds { is_good }
+  claim if is_good and every byte in line { byte is ' '..='~' | '\t' } { never fails Mistake(_) }
+
+  // A refused event changes no later answer.
+  claim if fails Mistake(_) { identical(self, old self) }
+
+  // What's worded is just what has changed, or the entry of the port that was named.
+  claim if succeeds and (is_addition(event) or is_removal(event)) { write_changes returned _ }
+  claim before write_changes(after, _, changes, _) {
+    after.is_described_by(edited(old @studio.statements, event))
+      and are_differences(changes, (old @studio).wiring, after, old @listeners)
+      and every change in changes {
+        (if is_addition(event) { change.now } else { change.was }) != :silent
+      }
+  }
+
+  claim if succeeds and event.size == 2 { listing.describe returned _ }
+  claim before listing.describe(shown, ports, _) {
+    identical(shown, (old @studio).wiring)
+      and ports.size == 1
+      and event == ["show", shown.name_of(:port(ports[0]))]
+  }
+
   words = split_line(line)
   if words.is_empty() { return }
 
   match @studio.wiring.event_in(words) {
     :show(port) => _ = listing.describe(@studio.wiring, [u32(port)], write)
-    :change(event) => {
-      changes = @apply(event)
+    :change(change) => {
+      changes = @apply(change)
       write_changes(@studio.wiring, words, changes, write)
     }
   }
@@ -32,11 +79,34 @@ pub fn Rehearsal.answer<E>(edit self, line: [u8], write: fn([u8]) fails E) {
 
 fn Rehearsal.apply(edit self, event: Edit) -> List<Change> {
   proved require @studio.wiring.can_tie(event.tie())
+  spec words = (old @studio).wiring.spells(event)
+  claim fails == finds_nothing(words, old @studio.statements)
+  claim if fails { identical(self, old self) }
+  claim if succeeds { @studio.statements == edited(old @studio.statements, words) }
+  claim if succeeds {
+    are_differences(result, (old @studio).wiring, @studio.wiring, @listeners)
+  }
+
+  // Adding never reports a loss, and taking away never reports a gain.
+  claim if succeeds {
+    every change in result {
+      (if event is :add(_) { change.now } else { change.was }) != :silent
+    }
+  } by {
+    edits_go_one_way((old @studio).wiring, @studio.wiring, event)
+  }
 
   // A key from port to port changes at most what the one hears of the other.
   if event.tie() is Tie { how: :key, first: :port(source), second: :port(listener) } {
     was = @level(listener, source)
     @studio.apply(event)
+    proof a_direct_key_changes_one_level(
+      (old @studio).wiring,
+      @studio.wiring,
+      event,
+      listener,
+      source,
+    )
     now = @level(listener, source)
     if was == now or not @listeners.has(u32(listener)) { return [] }
     return [Change { listener: u32(listener), source: u32(source), was, now }]
@@ -44,17 +114,25 @@ fn Rehearsal.apply(edit self, event: Edit) -> List<Change> {
 
   @studio.apply(event)
   before = replace(edit @levels, Levels.of(@studio.wiring))
+  proof other_edits_change_bus_levels((old @studio).wiring, @studio.wiring, event)
   var changes = List<Change>()
-  for listener in @listeners {
-    for change in @levels.changes_since(before, listener) {
-      if not @studio.is_keyed(change.source, listener) { changes.push(change) }
-    }
+  for at, listener in @listeners {
+    invariant are_differences(changes, (old @studio).wiring, @studio.wiring, @listeners[..at])
+
+    var more = @levels.changes_since(before, listener)
+    more.retain(change => not @studio.is_keyed(change.source, listener))
+    prove are_differences(more, (old @studio).wiring, @studio.wiring, [listener])
+    proof differences_add_up(changes, more, (old @studio).wiring, @studio.wiring, @listeners, at)
+    changes.append(more)
   }
 
   changes
 }
 
 fn Rehearsal.level(self, listener: Size, source: Size) -> Level {
+  claim result == level_of(@studio.wiring, listener, source)
+
+  proof levels.level_is_by_key_or_bus(@studio.wiring, listener, source)
   if source != listener and @studio.is_keyed(source, listener) { return :full }
   @levels.get(listener, source)
 }

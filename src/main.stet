@@ -118,7 +118,7 @@ fn read_live_wiring(file: cli.File) -> LiveWiring {
 // Returns whether every event was accepted.
 fn run_live(file: cli.File, options: Live) -> Bool {
   studio = read_live_wiring(file)
-  listeners = ports_asked_for(studio.wiring, Set.of(options.ports).keys())
+  listeners = ports_asked_for(studio.wiring, options.ports)
   var rehearsal = Rehearsal(studio, listeners), line_number = 0, is_all_accepted = true
   io.stdin().each_line(line => {
     line_number += 1

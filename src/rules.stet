@@ -1,7 +1,8 @@
 // The spec's rules, stated of the walk, of the closure, and of any entry in a report. What `show`
 // writes is proved to be made of such entries, by `listing.describe`.
 import ./closure
-import ./hearing { Entry, Route, is_dimmed_route, is_path }
+import ./hearing { Entry, Route, is_dimmed_route, is_path, level_of }
+import ./levels
 import ./matrix { Matrix, Node }
 import ./walk
 import ./wiring { Description, Wiring }
@@ -101,4 +102,40 @@ pub proof fn a_source_is_dimmed_only_if_every_path_is(studio: Wiring, entry: Ent
       is_dimmed_route(studio, source, route)
     }
   }
+}
+
+// `live` is proved to list the differences in `level_of`. That's what a report's entry says.
+pub proof fn levels_are_what_show_prints(studio: Wiring, entry: Entry, source: Size) {
+  require entry.is_right(studio)
+
+  spec level = level_of(studio, entry.listener, source)
+  claim (level != :silent) == entry.sources.has(source)
+  claim every at, listed in entry.sources {
+    if listed == source {
+      (level == :dimmed) == is_dimmed_route(studio, source, entry.routes[at])
+    }
+  }
+}
+
+// So a wiring that events have edited has the levels of one that's read from the edited file.
+pub proof fn levels_depend_only_on_the_statements(
+  description: Description,
+  edited: Wiring,
+  reread: Wiring,
+  listener: Size,
+  source: Size,
+) {
+  require edited.is_described_by(description.statements),
+    reread.is_described_by(description.statements)
+  claim level_of(edited, listener, source) == level_of(reread, listener, source)
+  claim edited.port_names.list() == reread.port_names.list()
+
+  wiring.more_statements_keep_the_matrix(edited, reread, description.statements, [])
+  wiring.more_statements_keep_the_matrix(reread, edited, description.statements, [])
+  wiring.dimming_is_the_same(edited, reread, description.statements)
+  levels.same_buses_give_same_levels(edited, reread, listener, source)
+  levels.level_is_by_key_or_bus(edited, listener, source)
+  levels.level_is_by_key_or_bus(reread, listener, source)
+  prove edited.matrix.has_wire(:port(source), :port(listener))
+    == reread.matrix.has_wire(:port(source), :port(listener))
 }

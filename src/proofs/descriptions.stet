@@ -210,3 +210,27 @@ pub proof fn more_statements_keep_the_matrix(
     }
   }
 }
+
+pub proof fn dimming_is_the_same(a: Wiring, b: Wiring, statements: [List<List<u8>>]) {
+  require a.is_described_by(statements), b.is_described_by(statements)
+  claim a.matrix.bus_count == b.matrix.bus_count and every from: Node {
+    every bus in 0..a.matrix.bus_count { a.is_dimmed(from, bus) == b.is_dimmed(from, bus) }
+  }
+
+  names_tell_nodes_apart(a)
+  prove a.bus_names.list() == b.bus_names.list()
+    and a.port_names.list() == b.port_names.list()
+    and a.matrix.ports == b.matrix.ports
+  prove every node: Node {
+    a.name_of(node) == b.name_of(node) and a.matrix.has(node) == b.matrix.has(node)
+  }
+
+  prove a.has_same_parts(b)
+  prove every port: Node {
+    every bus in 0..a.buses.size {
+      a.is_cut_by(statements, port, bus) == b.is_cut_by(statements, port, bus)
+    }
+  }
+
+  prove every at in 0..a.buses.size { a.buses[at] == b.buses[at] }
+}

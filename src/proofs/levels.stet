@@ -80,3 +80,48 @@ pub proof fn level_is_by_key_or_bus(wiring: Wiring, listener: Size, source: Size
     prove not is_dimmed_route(wiring, source, Route { buses: [] })
   }
 }
+
+pub proof fn same_buses_give_same_levels(
+  before: Wiring,
+  after: Wiring,
+  listener: Size,
+  source: Size,
+) {
+  require before.matrix.ports == after.matrix.ports,
+    before.matrix.bus_count == after.matrix.bus_count
+  require every from: Node {
+    every to: Node {
+      if from is :bus(_) or to is :bus(_) {
+        before.matrix.has_wire(from, to) == after.matrix.has_wire(from, to)
+      }
+    }
+  }
+
+  require every from: Node {
+    every bus in 0..before.matrix.bus_count {
+      before.is_dimmed(from, bus) == after.is_dimmed(from, bus)
+    }
+  }
+
+  claim bus_level(before, listener, source) == bus_level(after, listener, source)
+
+  prove every wire in before.matrix.links { after.matrix.has_wire(:bus(wire.from), :bus(wire.to)) }
+  prove every wire in after.matrix.links { before.matrix.has_wire(:bus(wire.from), :bus(wire.to)) }
+  prove every wire in before.matrix.talks { after.matrix.has_wire(:port(wire.from), :bus(wire.to)) }
+  prove every wire in after.matrix.talks { before.matrix.has_wire(:port(wire.from), :bus(wire.to)) }
+  prove every wire in before.matrix.listens {
+    after.matrix.has_wire(:bus(wire.from), :port(wire.to))
+  }
+
+  prove every wire in after.matrix.listens {
+    before.matrix.has_wire(:bus(wire.from), :port(wire.to))
+  }
+
+  prove every route: Route {
+    if route.buses.size > 0 {
+      is_path(before.matrix, source, route, listener)
+          == is_path(after.matrix, source, route, listener)
+        and is_dimmed_route(before, source, route) == is_dimmed_route(after, source, route)
+    }
+  }
+}
