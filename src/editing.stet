@@ -143,7 +143,6 @@ fn LiveWiring.leave(edit self, tie: Tie) {
   if not @memberships.has(join) and not @memberships.has(listen) { fail Mistake.nothing_to(:leave) }
 
   @memberships.retain(other => other != join and other != listen)
-  prove are_left(@keys, @memberships, old self, tie)
   if tie.first is :port(_) {
     @wiring.cut_port(tie, @keys.has(Tie { ..tie, how: :key }))
     proof cut_port_is_tied(@wiring, old self, tie, @keys, @memberships)

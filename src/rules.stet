@@ -134,6 +134,8 @@ pub proof fn levels_depend_only_on_the_statements(
   wiring.more_statements_keep_the_matrix(reread, edited, description.statements, [])
   wiring.dimming_is_the_same(edited, reread, description.statements)
   levels.same_buses_give_same_levels(edited, reread, listener, source)
+
+  // That leaves the direct keys, which are the same in both.
   levels.level_is_by_key_or_bus(edited, listener, source)
   levels.level_is_by_key_or_bus(reread, listener, source)
   prove edited.matrix.has_wire(:port(source), :port(listener))

@@ -144,18 +144,6 @@ proof fn only_a_programme_is_fed_in(
   prove every at, words in declarations {
     declared_name(words) == wiring.name_of(:bus(at)) and statements.has(words)
   }
-
-  prove every words in statements {
-    if declares_feed(words) {
-      any at in 0..wiring.buses.size {
-        wiring.buses[at] is :feed(feed)
-          and wiring.name_of(:bus(at)) == words[1]
-          and wiring.name_of(feed.programme) == words[3]
-      }
-    }
-  } by {
-    prove declarations.has(words)
-  }
 }
 
 proof fn cuts_are_keys(

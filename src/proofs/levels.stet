@@ -39,9 +39,6 @@ proof fn path_is_kept(
       is_wired(cut.links, buses[at - 1], buses[at])
         == (is_wired(wiring.matrix.links, buses[at - 1], buses[at])
           and (may_be_dimmed or not wiring.is_dimmed(:bus(Size(buses[at - 1])), Size(buses[at]))))
-    } by {
-      prove cut.has_wire(:bus(Size(buses[at - 1])), :bus(Size(buses[at])))
-        == is_wired(cut.links, buses[at - 1], buses[at])
     }
   }
 }
@@ -76,7 +73,6 @@ pub proof fn level_is_by_key_or_bus(wiring: Wiring, listener: Size, source: Size
     }
 
   if source != listener {
-    hearing.hears_by_a_path(wiring.matrix, listener, source)
     prove not is_dimmed_route(wiring, source, Route { buses: [] })
   }
 }

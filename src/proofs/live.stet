@@ -18,6 +18,8 @@ proof fn a_direct_key_changes_one_level(
     }
   } by {
     levels.same_buses_give_same_levels(before, after, listener, source)
+
+    // Before and after alike, a level is that of a direct key, or else that of the buses.
     levels.level_is_by_key_or_bus(before, listener, source)
     levels.level_is_by_key_or_bus(after, listener, source)
     prove before.matrix.has_wire(:port(source), :port(listener))
@@ -38,10 +40,9 @@ proof fn other_edits_change_bus_levels(before: Wiring, after: Wiring, event: Edi
       }
     }
   } by {
+    // The direct keys are the same before and after, and hide any change through the buses.
     levels.level_is_by_key_or_bus(before, listener, source)
     levels.level_is_by_key_or_bus(after, listener, source)
-    prove before.matrix.has_wire(:port(source), :port(listener))
-      == after.matrix.has_wire(:port(source), :port(listener))
   }
 }
 
@@ -53,6 +54,7 @@ proof fn edits_go_one_way(before: Wiring, after: Wiring, event: Edit) {
     hearing.loses_no_source(after.matrix, before.matrix)
   }
 
+  // Taking wires away is adding them, seen backward.
   if event is :add(_) {
     hearing.growing_loses_no_source(before.matrix, after.matrix)
   } else {
