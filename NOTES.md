@@ -1,7 +1,9 @@
 # Notes
 
 ## Open questions about the spec
-None.
+- Does "under 5 ms, however long the run" cover a run that keeps pressing new keys and never
+  releases them? It's taken to be about the number of events. With more than about 400,000 keys held
+  at once on the centre's lines and feeds, which is 100 for each port, `live` is slower than that.
 
 ## Rules that must always hold
 1. A port hears exactly the sources that its wiring brings to it, however deep the lines nest.
@@ -35,8 +37,8 @@ None.
 - A file that shrinks while it's read is refused. One that grows, or is replaced by a rename, is read
   as it was. One that's overwritten in place may be read as part old and part new, with no warning.
 - Ports and buses are numbered in 32 bits, so a wiring can have about 1.6 billion of each.
-- `live` reads FILE once, and never writes it. A mistake in FILE or a bad `--port` ends it before any
-  event is read.
+- `live` reads FILE once, and never writes it. A mistake in FILE or a bad `--port` ends it before
+  any event is read.
 - An event's words are counted first, then its names are checked from the left, and only then can
   there be nothing to release or leave. `release` takes the names that `key` does, and `leave` those
   of `join`.
