@@ -9,7 +9,7 @@ pub type Author {
   lines: List<Text> = [],
   feeds: List<Text> = [],
 
-  // The names in each key, join and listen so far.
+  // The names in each key, join and listen so far, including those that moves make.
   pairs: List<(Text, Text)> = [],
 }
 
@@ -75,13 +75,14 @@ pub fn Author.event(edit self) -> List<Text> {
     verbs: List<Text> = if not @lines.has(second) {
       ["key", "release", "release"]
     } else if @lines.has(first) {
-      ["join", "listen", "leave", "leave"]
+      ["join", "listen", "leave", "leave", "move", "move"]
     } else {
-      ["key", "release", "join", "listen", "leave"]
+      ["key", "release", "join", "listen", "leave", "move", "move"]
     }
 
     is_reversed = @rng.chance(if @lines.has(first) { 0.4 } else { 0.05 })
     words = [@pick(verbs)] + if is_reversed { [second, first] } else { [first, second] }
+    if words[0] == "move" { words.push(@pick(copy @lines)) }
   }
 
   @remember(words)
@@ -98,6 +99,7 @@ pub fn Author.event(edit self) -> List<Text> {
 
 fn Author.remember(edit self, words: [Text]) {
   if words is ["key" | "join" | "listen", first, second] { @pairs.push((first, second)) }
+  if words is ["move", member, _, to] { @pairs.push((member, to)) }
 }
 
 // The words of one more statement.

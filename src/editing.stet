@@ -55,7 +55,7 @@ pub fn LiveWiring.read_line(edit self, line: [u8]) {
 }
 
 pub fn LiveWiring.apply(edit self, change: Edit) {
-  proved require @wiring.can_tie(change.tie())
+  proved require @wiring.can_apply(change)
   spec event = (old @wiring).spells(change)
   claim fails == finds_nothing(event, old @statements)
   claim if succeeds {
@@ -69,6 +69,7 @@ pub fn LiveWiring.apply(edit self, change: Edit) {
   match change {
     :add(tie) => @add(tie)
     :remove(tie) => if tie.how is :key { @release(tie) } else { @leave(tie) }
+    :move(tie, to) => @move(tie, to)
   }
 }
 
@@ -153,6 +154,15 @@ fn LiveWiring.leave(edit self, tie: Tie) {
 
   proof the_rest_are_described(@wiring, old self, tie, @keys, @memberships)
   @statements = proof_only(edited(@statements, event))
+}
+
+// Only leaving can be refused, so a move is never left half done.
+fn LiveWiring.move(edit self, join: Tie, to: Node) {
+  proved require @wiring.can_apply(:move(join, to))
+
+  how: How = if @memberships.has(join) { :join } else { :listen }
+  @leave(join)
+  @add(Tie { how, first: join.first, second: to })
 }
 
 // Takes away the wires of a port's key or join. It goes on talking if another statement has it talk

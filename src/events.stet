@@ -7,6 +7,7 @@ pub table Verb | form: Str {
   join         | Statement.join.form
   listen       | Statement.listen.form
   leave        | "leave MEMBER LINE"
+  move         | "move MEMBER FROM TO"
   show         | "show PORT"
 }
 
@@ -14,8 +15,9 @@ pub table Verb | form: Str {
 pub data Tie { how: How, first: Node, second: Node }
 pub type How = key | join | listen
 
-// A `leave` is known by its join, and takes away the listen of the same names too.
-pub type Edit = add(Tie) | remove(Tie)
+// A `leave` is known by its join, and takes away the listen of the same names too. A `move` is
+// known by the join that it leaves, and the line that it goes to.
+pub type Edit = add(Tie) | remove(Tie) | move(Tie, to: Node)
 
 pub type Event = change(Edit) | show(Size)
 
@@ -30,13 +32,18 @@ pub spec fn Wiring.can_tie(self, tie: Tie) -> Bool {
     }
 }
 
-pub spec fn Wiring.spells(self, change: Edit) -> List<List<u8>> {
-  verb: List<u8> = match change {
-    :add(tie) => keyword_of(tie.how)
-    :remove(tie) => if tie.how is :key { "release" } else { "leave" }
-  }
+pub spec fn Wiring.can_apply(self, change: Edit) -> Bool {
+  @can_tie(change.tie())
+    and if change is :move(tie, to) { tie.how is :join and @can_tie(Tie { ..tie, second: to }) }
+}
 
-  [verb, @name_of(change.tie().first), @name_of(change.tie().second)]
+pub spec fn Wiring.spells(self, change: Edit) -> List<List<u8>> {
+  (first, second) = (@name_of(change.tie().first), @name_of(change.tie().second))
+  match change {
+    :add(tie) => [keyword_of(tie.how), first, second]
+    :remove(tie) => [if tie.how is :key { "release" } else { "leave" }, first, second]
+    :move(_, to) => ["move", first, second, @name_of(to)]
+  }
 }
 
 pub fn Wiring.event_in(self, words: [Str]) -> Event {
@@ -45,7 +52,7 @@ pub fn Wiring.event_in(self, words: [Str]) -> Event {
   claim succeeds == @allows_event(said)
   claim if succeeds {
     match result {
-      :change(change) => @can_tie(change.tie()) and said == @spells(change)
+      :change(change) => @can_apply(change) and said == @spells(change)
       :show(port) => port < @matrix.ports.size and said == ["show", @name_of(:port(port))]
     }
   }
@@ -57,6 +64,8 @@ pub fn Wiring.event_in(self, words: [Str]) -> Event {
     (:join, [member, line]) => :change(:add(@tie_named(:join, member, line)))
     (:listen, [listener, line]) => :change(:add(@tie_named(:listen, listener, line)))
     (:leave, [member, line]) => :change(:remove(@tie_named(:join, member, line)))
+    (:move, [member, from, to]) =>
+      :change(:move(@tie_named(:join, member, from), @find(to, [:line]).node()))
     (:show, [port]) => :show(@port_named(port))
     else => fail Mistake.malformed_event(verb)
   }
@@ -80,6 +89,6 @@ fn Wiring.tie_named(self, how: How, first: Str, second: Str) -> Tie {
 
 pub fn Edit.tie(self) -> Tie {
   match self {
-    :add(tie) | :remove(tie) => tie
+    :add(tie) | :remove(tie) | :move(tie, _) => tie
   }
 }

@@ -78,7 +78,7 @@ pub fn Rehearsal.answer<E>(edit self, line: [u8], write: fn([u8]) fails E) {
 }
 
 fn Rehearsal.apply(edit self, event: Edit) -> List<Change> {
-  proved require @studio.wiring.can_tie(event.tie())
+  proved require @studio.wiring.can_apply(event)
   spec words = (old @studio).wiring.spells(event)
   claim fails == finds_nothing(words, old @studio.statements)
   claim if fails { identical(self, old self) }

@@ -17,6 +17,17 @@ const studio = """
 
   """
 
+const two_studios = """
+  port dir-a
+  port dir-b
+  port cam
+  line studio-a
+  line studio-b
+  join dir-a studio-a
+  join dir-b studio-b
+
+  """
+
 // Runs a scene in which the file `w` has this description, and must still have it afterward.
 fn with_wiring(description: [u8], scene: fn()) {
   scenarios.run(main.main, autostart: false, () => {
@@ -266,7 +277,7 @@ test "each refusal gives its line and its reason" with scenarios {
     + "leave anna ear\nshow pgm\nleave anna pgm\n  key\tdirector   anna # cue\r\nshow extra"
   answers = """
     line 3 refused: "ana" hasn't been declared
-    line 4 refused: "port" isn't one of key, release, join, listen, leave, show
+    line 4 refused: "port" isn't one of key, release, join, listen, leave, move, show
     line 5 refused: expected "release PORT TARGET"
     line 6 refused: "ear" is a feed, not a line
     line 7 refused: "pgm" is a line, not a port
@@ -287,6 +298,200 @@ test "after a leave, show picks the path that it would for the edited file" with
   })
 }
 
+test "a move takes a port from one line to another, with one answer" with scenarios {
+  events = "move cam studio-a studio-b\nshow cam\n  move\tcam  studio-b studio-a # back\r\n"
+  answers = """
+    move cam studio-a studio-b: 4 changes
+      dir-a loses cam
+      dir-b gains cam
+      cam loses dir-a
+      cam gains dir-b
+    cam hears 1 source: dir-b
+      dir-b -> studio-b -> cam
+    move cam studio-b studio-a: 4 changes
+      dir-a gains cam
+      dir-b loses cam
+      cam gains dir-a
+      cam loses dir-b
+    """
+  expect_answers(two_studios + "join cam studio-a\n", events, answers)
+}
+
+test "a listener is moved as a listener, until it joins" with scenarios {
+  events = "move cam studio-a studio-b\nshow dir-b\njoin cam studio-b\nmove cam studio-b studio-a\n"
+  answers = """
+    move cam studio-a studio-b: 2 changes
+      cam loses dir-a
+      cam gains dir-b
+    dir-b hears no sources
+    join cam studio-b: 1 change
+      dir-b gains cam
+    move cam studio-b studio-a: 4 changes
+      dir-a gains cam
+      dir-b loses cam
+      cam gains dir-a
+      cam loses dir-b
+    """
+  expect_answers(two_studios + "listen cam studio-a\n", events, answers)
+}
+
+test "a line is moved with all its members" with scenarios {
+  description = two_studios
+    + "port jib\nline cameras\njoin cam cameras\njoin jib cameras\njoin cameras studio-a\n"
+  events = "move cameras studio-a studio-b\nshow jib\n"
+  answers = """
+    move cameras studio-a studio-b: 8 changes
+      dir-a loses cam
+      dir-a loses jib
+      dir-b gains cam
+      dir-b gains jib
+      cam loses dir-a
+      cam gains dir-b
+      jib loses dir-a
+      jib gains dir-b
+    jib hears 2 sources: dir-b, cam
+      dir-b -> studio-b -> cameras -> jib
+      cam -> cameras -> jib
+    """
+  expect_answers(description, events, answers)
+}
+
+test "a move reaches feeds through their programme" with scenarios {
+  description = """
+    port director
+    port anna
+    port guest
+    line green-room
+    line pgm
+    line empty
+    join guest green-room
+    feed ear from pgm to anna
+    key director ear
+    """
+  events = """
+    move guest green-room empty
+    move guest empty pgm
+    show anna
+    move guest pgm green-room
+    """
+  answers = """
+    move guest green-room empty: no change
+    move guest empty pgm: 1 change
+      anna gains guest (dimmed)
+    anna hears 2 sources: director, guest
+      director -> ear -> anna
+      guest -> pgm -> ear (dimmed) -> anna
+    move guest pgm green-room: 1 change
+      anna loses guest
+    """
+  expect_answers(description, events, answers)
+}
+
+test "a move leaves a member's keys and other lines as they are" with scenarios {
+  description = two_studios + "join cam studio-a\nkey cam studio-a\njoin cam studio-b\n"
+  events = "move cam studio-a studio-b\nshow dir-a\nleave cam studio-b\n"
+  answers = """
+    move cam studio-a studio-b: 1 change
+      cam loses dir-a
+    dir-a hears 1 source: cam
+      cam -> studio-a -> dir-a
+    leave cam studio-b: 2 changes
+      dir-b loses cam
+      cam loses dir-b
+    """
+  expect_answers(description, events, answers)
+}
+
+test "a move is refused for its words, its names or nothing to leave" with scenarios {
+  description = two_studios + "join cam studio-a\nfeed ear from studio-a to dir-b\n"
+  events = """
+    move cam studio-b
+    move cma studio-a studio-b
+    move cam ear studio-b
+    move ear studio-a studio-b
+    move cam studio-b studio-a
+    mvoe cam studio-a studio-b
+    """
+  answers = """
+    line 1 refused: expected "move MEMBER FROM TO"
+    line 2 refused: "cma" hasn't been declared
+    line 3 refused: "ear" is a feed, not a line
+    line 4 refused: "ear" is a feed, not a port or a line
+    line 5 refused: nothing to leave
+    line 6 refused: "mvoe" isn't one of key, release, join, listen, leave, move, show
+    """
+  expect_answers(description, events, answers, exit_code: 1)
+}
+
+test "--port limits and orders a move's changes" with scenarios {
+  answers = """
+    move cam studio-a studio-b: 3 changes
+      cam loses dir-a
+      cam gains dir-b
+      dir-a loses cam
+
+    """
+  with_wiring(two_studios + "join cam studio-a\n", () => {
+    expect run_command("live w --port cam --port dir-a", input: "move cam studio-a studio-b\n")
+      == CommandResult { stdout: answers }
+  })
+}
+
+test "move isn't a statement" with scenarios {
+  with_wiring(two_studios + "join cam studio-a\nmove cam studio-a studio-b\n", () => {
+    expect run_command(each("live w", "show w"), input: "show cam\n") == CommandResult {
+      exit_code: 1,
+      stderr: "reach: line 9: \"move\" isn't one of port, line, feed, join, listen, key\n",
+    }
+  })
+}
+
+test "a move doesn't list a loss that its second step makes good" with scenarios {
+  description = two_studios + "join cam studio-a\njoin dir-a studio-b\n"
+  answers = """
+    move cam studio-a studio-a: no change
+    move cam studio-a studio-b: 2 changes
+      dir-b gains cam
+      cam gains dir-b
+    """
+  expect_answers(description, "move cam studio-a studio-a\nmove cam studio-a studio-b\n", answers)
+}
+
+test "a source that a move brings back at another level is one change" with scenarios {
+  description = two_studios + "join cam studio-a\nfeed ear from studio-b to dir-a\nkey dir-b ear\n"
+  answers = """
+    move cam studio-a studio-b: 4 changes
+      dir-a now hears cam dimmed
+      dir-b gains cam
+      cam loses dir-a
+      cam gains dir-b
+    move cam studio-b studio-a: 4 changes
+      dir-a now hears cam at full level
+      dir-b loses cam
+      cam gains dir-a
+      cam loses dir-b
+    """
+  expect_answers(description, "move cam studio-a studio-b\nmove cam studio-b studio-a\n", answers)
+}
+
+test "a move to a bad name leaves the member where it was" with scenarios {
+  events = """
+    move cam studio-a nowhere
+    move cam studio-b dir-b
+    move cam dir-a nowhere
+    leave cam studio-a
+    """
+  answers = """
+    line 1 refused: "nowhere" hasn't been declared
+    line 2 refused: "dir-b" is a port, not a line
+    line 3 refused: "dir-a" is a port, not a line
+    leave cam studio-a: 2 changes
+      dir-a loses cam
+      cam loses dir-a
+    """
+  expect_answers(two_studios + "join cam studio-a\n", events, answers, exit_code: 1)
+}
+
 // These two rules are checked on the answers alone, and so share no mistake with the plain version.
 test "adding loses nothing, and taking away gains nothing" (seed: Int) with scenarios {
   var author = Author(seed), verb = ""
@@ -296,8 +501,8 @@ test "adding loses nothing, and taking away gains nothing" (seed: Int) with scen
     for line in run_command("live w", input: events).stdout.lines() {
       words = line.words().list()
       if not line.starts_with(" ") { verb = words[0] }
-      if words[1] == "loses" { expect verb is "release" | "leave" }
-      if words[1] == "gains" { expect verb is "key" | "join" | "listen" }
+      if words[1] == "loses" { expect verb is "release" | "leave" | "move" }
+      if words[1] == "gains" { expect verb is "key" | "join" | "listen" | "move" }
     }
   })
 }

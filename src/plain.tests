@@ -215,8 +215,19 @@ fn answer(edit lines: List<Text>, event: Str, ports: [Text]) -> Text {
       take_away(edit lines, ["join {member} {line}", "listen {member} {line}"], "leave")
     }
     ["leave", ..] => fail Refusal { reason: `expected "leave MEMBER LINE"` }
+    ["move", member, from, to] => {
+      _ = (
+        studio.find(member, [:port, :line]),
+        studio.find(from, [:line]),
+        studio.find(to, [:line]),
+      )
+      verb = if lines.has("join {member} {from}") { "join" } else { "listen" }
+      _ = answer(edit lines, "leave {member} {from}", ports)
+      _ = answer(edit lines, "{verb} {member} {to}", ports)
+    }
+    ["move", ..] => fail Refusal { reason: `expected "move MEMBER FROM TO"` }
     else => fail Refusal {
-      reason: "\"{words[0]}\" isn't one of key, release, join, listen, leave, show",
+      reason: "\"{words[0]}\" isn't one of key, release, join, listen, leave, move, show",
     }
   }
 

@@ -52,7 +52,7 @@ ask() {
   [ "$answer" = "$2" ]
 }
 
-ask 'x\n' "line 1 refused: \"x\" isn't one of key, release, join, listen, leave, show"
+ask 'x\n' "line 1 refused: \"x\" isn't one of key, release, join, listen, leave, move, show"
 ask 'show a\n# and then half of a line\nsho' 'a hears no sources'
 ask 'w a\n' 'a hears no sources'
 exec 3>&-
