@@ -18,6 +18,10 @@ TIMEFORMAT='%R s for 1,000 live keys and releases on lines and feeds'
 awk -f "$centre" -v cues=500 > "$work/cues"
 time "$PROGRAM" live "$work/wiring" < "$work/cues" > /dev/null
 
+TIMEFORMAT='%R s for 1,000 live moves of ports'
+awk -f "$(dirname "$centre")/moves.awk" -v moves=1000 "$work/wiring" > "$work/moves"
+time "$PROGRAM" live "$work/wiring" < "$work/moves" > /dev/null
+
 TIMEFORMAT='%R s for one port, after each of 1,000 key presses'
 time while read -r key talker listener; do
   echo "$key $talker $listener" >> "$work/wiring"

@@ -474,6 +474,15 @@ test "a source that a move brings back at another level is one change" with scen
   expect_answers(description, "move cam studio-a studio-b\nmove cam studio-b studio-a\n", answers)
 }
 
+test "a listener stays one, though it has keyed its line or that has joined it" with scenarios {
+  crew = "line crew\njoin cam crew\nlisten crew studio-a\njoin studio-a crew\n"
+  with_wiring(two_studios + crew + "listen cam studio-a\nkey cam studio-a\n", () => {
+    member = each("cam", "crew")
+    expect run_command("live w --port dir-b", input: "move {member} studio-a studio-b\n")
+      == CommandResult { stdout: "move {member} studio-a studio-b: no change\n" }
+  })
+}
+
 test "a move to a bad name leaves the member where it was" with scenarios {
   events = """
     move cam studio-a nowhere
@@ -521,5 +530,47 @@ test "a refused event changes no later answer" (seed: Int) with scenarios {
     }
 
     expect run_command("live w", input: events.join("\n")) == CommandResult { stdout: others }
+  })
+}
+
+// A drawn description, and its joins and listens.
+fn with_memberships(seed: Int) -> (Text, List<List<Text>>) {
+  var author = Author(seed)
+  statements = List.filled_by(40, _ => author.statement())
+  description = statements.map(words => "{words.join(" ")}\n").join("")
+  (description, statements.filter(words => words[0] is "join" | "listen"))
+}
+
+test "after a move, every port hears what it would after the two events" (seed: Int)
+    with scenarios {
+  (description, memberships) = with_memberships(seed)
+  [[_, member, from], .., [_, _, to]] = memberships else return
+  verb = if memberships.has(["join", member, from]) { "join" } else { "listen" }
+  shows = plain.read_back(plain.show(description)).keys().map(port => "show {port}\n").join("")
+  with_wiring(description, () => {
+    moved = run_command("live w", input: "move {member} {from} {to}\n{shows}")
+    stepped = run_command("live w", input: "leave {member} {from}\n{verb} {member} {to}\n{shows}")
+    expect moved.exit_code == 0 and stepped.exit_code == 0
+    expect after_answers(moved.stdout, 1) == after_answers(stepped.stdout, 2)
+  })
+}
+
+fn after_answers(output: Str, count: Size) -> List<Str> {
+  var seen = 0
+  output.lines().filter(line => {
+    if not line.starts_with(" ") { seen += 1 }
+    seen > count
+  })
+}
+
+test "moving a listener puts nothing new on the line that it goes to" (seed: Int) with scenarios {
+  (description, memberships) = with_memberships(seed)
+  [_, _, to] = memberships.last() else return
+  listens = memberships.filter(words => not memberships.has(["join", words[1], words[2]]))
+  pairs = Set.of(listens.map(words => "{words[1]} {words[2]}")).keys()
+  events = pairs.map(pair => "move {pair} {to}\n").join("")
+  with_wiring("{description}port monitor\nlisten monitor {to}\n", () => {
+    moved = run_command("live w --port monitor", input: events)
+    expect moved.exit_code == 0 and not moved.stdout.contains(" gains ")
   })
 }

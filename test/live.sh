@@ -18,6 +18,17 @@ timeout 15 "$PROGRAM" live centre < events > out
 "$PROGRAM" show edited $(printf ' --port %s' $ports) > shown
 tail -n "$(wc -l < shown)" out | cmp - shown
 
+# 2,000 moves of ports have 5 ms each. The ports then hear what `show` says for the edited file.
+awk -f "$(dirname "$0")/moves.awk" -v moves=2000 centre > moves
+{ cat moves; printf 'show %s\n' $ports; } > events
+timeout 10 "$PROGRAM" live centre < events > out
+[ "$(grep -c '^move ' out)" -eq 2000 ]
+
+awk 'NR == FNR { gone["join " $2 " " $3]; next } !($0 in gone)' moves centre > edited
+awk '{ print "join", $2, $4 }' moves >> edited
+"$PROGRAM" show edited $(printf ' --port %s' $ports) > shown
+tail -n "$(wc -l < shown)" out | cmp - shown
+
 # Joining two productions changes what half of the centre hears. Each port's gains are just the
 # sources that are new in its set, and parting them loses the same.
 join='studio-line-000 gallery-line-001'
@@ -46,3 +57,7 @@ printf 'leave l100001 l100000\nlisten l100001 l100000\n' | timeout 60 "$PROGRAM"
   bottom loses top
 listen l100001 l100000: 1 change
   bottom gains top' ]
+
+# Its lower half is moved to the top, where both ports still hear each other.
+echo 'move l100001 l100000 l0' | timeout 60 "$PROGRAM" live deep > out
+[ "$(cat out)" = 'move l100001 l100000 l0: no change' ]
