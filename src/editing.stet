@@ -15,7 +15,7 @@ pub type LiveWiring {
   claim @wiring.is_described_by(@statements)
   claim @wiring.has_ties_of(@statements, @keys, @memberships)
 
-// Whether an edit has only added wires or only taken them away, and just those that it may.
+// Whether an edit has added and taken away only the wires that it may.
 pub spec fn Wiring.differs_only_by(self, before: Wiring, change: Edit) -> Bool {
   tie = change.tie()
   @has_same_parts(before)
@@ -23,12 +23,22 @@ pub spec fn Wiring.differs_only_by(self, before: Wiring, change: Edit) -> Bool {
     and every from: Node {
       every to: Node {
         if @matrix.has_wire(from, to) != before.matrix.has_wire(from, to) {
-          @matrix.has_wire(from, to) == (change is :add(_))
-            and ((from, to) == (tie.first, tie.second)
-              or (tie.how is not :key and (to, from) == (tie.first, tie.second)))
+          if @matrix.has_wire(from, to) {
+            match change {
+              :add(_) => tie.spans(from, to)
+              :remove(_) => false
+              :move(_, line) => Tie { ..tie, second: line }.spans(from, to)
+            }
+          } else {
+            change is not :add(_) and tie.spans(from, to)
+          }
         }
       }
     }
+}
+
+spec fn Tie.spans(self, from: Node, to: Node) -> Bool {
+  (from, to) == (@first, @second) or (@how is not :key and (to, from) == (@first, @second))
 }
 
 pub fn LiveWiring.new() -> LiveWiring {
@@ -65,6 +75,9 @@ pub fn LiveWiring.apply(edit self, change: Edit) {
   }
 
   claim @wiring.differs_only_by(old @wiring, change)
+  claim if moves_a_listener(event, old @statements) {
+    @wiring.puts_nothing_new_on(old @wiring, event[3])
+  }
 
   match change {
     :add(tie) => @add(tie)
@@ -93,6 +106,13 @@ fn LiveWiring.add(edit self, tie: Tie) {
   spec words = (old @wiring).spells(:add(tie))
   claim @statements == old @statements + [words]
   claim @wiring.differs_only_by(old @wiring, :add(tie))
+  claim every from: Node {
+    every to: Node {
+      if @wiring.matrix.has_wire(from, to) {
+        (old @wiring).matrix.has_wire(from, to) or tie.wires(from, to)
+      }
+    }
+  }
 
   if hold(edit @keys, edit @memberships, tie) {
     @wiring.add(tie)
@@ -159,10 +179,26 @@ fn LiveWiring.leave(edit self, tie: Tie) {
 // Only leaving can be refused, so a move is never left half done.
 fn LiveWiring.move(edit self, join: Tie, to: Node) {
   proved require @wiring.can_apply(:move(join, to))
+  spec event = (old @wiring).spells(:move(join, to))
+  claim fails == finds_nothing(event, old @statements)
+  claim if succeeds {
+    @statements == edited(old @statements, event)
+  } else {
+    identical(self, old self)
+  }
+
+  claim @wiring.differs_only_by(old @wiring, :move(join, to))
+  claim if moves_a_listener(event, old @statements) {
+    @wiring.puts_nothing_new_on(old @wiring, event[3])
+  }
 
   how: How = if @memberships.has(join) { :join } else { :listen }
+  prove (how is :listen) == moves_a_listener(event, @statements)
   @leave(join)
+  prove @statements == (old @statements).filter(words => not takes_away(event, words))
+  prove every node: Node { @wiring.name_of(node) == (old @wiring).name_of(node) }
   @add(Tie { how, first: join.first, second: to })
+  proof if how is :listen { listening_puts_nothing_on(old @wiring, @wiring, to) }
 }
 
 // Takes away the wires of a port's key or join. It goes on talking if another statement has it talk

@@ -4,7 +4,7 @@ part proofs/hearing
 
 import ./bit_rows { BitRows, is_rising }
 import ./levels { Change, Level }
-import ./matrix { Matrix, Wire, is_wired }
+import ./matrix { Matrix, Node, Wire, is_wired }
 import ./wiring { Wiring }
 
 pub spec data Route { buses: List<Int> }

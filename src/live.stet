@@ -5,8 +5,8 @@ import ./hearing { are_differences, level_of }
 import ./levels { Change, Level, Levels, bus_level }
 import ./listing
 import ./wiring {
-  Edit, LiveWiring, Mistake, Tie, Wiring, edited, finds_nothing, is_addition, is_removal,
-  split_line, words_in,
+  Edit, LiveWiring, Mistake, Tie, Wiring, edited, finds_nothing, is_addition, is_move, is_removal,
+  moves_a_listener, split_line, words_in,
 }
 
 pub type Rehearsal {
@@ -48,14 +48,22 @@ pub fn Rehearsal.answer<E>(edit self, line: [u8], write: fn([u8]) fails E) {
   // A refused event changes no later answer.
   claim if fails Mistake(_) { identical(self, old self) }
 
+  // A move never puts a listener on air.
+  claim if succeeds and moves_a_listener(event, old @studio.statements) {
+    @studio.wiring.puts_nothing_new_on((old @studio).wiring, event[3])
+  }
+
   // What's worded is just what has changed, or the entry of the port that was named.
-  claim if succeeds and (is_addition(event) or is_removal(event)) { write_changes returned _ }
+  claim if succeeds and (is_addition(event) or is_removal(event) or is_move(event)) {
+    write_changes returned _
+  }
+
   claim before write_changes(after, _, changes, _) {
     after.is_described_by(edited(old @studio.statements, event))
       and are_differences(changes, (old @studio).wiring, after, old @listeners)
-      and every change in changes {
+      and (is_move(event) or every change in changes {
         (if is_addition(event) { change.now } else { change.was }) != :silent
-      }
+      })
   }
 
   claim if succeeds and event.size == 2 { listing.describe returned _ }
@@ -87,8 +95,12 @@ fn Rehearsal.apply(edit self, event: Edit) -> List<Change> {
     are_differences(result, (old @studio).wiring, @studio.wiring, @listeners)
   }
 
-  // Adding never reports a loss, and taking away never reports a gain.
-  claim if succeeds {
+  claim if succeeds and moves_a_listener(words, old @studio.statements) {
+    @studio.wiring.puts_nothing_new_on((old @studio).wiring, words[3])
+  }
+
+  // Adding never reports a loss, and taking away never reports a gain. A move does both.
+  claim if succeeds and event is not :move(_, _) {
     every change in result {
       (if event is :add(_) { change.now } else { change.was }) != :silent
     }

@@ -30,7 +30,7 @@ spec fn are_switches(words: [List<u8>]) -> Bool {
   every word in words { word == "listen-only" or word == "loopback" }
 }
 
-spec fn says(words: [List<u8>], keyword: [u8], first: [u8], second: [u8]) -> Bool {
+pub spec fn says(words: [List<u8>], keyword: [u8], first: [u8], second: [u8]) -> Bool {
   words.size == 3 and words[0] == keyword and words[1] == first and words[2] == second
 }
 
@@ -247,6 +247,10 @@ pub spec fn Wiring.continues(self, before: Wiring, statements: [List<List<u8>>])
 // Whether an event of `live` has the right words and names.
 pub spec fn Wiring.allows_event(self, event: [List<u8>]) -> Bool {
   if event.size == 2 { return event[0] == "show" and @is_port(event[1]) }
+  if is_move(event) {
+    return @allows(["join", event[1], event[2]]) and @allows(["join", event[1], event[3]])
+  }
+
   if event.size != 3 { return event.size == 0 }
 
   if event[0] == "release" {
@@ -266,8 +270,16 @@ pub spec fn is_removal(event: [List<u8>]) -> Bool {
   event.size == 3 and (event[0] == "release" or event[0] == "leave")
 }
 
-spec fn takes_away(event: [List<u8>], words: [List<u8>]) -> Bool {
-  is_removal(event)
+pub spec fn is_move(event: [List<u8>]) -> Bool { event.size == 4 and event[0] == "move" }
+
+// Whether this is a move of a member that hasn't joined the line that it's moved from.
+pub spec fn moves_a_listener(event: [List<u8>], statements: [List<List<u8>>]) -> Bool {
+  is_move(event) and not any words in statements { says(words, "join", event[1], event[2]) }
+}
+
+// A move takes away what a `leave` of its first two names would.
+pub spec fn takes_away(event: [List<u8>], words: [List<u8>]) -> Bool {
+  (is_removal(event) or is_move(event))
     and if event[0] == "release" {
       says(words, "key", event[1], event[2])
     } else {
@@ -276,15 +288,32 @@ spec fn takes_away(event: [List<u8>], words: [List<u8>]) -> Bool {
 }
 
 pub spec fn finds_nothing(event: [List<u8>], statements: [List<List<u8>>]) -> Bool {
-  is_removal(event) and not any words in statements { takes_away(event, words) }
+  (is_removal(event) or is_move(event)) and not any words in statements { takes_away(event, words) }
 }
 
 // A description as an event leaves it.
 pub spec fn edited(statements: [List<List<u8>>], event: List<List<u8>>) -> List<List<List<u8>>> {
   if is_addition(event) { return statements + [event] }
+  if is_move(event) {
+    verb: List<u8> = if moves_a_listener(event, statements) { "listen" } else { "join" }
+    return statements.filter(words => not takes_away(event, words)) + [[verb, event[1], event[3]]]
+  }
+
   if is_removal(event) {
     statements.filter(words => not takes_away(event, words))
   } else {
     statements
+  }
+}
+
+// Whether every source that reaches the line of this name, by any way at all, did so before.
+pub spec fn Wiring.puts_nothing_new_on(self, before: Wiring, line: [u8]) -> Bool {
+  opaque
+  every bus in 0..@matrix.bus_count {
+    every source: Int {
+      if @name_of(:bus(bus)) == line and hearing.carries(@matrix, bus, source) {
+        hearing.carries(before.matrix, bus, source)
+      }
+    }
   }
 }

@@ -141,3 +141,32 @@ pub proof fn levels_depend_only_on_the_statements(
   prove edited.matrix.has_wire(:port(source), :port(listener))
     == reread.matrix.has_wire(:port(source), :port(listener))
 }
+
+// A move is refused when its `leave` would be, and leaves the description that its two events
+// would. By the rule above, every port then hears the same sources at the same levels.
+pub proof fn a_move_is_its_two_events(
+  description: Description,
+  member: List<u8>,
+  from: List<u8>,
+  to: List<u8>,
+) {
+  spec statements = description.statements
+  spec (move, leave) = (["move", member, from, to], ["leave", member, from])
+  claim wiring.finds_nothing(move, statements) == wiring.finds_nothing(leave, statements)
+  claim wiring.edited(statements, move) == wiring.edited(
+    wiring.edited(statements, leave),
+    if statements.has(["join", member, from]) {
+      ["join", member, to]
+    } else {
+      ["listen", member, to]
+    },
+  )
+
+  prove every words in statements {
+    wiring.says(words, "join", member, from) == (words == ["join", member, from])
+  }
+
+  prove wiring.moves_a_listener(move, statements) == not statements.has(["join", member, from])
+  prove statements.filter(words => not wiring.takes_away(move, words))
+    == wiring.edited(statements, leave)
+}

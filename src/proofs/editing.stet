@@ -439,3 +439,24 @@ proof fn the_rest_are_described(
 
   prove after.has_wires_of(rest)
 }
+
+// New wires that only lead out of a line bring nothing into it.
+proof fn listening_puts_nothing_on(before: Wiring, after: Wiring, line: Node) {
+  require after.has_same_parts(before), after.matrix.has(line), line is :bus(_)
+  require every from: Node {
+    every to: Node {
+      if after.matrix.has_wire(from, to) { before.matrix.has_wire(from, to) or from == line }
+    }
+  }
+
+  claim after.puts_nothing_new_on(before, after.name_of(line))
+
+  names_tell_nodes_apart(after)
+  if line is :bus(bus) {
+    prove every source: Int {
+      if hearing.carries(after.matrix, bus, source) { hearing.carries(before.matrix, bus, source) }
+    } by {
+      hearing.outputs_bring_nothing_in(before.matrix, after.matrix, bus, source)
+    }
+  }
+}

@@ -113,6 +113,37 @@ pub proof fn holds_where_carried(matrix: Matrix, bus: Int, source: Int, holds: f
   }
 }
 
+// If all the new wires lead out of a bus, what it carries now it carried before.
+pub proof fn outputs_bring_nothing_in(before: Matrix, after: Matrix, bus: Size, source: Int) {
+  require after.ports == before.ports, carries(after, bus, source)
+  require every from: Node {
+    every to: Node {
+      if after.has_wire(from, to) { before.has_wire(from, to) or from == :bus(bus) }
+    }
+  }
+
+  claim carries(before, bus, source)
+
+  // Otherwise the source never meets a new wire, and so goes only where it went before.
+  if not carries(before, bus, source) {
+    prove every wire in after.talks {
+      if wire.from == source { carries(before, wire.to, source) }
+    } by {
+      prove after.has_wire(:port(wire.from), :bus(wire.to))
+      if wire.from == source { carries_its_talkers(before, wire.to, source) }
+    }
+
+    prove every link in after.links {
+      if carries(before, link.from, source) { carries(before, link.to, source) }
+    } by {
+      prove after.has_wire(:bus(link.from), :bus(link.to))
+      if carries(before, link.from, source) { carries_along(before, link.from, link.to, source) }
+    }
+
+    holds_where_carried(after, bus, source, other => carries(before, other, source))
+  }
+}
+
 pub proof fn hears_by_a_path(matrix: Matrix, listener: Size, source: Size) {
   require source != listener
   claim hears(matrix, listener, source)

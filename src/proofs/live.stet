@@ -8,7 +8,7 @@ proof fn a_direct_key_changes_one_level(
   keyed: Size,
   talker: Size,
 ) {
-  require after.differs_only_by(before, event)
+  require before.can_apply(event), after.differs_only_by(before, event)
   require event.tie() == Tie { how: :key, first: :port(talker), second: :port(keyed) }
   claim every listener: Size {
     every source: Size {
@@ -29,7 +29,8 @@ proof fn a_direct_key_changes_one_level(
 }
 
 proof fn other_edits_change_bus_levels(before: Wiring, after: Wiring, event: Edit) {
-  require after.differs_only_by(before, event), event.tie().second is :bus(_)
+  require before.can_apply(event), after.differs_only_by(before, event)
+  require event.tie().second is :bus(_)
   claim every listener: Size {
     every source: Size {
       if after.matrix.has_wire(:port(source), :port(listener)) {
@@ -47,7 +48,7 @@ proof fn other_edits_change_bus_levels(before: Wiring, after: Wiring, event: Edi
 }
 
 proof fn edits_go_one_way(before: Wiring, after: Wiring, event: Edit) {
-  require after.differs_only_by(before, event)
+  require after.differs_only_by(before, event), event is not :move(_, _)
   claim if event is :add(_) {
     hearing.loses_no_source(before.matrix, after.matrix)
   } else {
