@@ -30,7 +30,7 @@ spec fn are_switches(words: [List<u8>]) -> Bool {
   every word in words { word == "listen-only" or word == "loopback" }
 }
 
-pub spec fn says(words: [List<u8>], keyword: [u8], first: [u8], second: [u8]) -> Bool {
+spec fn says(words: [List<u8>], keyword: [u8], first: [u8], second: [u8]) -> Bool {
   words.size == 3 and words[0] == keyword and words[1] == first and words[2] == second
 }
 

@@ -162,11 +162,6 @@ pub proof fn a_move_is_its_two_events(
     },
   )
 
-  prove every words in statements {
-    wiring.says(words, "join", member, from) == (words == ["join", member, from])
-  }
-
-  prove wiring.moves_a_listener(move, statements) == not statements.has(["join", member, from])
   prove statements.filter(words => not wiring.takes_away(move, words))
     == wiring.edited(statements, leave)
 }

@@ -451,7 +451,6 @@ proof fn listening_puts_nothing_on(before: Wiring, after: Wiring, line: Node) {
 
   claim after.puts_nothing_new_on(before, after.name_of(line))
 
-  names_tell_nodes_apart(after)
   if line is :bus(bus) {
     prove every source: Int {
       if hearing.carries(after.matrix, bus, source) { hearing.carries(before.matrix, bus, source) }
