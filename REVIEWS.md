@@ -43,3 +43,42 @@ NOTES.md's open question about `move` is still open, and the program does as it 
 The claims take "which ports can talk" from `Matrix.can_send`, which the code uses too. In a copy
 where it also silenced every port with loopback, `stet prove` passed, and anna no longer heard guest
 in examples/studio.wiring. The committed function is right, and 19 tests failed on that copy.
+
+## 2027-01-07, of 3ce17c6
+
+**No bug was found.** The code is as it was in the review above, so this one looked elsewhere.
+
+### What was tried
+- Running at a terminal, with Ctrl-D in and after a line, signals and a hang-up. Also sockets, a
+  connection that's reset in mid-line, a partly read standard input, a limit on the output file's
+  size, and stopping and resuming in the middle of the 464 MB report.
+- Waits of 11 minutes: an idle panel, a reader that stalls, and a wiring that comes late or pauses.
+- About 11,100 wirings of up to 900 ports, with names of up to 250 bytes, most with one damaged line.
+  `show FILE`, `show -` in uneven pieces, and `live` gave the same output, message and exit code.
+- 168,000 keys, releases, moves and shows in one run on the centre. Memory stayed under 4.5 MB, and
+  keys and moves still averaged under 2 ms.
+- Port and file names that look like options, 16,000 `--port`s, invisible characters in names,
+  `bench` at every size up to 700, and the centre under valgrind, which found no memory error.
+- The given cases. All pass, except the one that turns.jsonl replaces.
+
+### For the owner to decide
+The five cases above still stand. These are new.
+
+6. **Memberships slow `live` too, and only held keys are said to.** NOTES.md promises a move or a key
+   in under 5 ms on the centre, "however many events came before it". After `listen` events that put
+   each of its ports on 20 more lines, a move averaged 5 to 8 ms, where it had been about 1. With 40
+   more, a move took 10 to 16 ms and a key 6 to 9. With 10 more, both were within the limit. It isn't
+   counted as a bug, since that wiring is far larger than the centre, and you accepted the same of keys.
+7. **Turning the selector there and back can take away a line that the port listened to.** This is
+   case 1 in the other order. With `join cam crew`, `listen cam air` and `join host air`, send
+   `move cam crew air` and then `move cam air crew`. Cam is back on `crew`, but no longer hears host.
+   Each move does as the ticket says, since `leave` takes away both the join and the listen.
+8. **Events that are added to a file while `live` reads it are never answered.** With
+   `reach live FILE < log`, an event that was appended while earlier ones were being answered got no
+   answer, and the exit code was 0. NOTES.md says that a file that grows is read as it was, but a
+   panel's author may take that to mean only the wiring. A pipe has no such limit.
+9. **A presenter who keys her own feed dims her programme, and hears nobody cut in.** With
+   `feed ear from guest to anna`, the event `key anna ear` answers only `anna now hears guest dimmed`.
+   README.md counts any port's key as cutting in.
+10. **Joining two files that have byte-order marks gives a baffling message.** The second mark is
+    refused, but it's invisible, so the message reads `"port" isn't one of port, line, feed, …`.
