@@ -501,6 +501,79 @@ test "a move to a bad name leaves the member where it was" with scenarios {
   expect_answers(two_studios + "join cam studio-a\n", events, answers, exit_code: 1)
 }
 
+const air_and_crew = """
+  port cam
+  port host
+  port dir
+  line air
+  line crew
+  line spare
+  join host air
+  join dir crew
+  listen cam air
+
+  """
+
+test "a move onto a line that the member is on is refused" with scenarios {
+  events = """
+    move cam air crew
+    move cam crew air
+    show host
+    show cam
+    move cam spare crew
+    move cam air air
+
+    """
+  answers = """
+    line 1 refused: "cam" is already on "crew"
+    line 2 refused: "cam" is already on "air"
+    host hears no sources
+    cam hears 2 sources: host, dir
+      host -> air -> cam
+      dir -> crew -> cam
+    line 5 refused: nothing to leave
+    move cam air air: no change
+    """
+  expect_answers(air_and_crew + "join cam crew\n", events, answers, exit_code: 1)
+}
+
+test "a key to a line, or a join the other way round, doesn't stop a move there" with scenarios {
+  events = """
+    move cam air crew
+    move cam crew air
+    join spare air
+    join crew spare
+    move spare air crew
+    move spare crew air
+
+    """
+  answers = """
+    move cam air crew: 2 changes
+      cam loses host
+      cam gains dir
+    move cam crew air: 2 changes
+      cam gains host
+      cam loses dir
+    join spare air: no change
+    join crew spare: 4 changes
+      cam gains dir
+      host gains cam
+      host gains dir
+      dir gains host
+    move spare air crew: 4 changes
+      cam loses dir
+      host loses cam
+      host loses dir
+      dir loses host
+    move spare crew air: 4 changes
+      cam gains dir
+      host gains cam
+      host gains dir
+      dir gains host
+    """
+  expect_answers(air_and_crew + "key cam crew\n", events, answers)
+}
+
 // These two rules are checked on the answers alone, and so share no mistake with the plain version.
 test "adding loses nothing, and taking away gains nothing" (seed: Int) with scenarios {
   var author = Author(seed), verb = ""
