@@ -40,8 +40,7 @@ pub fn Rehearsal.new(take studio: LiveWiring, listeners: [u32]) -> Rehearsal {
 pub fn Rehearsal.answer<E>(edit self, line: [u8], write: fn([u8]) fails E) {
   spec event = words_in(line)
   claim if succeeds { @studio.statements == edited(old @studio.statements, event) }
-  spec is_good =
-    (old @studio).wiring.allows_event(event) and not finds_nothing(event, old @studio.statements)
+  spec is_good = (old @studio).wiring.accepts(event, old @studio.statements)
   claim if succeeds { is_good }
   claim if is_good and every byte in line { byte is ' '..='~' | '\t' } { never fails Mistake(_) }
 

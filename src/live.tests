@@ -647,3 +647,22 @@ test "moving a listener puts nothing new on the line that it goes to" (seed: Int
     expect moved.exit_code == 0 and not moved.stdout.contains(" gains ")
   })
 }
+
+test "a move is undone by moving straight back" (seed: Int) with scenarios {
+  (description, memberships) = with_memberships(seed)
+  [_, member, from] = memberships.last() else return
+  before = plain.read_back(plain.show(description))
+  shows = before.keys().map(port => "show {port}\n").join("")
+  with_wiring(description, () => {
+    for to in Set.of(memberships.map(words => words[2])) {
+      run = run_command(
+        "live w",
+        input: "move {member} {from} {to}\nmove {member} {to} {from}\n{shows}",
+      )
+      if run.stdout.starts_with("line 1 refused: ") { continue }
+
+      expect run.exit_code == 0
+      expect plain.read_back(after_answers(run.stdout, 2).join("\n")) == before
+    }
+  })
+}

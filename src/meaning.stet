@@ -244,7 +244,12 @@ pub spec fn Wiring.continues(self, before: Wiring, statements: [List<List<u8>>])
   }
 }
 
-// Whether an event of `live` has the right words and names.
+// Whether `live` carries out an event, on the wiring that these statements describe.
+pub spec fn Wiring.accepts(self, event: [List<u8>], statements: [List<List<u8>>]) -> Bool {
+  @allows_event(event) and not finds_nothing(event, statements)
+}
+
+// Whether an event has the right words and names.
 pub spec fn Wiring.allows_event(self, event: [List<u8>]) -> Bool {
   if event.size == 2 { return event[0] == "show" and @is_port(event[1]) }
   if is_move(event) {

@@ -165,3 +165,31 @@ pub proof fn a_move_is_its_two_events(
   prove statements.filter(words => not wiring.takes_away(move, words))
     == wiring.edited(statements, leave)
 }
+
+// Turning the selector there and back leaves everyone hearing what they did.
+pub proof fn a_move_is_undone_by_moving_back(
+  description: Description,
+  member: List<u8>,
+  from: List<u8>,
+  to: List<u8>,
+  before: Wiring,
+  between: Wiring,
+  after: Wiring,
+  listener: Size,
+  source: Size,
+) {
+  spec (there, back) = (["move", member, from, to], ["move", member, to, from])
+  spec moved = wiring.edited(description.statements, there)
+
+  require before.is_described_by(description.statements),
+    before.accepts(there, description.statements)
+  require between.is_described_by(moved), after.is_described_by(wiring.edited(moved, back))
+
+  claim between.accepts(back, moved)
+  claim level_of(after, listener, source) == level_of(before, listener, source)
+  claim after.port_names.list() == before.port_names.list()
+
+  wiring.moving_back_is_accepted(before, between, description.statements, member, from, to)
+  wiring.moving_back_asks_for_the_same(before, after, description.statements, member, from, to)
+  levels_depend_only_on_the_statements(description, after, before, listener, source)
+}

@@ -5,6 +5,7 @@ part meaning
 part reading
 part proofs/descriptions
 part proofs/editing
+part proofs/moves
 part proofs/wiring
 part proofs/words
 
