@@ -23,10 +23,12 @@
    between what `show` would print for the wiring before the event and after it.
 10. `key`, `join` and `listen` never report a loss, and `release` and `leave` never report a gain.
 11. A refused event changes no later answer.
-12. After `move MEMBER FROM TO`, every port hears the same sources at the same levels as it would
-    after `leave MEMBER FROM` and then `join MEMBER TO`, if the wiring had `join MEMBER FROM`, or
-    otherwise `listen MEMBER TO`.
+12. After an accepted `move MEMBER FROM TO`, every port hears the same sources at the same levels as
+    it would after `leave MEMBER FROM` and then `join MEMBER TO`, if the wiring had
+    `join MEMBER FROM`, or otherwise `listen MEMBER TO`.
 13. A member that only listened to FROM never comes to talk on TO by a move.
+14. After an accepted move, moving straight back is accepted, and every port then hears the same
+    sources at the same levels as before both.
 
 ## Other rules that a user would notice
 - An interrupt dims the programme, and never silences it.
@@ -48,11 +50,12 @@
   any event is read.
 - An event's words are counted first, then its names are checked from the left, and only then can
   there be nothing to release or leave. `release` takes the names that `key` does, and `leave` those
-  of `join`. A `move` has all three of its names checked before it leaves anything.
+  of `join`. A `move` has all three of its names checked, then that it's on FROM, and last that it
+  isn't already on TO.
 - `release` takes away only keys. It doesn't take a port off a line that it has joined, or out of a
   feed whose programme it is.
 - Only `join MEMBER FROM`, with the names in that order, makes a `move` join. A key to FROM doesn't,
-  and nor does `join FROM MEMBER`. A listener that has joined TO already goes on talking there.
+  and nor does `join FROM MEMBER`.
 - A `move` from a line to the same line is accepted if the member is on it, and changes no set.
 - A statement that carries no sound, such as a port's key to itself, can still be taken away once.
 - A byte-order mark is dropped at the start of the events, as it is in a description.

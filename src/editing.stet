@@ -67,7 +67,7 @@ pub fn LiveWiring.read_line(edit self, line: [u8]) {
 pub fn LiveWiring.apply(edit self, change: Edit) {
   proved require @wiring.can_apply(change)
   spec event = (old @wiring).spells(change)
-  claim fails == finds_nothing(event, old @statements)
+  claim fails == is_ruled_out(event, old @statements)
   claim if succeeds {
     @statements == edited(old @statements, event)
   } else {
@@ -93,6 +93,12 @@ pub fn LiveWiring.is_keyed(self, talker: Size, listener: Size) -> Bool {
   proof described_is_tied(self)
   @keys.has(Tie { how: :key, first: :port(talker), second: :port(listener) })
     and @wiring.matrix.can_send(:port(talker))
+}
+
+// Whether a member has joined a line, or listens to it.
+fn LiveWiring.is_on(self, member: Node, line: Node) -> Bool {
+  @memberships.has(Tie { how: :join, first: member, second: line })
+    or @memberships.has(Tie { how: :listen, first: member, second: line })
 }
 
 // Returns false if it's held already.
@@ -160,9 +166,9 @@ fn LiveWiring.leave(edit self, tie: Tie) {
 
   proof described_is_tied(self)
   proof ties_are_found(self, tie)
-  (join, listen) = (Tie { ..tie, how: :join }, Tie { ..tie, how: :listen })
-  if not @memberships.has(join) and not @memberships.has(listen) { fail Mistake.nothing_to(:leave) }
+  if not @is_on(tie.first, tie.second) { fail Mistake.nothing_to(:leave) }
 
+  (join, listen) = (Tie { ..tie, how: :join }, Tie { ..tie, how: :listen })
   @memberships.retain(other => other != join and other != listen)
   if tie.first is :port(_) {
     @wiring.cut_port(tie, @keys.has(Tie { ..tie, how: :key }))
@@ -176,11 +182,11 @@ fn LiveWiring.leave(edit self, tie: Tie) {
   @statements = proof_only(edited(@statements, event))
 }
 
-// Only leaving can be refused, so a move is never left half done.
+// Nothing is refused once the member has left, so a move is never left half done.
 fn LiveWiring.move(edit self, join: Tie, to: Node) {
   proved require @wiring.can_apply(:move(join, to))
   spec event = (old @wiring).spells(:move(join, to))
-  claim fails == finds_nothing(event, old @statements)
+  claim fails == is_ruled_out(event, old @statements)
   claim if succeeds {
     @statements == edited(old @statements, event)
   } else {
@@ -192,12 +198,20 @@ fn LiveWiring.move(edit self, join: Tie, to: Node) {
     @wiring.puts_nothing_new_on(old @wiring, event[3])
   }
 
+  // Two memberships would merge into one, and moving back couldn't part them again.
+  (member, from) = (join.first, join.second)
+  proof ties_are_found(self, join)
+  proof ties_are_found(self, Tie { ..join, second: to })
+  if to != from and @is_on(member, from) and @is_on(member, to) {
+    fail Mistake.already_on(@wiring.name_text(member), @wiring.name_text(to))
+  }
+
   how: How = if @memberships.has(join) { :join } else { :listen }
   prove (how is :listen) == moves_a_listener(event, @statements)
   @leave(join)
   prove @statements == (old @statements).filter(words => not takes_away(event, words))
   prove every node: Node { @wiring.name_of(node) == (old @wiring).name_of(node) }
-  @add(Tie { how, first: join.first, second: to })
+  @add(Tie { how, first: member, second: to })
   proof if how is :listen { listening_puts_nothing_on(old @wiring, @wiring, to) }
 }
 

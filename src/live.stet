@@ -5,7 +5,7 @@ import ./hearing { are_differences, level_of }
 import ./levels { Change, Level, Levels, bus_level }
 import ./listing
 import ./wiring {
-  Edit, LiveWiring, Mistake, Tie, Wiring, edited, finds_nothing, is_addition, is_move, is_removal,
+  Edit, LiveWiring, Mistake, Tie, Wiring, edited, is_addition, is_move, is_removal, is_ruled_out,
   moves_a_listener, split_line, words_in,
 }
 
@@ -87,7 +87,7 @@ pub fn Rehearsal.answer<E>(edit self, line: [u8], write: fn([u8]) fails E) {
 fn Rehearsal.apply(edit self, event: Edit) -> List<Change> {
   proved require @studio.wiring.can_apply(event)
   spec words = (old @studio).wiring.spells(event)
-  claim fails == finds_nothing(words, old @studio.statements)
+  claim fails == is_ruled_out(words, old @studio.statements)
   claim if fails { identical(self, old self) }
   claim if succeeds { @studio.statements == edited(old @studio.statements, words) }
   claim if succeeds {

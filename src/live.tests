@@ -387,11 +387,12 @@ test "a move reaches feeds through their programme" with scenarios {
   expect_answers(description, events, answers)
 }
 
+const cam_in_both = "join cam studio-a\nkey cam studio-a\njoin cam studio-b\n"
+
 test "a move leaves a member's keys and other lines as they are" with scenarios {
-  description = two_studios + "join cam studio-a\nkey cam studio-a\njoin cam studio-b\n"
-  events = "move cam studio-a studio-b\nshow dir-a\nleave cam studio-b\n"
+  events = "move cam studio-a spare\nshow dir-a\nleave cam studio-b\n"
   answers = """
-    move cam studio-a studio-b: 1 change
+    move cam studio-a spare: 1 change
       cam loses dir-a
     dir-a hears 1 source: cam
       cam -> studio-a -> dir-a
@@ -399,7 +400,20 @@ test "a move leaves a member's keys and other lines as they are" with scenarios 
       dir-b loses cam
       cam loses dir-b
     """
-  expect_answers(description, events, answers)
+  expect_answers(two_studios + cam_in_both + "line spare\n", events, answers)
+}
+
+test "a member that has joined both lines isn't moved from one to the other" with scenarios {
+  events = "move cam studio-a studio-b\nshow dir-a\nleave cam studio-b\n"
+  answers = """
+    line 1 refused: "cam" is already on "studio-b"
+    dir-a hears 1 source: cam
+      cam -> studio-a -> dir-a
+    leave cam studio-b: 2 changes
+      dir-b loses cam
+      cam loses dir-b
+    """
+  expect_answers(two_studios + cam_in_both, events, answers, exit_code: 1)
 }
 
 test "a move is refused for its words, its names or nothing to leave" with scenarios {
@@ -622,6 +636,12 @@ test "after a move, every port hears what it would after the two events" (seed: 
   shows = plain.read_back(plain.show(description)).keys().map(port => "show {port}\n").join("")
   with_wiring(description, () => {
     moved = run_command("live w", input: "move {member} {from} {to}\n{shows}")
+    if to != from and memberships.any(words => words[1] == member and words[2] == to) {
+      refusal = "line 1 refused: \"{member}\" is already on \"{to}\"\n"
+      expect moved == CommandResult { exit_code: 1, stdout: refusal + plain.show(description) }
+      return
+    }
+
     stepped = run_command("live w", input: "leave {member} {from}\n{verb} {member} {to}\n{shows}")
     expect moved.exit_code == 0 and stepped.exit_code == 0
     expect after_answers(moved.stdout, 1) == after_answers(stepped.stdout, 2)
@@ -640,11 +660,18 @@ test "moving a listener puts nothing new on the line that it goes to" (seed: Int
   (description, memberships) = with_memberships(seed)
   [_, _, to] = memberships.last() else return
   listens = memberships.filter(words => not memberships.has(["join", words[1], words[2]]))
-  pairs = Set.of(listens.map(words => "{words[1]} {words[2]}")).keys()
-  events = pairs.map(pair => "move {pair} {to}\n").join("")
+  var events = ""
+  var refusals = 0
+  var arrived = Set.of(memberships.filter(words => words[2] == to).map(words => words[1]))
+  for (member, from) in Set.of(listens.map(words => (words[1], words[2]))) {
+    events.add("move {member} {from} {to}\n")
+    if from != to and not arrived.add(member) { refusals += 1 }
+  }
+
   with_wiring("{description}port monitor\nlisten monitor {to}\n", () => {
     moved = run_command("live w --port monitor", input: events)
-    expect moved.exit_code == 0 and not moved.stdout.contains(" gains ")
+    expect moved.exit_code == Int(refusals > 0) and not moved.stdout.contains(" gains ")
+    expect moved.stdout.count(" refused: ") == refusals
   })
 }
 

@@ -246,7 +246,7 @@ pub spec fn Wiring.continues(self, before: Wiring, statements: [List<List<u8>>])
 
 // Whether `live` carries out an event, on the wiring that these statements describe.
 pub spec fn Wiring.accepts(self, event: [List<u8>], statements: [List<List<u8>>]) -> Bool {
-  @allows_event(event) and not finds_nothing(event, statements)
+  @allows_event(event) and not is_ruled_out(event, statements)
 }
 
 // Whether an event has the right words and names.
@@ -294,6 +294,18 @@ pub spec fn takes_away(event: [List<u8>], words: [List<u8>]) -> Bool {
 
 pub spec fn finds_nothing(event: [List<u8>], statements: [List<List<u8>>]) -> Bool {
   (is_removal(event) or is_move(event)) and not any words in statements { takes_away(event, words) }
+}
+
+// Whether this is a move to another line, which the member has joined or listens to already.
+pub spec fn finds_it_there(event: [List<u8>], statements: [List<List<u8>>]) -> Bool {
+  is_move(event) and event[3] != event[2] and any words in statements {
+    says(words, "join", event[1], event[3]) or says(words, "listen", event[1], event[3])
+  }
+}
+
+// Whether an event is refused although its words and names are right.
+pub spec fn is_ruled_out(event: [List<u8>], statements: [List<List<u8>>]) -> Bool {
+  finds_nothing(event, statements) or finds_it_there(event, statements)
 }
 
 // A description as an event leaves it.

@@ -222,8 +222,14 @@ fn answer(edit lines: List<Text>, event: Str, ports: [Text]) -> Text {
         studio.find(to, [:line]),
       )
       verb = if lines.has("join {member} {from}") { "join" } else { "listen" }
-      _ = answer(edit lines, "leave {member} {from}", ports)
-      _ = answer(edit lines, "{verb} {member} {to}", ports)
+      var moved = lines
+      _ = answer(edit moved, "leave {member} {from}", ports)
+      if to != from and (lines.has("join {member} {to}") or lines.has("listen {member} {to}")) {
+        fail Refusal { reason: "\"{member}\" is already on \"{to}\"" }
+      }
+
+      _ = answer(edit moved, "{verb} {member} {to}", ports)
+      lines = moved
     }
     ["move", ..] => fail Refusal { reason: `expected "move MEMBER FROM TO"` }
     else => fail Refusal {

@@ -142,8 +142,8 @@ pub proof fn levels_depend_only_on_the_statements(
     == reread.matrix.has_wire(:port(source), :port(listener))
 }
 
-// A move is refused when its `leave` would be, and leaves the description that its two events
-// would. By the rule above, every port then hears the same sources at the same levels.
+// A move finds nothing to leave when its `leave` would, and leaves the description that its two
+// events would. By the rule above, every port then hears the same sources at the same levels.
 pub proof fn a_move_is_its_two_events(
   description: Description,
   member: List<u8>,

@@ -81,6 +81,7 @@ pub type Mistake =
   | unknown_event(Text)
   | malformed_event(Verb)
   | nothing_to(Verb)
+  | already_on(member: Text, line: Text)
 
 pub fn Mistake.message(self) -> Text {
   match self {
@@ -97,6 +98,7 @@ pub fn Mistake.message(self) -> Text {
     :unknown_event(word) => "\"{word}\" isn't one of {Verb.all.map(verb => verb.name).join(", ")}"
     :malformed_event(verb) => "expected \"{verb.form}\""
     :nothing_to(verb) => "nothing to {verb.name}"
+    :already_on(member, line) => "\"{member}\" is already on \"{line}\""
   }
 }
 
@@ -314,6 +316,13 @@ fn Wiring.part_named(self, name: [u8]) -> Part? {
 
   index = try @bus_names.find(name)
   Part { kind: if @buses[index] is :line { :line } else { :feed }, index }
+}
+
+fn Wiring.name_text(self, node: Node) -> Text {
+  match node {
+    :port(port) => @port_names.get(port).utf8_lossy()
+    :bus(bus) => @bus_names.get(bus).utf8_lossy()
+  }
 }
 
 fn Part.node(self) -> Node {
