@@ -94,6 +94,23 @@ test "each answer is written before the program waits for more" with scenarios {
   })
 }
 
+test "an event that's cut short isn't obeyed" with scenarios {
+  description =
+    "port cam\nport a\nport b\nline studio-1\nline studio-12\njoin a studio-1\njoin b studio-12"
+  answers = """
+    key cam studio-12: 1 change
+      b gains cam
+    release cam studio-12: 1 change
+      b loses cam
+    line 3 refused: the line has no line end
+
+    """
+  with_wiring(description, () => {
+    events = "key cam studio-12\nrelease cam studio-12\nkey cam studio-1"
+    expect run_command("live w", input: events) == CommandResult { exit_code: 1, stdout: answers }
+  })
+}
+
 test "--port picks whose changes are listed, and in what order" with scenarios {
   answers = """
     join director pgm: 2 changes
