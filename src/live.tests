@@ -710,3 +710,24 @@ test "a move is undone by moving straight back" (seed: Int) with scenarios {
     }
   })
 }
+
+test "events that are cut at any byte are obeyed only as far as their last LF" (seed: Int)
+    with scenarios {
+  var author = Author(seed), ended = ""
+  description = author.description(25)
+  events = List.filled_by(3, _ => author.laid_out(author.event())).join("")
+  with_wiring(description, () => {
+    whole = obeyed(events)
+    for at, byte in events.bytes {
+      part = obeyed(events.bytes[..=at])
+      if byte == '\n' { ended = part }
+      expect part == ended and whole.starts_with(part)
+    }
+  })
+}
+
+// The answers to the events that were accepted.
+fn obeyed(events: [u8]) -> Text {
+  run = run_command("live w", input: events)
+  run.stdout.lines().filter(line => not line.starts_with("line ")).map(line => "{line}\n").join("")
+}
