@@ -29,6 +29,8 @@
 13. A member that only listened to FROM never comes to talk on TO by a move.
 14. After an accepted move, moving straight back is accepted, and every port then hears the same
     sources at the same levels as before both.
+15. Cutting the events short, at any byte, never gets an event obeyed that the whole input doesn't
+    have.
 
 ## Other rules that a user would notice
 - An interrupt dims the programme, and never silences it.

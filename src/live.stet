@@ -5,8 +5,8 @@ import ./hearing { are_differences, level_of }
 import ./levels { Change, Level, Levels, bus_level }
 import ./listing
 import ./wiring {
-  Edit, LiveWiring, Mistake, Tie, Wiring, edited, is_addition, is_move, is_removal, is_ruled_out,
-  moves_a_listener, split_line, words_in,
+  Edit, LiveWiring, Mistake, Tie, Wiring, edited, has_words, is_addition, is_move, is_removal,
+  is_ruled_out, moves_a_listener, split_line, words_in,
 }
 
 pub type Rehearsal {
@@ -37,10 +37,11 @@ pub fn Rehearsal.new(take studio: LiveWiring, listeners: [u32]) -> Rehearsal {
 }
 
 // Fails with a Mistake, and writes nothing, if the event is refused.
-pub fn Rehearsal.answer<E>(edit self, line: [u8], write: fn([u8]) fails E) {
+pub fn Rehearsal.answer<E>(edit self, line: [u8], has_end: Bool, write: fn([u8]) fails E) {
   spec event = words_in(line)
   claim if succeeds { @studio.statements == edited(old @studio.statements, event) }
-  spec is_good = (old @studio).wiring.accepts(event, old @studio.statements)
+  spec is_good =
+    (has_end or event.is_empty()) and (old @studio).wiring.accepts(event, old @studio.statements)
   claim if succeeds { is_good }
   claim if is_good and every byte in line { byte is ' '..='~' | '\t' } { never fails Mistake(_) }
 
@@ -71,6 +72,9 @@ pub fn Rehearsal.answer<E>(edit self, line: [u8], write: fn([u8]) fails E) {
       and ports.size == 1
       and event == ["show", shown.name_of(:port(ports[0]))]
   }
+
+  // What's left of an event that was cut short may be another event.
+  if not has_end and has_words(line) { fail Mistake.no_line_end }
 
   words = split_line(line)
   if words.is_empty() { return }

@@ -90,7 +90,7 @@ test "each answer is written before the program waits for more" with scenarios {
     expect becomes_true(1s, () => panel.stdout().ends_with("\na hears no sources\n"))
     panel.close_input()
     expect panel.wait_for_exit(1s) == 1
-    expect panel.stdout().ends_with("sources\nline 4 refused: expected \"show PORT\"\n")
+    expect panel.stdout().ends_with("sources\nline 4 refused: the line has no line end\n")
   })
 }
 
@@ -108,6 +108,32 @@ test "an event that's cut short isn't obeyed" with scenarios {
   with_wiring(description, () => {
     events = "key cam studio-12\nrelease cam studio-12\nkey cam studio-1"
     expect run_command("live w", input: events) == CommandResult { exit_code: 1, stdout: answers }
+  })
+}
+
+test "a last line with no end is refused for that, unless it has no words" with scenarios {
+  (last, reason) = each(
+    ("show a", "the line has no line end"),
+    ("show a\r", "the line has no line end"),
+    ("show a # cue", "the line has no line end"),
+    ("show extra", "the line has no line end"),
+    ("show \u{1b}", "the line has no line end"),
+    ("# a\rshow a", "the line has a break in it that isn't LF or CR LF"),
+    (" \t\r", ""),
+    (" # show a", ""),
+  )
+
+  with_wiring("port a", () => {
+    run = run_command("live w", input: "{each("", "\u{feff}")}{last}")
+    expect run
+      == if reason.is_empty() {
+        CommandResult {}
+      } else {
+        CommandResult { exit_code: 1, stdout: "line 1 refused: {reason}\n" }
+      }
+
+    expect run_command("live w", input: "show é".bytes[..6]).stdout
+      == "line 1 refused: the line has no line end\n"
   })
 }
 
@@ -136,13 +162,14 @@ test "a large count has commas" with scenarios {
   ports = List.filled_by(1204, at => "p{at}")
   description = "port a\nline l\n{ports.map(port => "port {port}\nlisten {port} l\n").join("")}"
   changes = ports.map(port => "\n  {port} gains a").join("")
-  expect_answers(description, "key a l", "key a l: 1,204 changes{changes}")
+  expect_answers(description, "key a l\n", "key a l: 1,204 changes{changes}")
 }
 
 test "live matches the plain version on any events" (seed: Int) with scenarios {
   var author = Author(seed)
   description = author.description(if seed % 3 == 0 { 60 } else { 25 })
-  events = List.filled_by(40, _ => author.laid_out(author.event())).join("")
+  var events = List.filled_by(40, _ => author.laid_out(author.event())).join("")
+  if seed % 7 == 0 { events = events.first_bytes(events.size - 1) }
   ports = if seed % 5 == 0 { author.some_ports() } else { [] }
   (answers, has_refused) = plain.live(description, events, ports)
   with_wiring(description, () => {
@@ -185,6 +212,7 @@ test "sound that another statement brings stays" with scenarios {
     leave a l
     release a l
     release a b
+
     """
   answers = """
     key a l: no change
@@ -221,6 +249,7 @@ test "a feed is dimmed while anyone but its programme cuts in" with scenarios {
     release pgm ear
     release producer ear
     release booth ear
+
     """
   answers = """
     key director ear: 2 changes
@@ -301,7 +330,7 @@ test "each refusal gives its line and its reason" with scenarios {
     line 8 refused: nothing to leave
     key director anna: 1 change
       anna gains director
-    line 10 refused: "extra" hasn't been declared
+    line 10 refused: the line has no line end
     """
   expect_answers(studio, events, answers, exit_code: 1)
 }
@@ -390,6 +419,7 @@ test "a move reaches feeds through their programme" with scenarios {
     move guest empty pgm
     show anna
     move guest pgm green-room
+
     """
   answers = """
     move guest green-room empty: no change
@@ -442,6 +472,7 @@ test "a move is refused for its words, its names or nothing to leave" with scena
     move ear studio-a studio-b
     move cam studio-b studio-a
     mvoe cam studio-a studio-b
+
     """
   answers = """
     line 1 refused: expected "move MEMBER FROM TO"
@@ -520,6 +551,7 @@ test "a move to a bad name leaves the member where it was" with scenarios {
     move cam studio-b dir-b
     move cam dir-a nowhere
     leave cam studio-a
+
     """
   answers = """
     line 1 refused: "nowhere" hasn't been declared
@@ -609,7 +641,7 @@ test "a key to a line, or a join the other way round, doesn't stop a move there"
 test "adding loses nothing, and taking away gains nothing" (seed: Int) with scenarios {
   var author = Author(seed), verb = ""
   description = author.description(60)
-  events = List.filled_by(100, _ => author.event().join(" ")).join("\n")
+  events = List.filled_by(100, _ => "{author.event().join(" ")}\n").join("")
   with_wiring(description, () => {
     for line in run_command("live w", input: events).stdout.lines() {
       words = line.words().list()
@@ -623,17 +655,17 @@ test "adding loses nothing, and taking away gains nothing" (seed: Int) with scen
 test "a refused event changes no later answer" (seed: Int) with scenarios {
   var author = Author(seed), others = ""
   description = author.description(60)
-  var events = List.filled_by(100, _ => author.event().join(" "))
+  var events = List.filled_by(100, _ => "{author.event().join(" ")}\n")
   with_wiring(description, () => {
-    for line in run_command("live w", input: events.join("\n")).stdout.lines() {
+    for line in run_command("live w", input: events.join("")).stdout.lines() {
       if line.words().list() is ["line", number, "refused:", ..] and number.to_int() is some(n) {
-        events[n - 1] = ""
+        events[n - 1] = "\n"
       } else {
         others.add("{line}\n")
       }
     }
 
-    expect run_command("live w", input: events.join("\n")) == CommandResult { stdout: others }
+    expect run_command("live w", input: events.join("")) == CommandResult { stdout: others }
   })
 }
 

@@ -115,16 +115,37 @@ fn read_live_wiring(file: cli.File) -> LiveWiring {
   studio
 }
 
+// Passes on each line of standard input, and whether its LF came, which `each_line` doesn't tell.
+fn each_event_line<E>(handle: fn([u8], Bool) fails E) {
+  var input = io.stdin()
+  loop {
+    has_end = wait_for_line_end(edit input)
+    line = input.read_line() else return
+    handle(line, has_end)
+  }
+}
+
+// Returns false if the input ends first.
+fn wait_for_line_end(edit input: io.Reader) -> Bool {
+  var searched: Size = 0
+  while input.fill(searched + 1) > searched {
+    if input.buffered()[searched..].has('\n') { return true }
+    searched = input.buffered().size
+  }
+
+  false
+}
+
 // Returns whether every event was accepted.
 fn run_live(file: cli.File, options: Live) -> Bool {
   studio = read_live_wiring(file)
   listeners = ports_asked_for(studio.wiring, options.ports)
   var rehearsal = Rehearsal(studio, listeners), line_number = 0, is_all_accepted = true
-  io.stdin().each_line(line => {
+  each_event_line((line, has_end) => {
     line_number += 1
 
     // Each answer is written out by itself, so that a panel can wait for it.
-    io.with_stdout(add => rehearsal.answer(line, add) catch Mistake(mistake) {
+    io.with_stdout(add => rehearsal.answer(line, has_end, add) catch Mistake(mistake) {
       is_all_accepted = false
       add("line {line_number} refused: {mistake.message()}\n")
     }) catch e {

@@ -177,6 +177,11 @@ pub fn live(description: Str, events: Str, ports: [Text] = []) -> (Text, Bool) {
   var lines = description.trim_prefix("\u{feff}").lines().map(line => words_of(line).join(" "))
   var answers = "", has_refused = false
   for at, event in events.lines() {
+    is_cut_short = at == events.count("\n")
+    if is_cut_short and event.words().first() is some(word) and not word.starts_with("#") {
+      return ("{answers}line {at + 1} refused: the line has no line end\n", true)
+    }
+
     answers.add(answer(edit lines, event, ports) catch e {
       has_refused = true
       reason = match e {

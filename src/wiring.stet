@@ -78,6 +78,7 @@ pub type Mistake =
   | declared_twice(Text)
   | undeclared(Text)
   | wrong_kind(name: Text, kind: Kind, allowed: List<Kind>)
+  | no_line_end
   | unknown_event(Text)
   | malformed_event(Verb)
   | nothing_to(Verb)
@@ -95,6 +96,7 @@ pub fn Mistake.message(self) -> Text {
     :undeclared(name) => "\"{name}\" hasn't been declared"
     :wrong_kind(name, kind, allowed) =>
       "\"{name}\" is a {kind.name}, not a {allowed.map(other => other.name).join(" or a ")}"
+    :no_line_end => "the line has no line end"
     :unknown_event(word) => "\"{word}\" isn't one of {Verb.all.map(verb => verb.name).join(", ")}"
     :malformed_event(verb) => "expected \"{verb.form}\""
     :nothing_to(verb) => "nothing to {verb.name}"
@@ -161,6 +163,13 @@ pub fn split_line(line: [u8]) -> List<Str> {
 
   if has_stray_break(line) { fail Mistake.stray_break }
   words
+}
+
+// Whether a line is more than blanks and a comment.
+pub fn has_words(line: [u8]) -> Bool {
+  claim result == not words_in(line).is_empty()
+
+  not without_comment(line).words().list().is_empty()
 }
 
 // A # begins a comment only where a word would begin.
