@@ -59,6 +59,21 @@ test "a bad event is refused, and reading goes on" with scenarios {
   expect_answers(studio, events, answers, exit_code: 1)
 }
 
+test "an event with an invisible character in a word is refused" with scenarios {
+  events = "\u{feff}key a b # a\u{a0}cue\nrelease a\u{a0}b\u{200b}\n\u{feff}release a b\n"
+    + "show b\u{200b}\nshow b\n# the end"
+  answers = """
+    key a b: 1 change
+      b gains a
+    line 2 refused: the line has an invisible character, U+00A0
+    line 3 refused: the line has an invisible character, U+FEFF
+    line 4 refused: the line has an invisible character, U+200B
+    b hears 1 source: a
+      a -> b
+    """
+  expect_answers("port a\nport b\n", events, answers, exit_code: 1)
+}
+
 test "no event is read if FILE can't be used" with scenarios {
   with_wiring("port a\nport b\nkey a b\nrelease a b\n", () => {
     expect run_command("live w", input: "key b a\n") == CommandResult {

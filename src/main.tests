@@ -138,6 +138,20 @@ test "a byte-order mark is dropped only at the start" with scenarios {
   expect_plain_answer(each("\u{feff}", "\u{feff}port a", "\u{feff}\u{feff}", "\n\u{feff}port a"))
 }
 
+test "an invisible character doesn't pass as part of a word" with scenarios {
+  (description, code) = each(
+    ("port anna\nport guest\u{a0}listen-only\n", "U+00A0"),
+    ("\u{feff}port anna\n\u{feff}port guest\n", "U+FEFF"),
+  )
+
+  with_tool(() => {
+    expect run_command("show -", input: description) == CommandResult {
+      exit_code: 1,
+      stderr: "reach: line 2: the line has an invisible character, {code}\n",
+    }
+  })
+}
+
 test "a comment doesn't swallow the lines after a lone carriage return" with scenarios {
   description = each(studio.replace("\n", "\r"), concat(["port a # first\rport b\nkey a a\n"]))
   with_tool(() => {
