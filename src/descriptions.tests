@@ -150,3 +150,7 @@ pub fn Author.laid_out(edit self, words: [Text]) -> Text {
 }
 
 fn Author.pick(edit self, choices: [Text]) -> Text { choices[@rng.below(choices.size)] }
+
+// The characters that show as a space or as nothing, and so may not be in a word.
+pub const invisible: Text = "\u{a0}\u{ad}\u{1680}\u{2000}\u{2001}\u{2002}\u{2003}\u{2004}\u{2005}"
+  + "\u{2006}\u{2007}\u{2008}\u{2009}\u{200a}\u{200b}\u{202f}\u{205f}\u{2060}\u{3000}\u{feff}"

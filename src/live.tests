@@ -1,6 +1,7 @@
 // These tests run the real main on a simulated machine.
+import random
 import server/scenarios { CommandResult, becomes_true, run_command, start_command }
-import ./descriptions { Author, any_description }
+import ./descriptions { Author, any_description, invisible }
 import ./main
 import ./plain
 
@@ -777,4 +778,32 @@ test "events that are cut at any byte are obeyed only as far as their last LF" (
 fn obeyed(events: [u8]) -> Text {
   run = run_command("live w", input: events)
   run.stdout.lines().filter(line => not line.starts_with("line ")).map(line => "{line}\n").join("")
+}
+
+test "an invisible character is refused anywhere in a line but its comment" (seed: Int)
+    with scenarios {
+  var author = Author(seed), rng = random.stream(seed, 1)
+  start = List.filled_by(20, _ => "{author.statement().join(" ")}\n").join("")
+  code = "{author.statement().join(" ")} "
+  chars = "{code}# so".char_list()
+  (at, char) = (rng.below(chars.size + 1), rng.choice(invisible.char_list()) else return)
+  line = (chars[..at] + [char] + chars[at..]).map(each_char => "{each_char}").join("")
+  reason = "the line has an invisible character, U+{Int(char).hex(4).upper_ascii()}"
+
+  // With enough after it, a line is first tried by the reader of blocks.
+  with_wiring("{start}{line}{"\n".repeat(100)}", () => {
+    if at > code.char_count() {
+      expect run_command("show w") == CommandResult { stdout: plain.show(start + code) }
+      return
+    }
+
+    for command in ["show w", "live w"] {
+      expect run_command(command)
+        == CommandResult { exit_code: 1, stderr: "reach: line 21: {reason}\n" }
+    }
+
+    scenarios.write_file("start", start)
+    expect run_command("live start", input: "\n{line}\n")
+      == CommandResult { exit_code: 1, stdout: "line 2 refused: {reason}\n" }
+  })
 }

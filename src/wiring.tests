@@ -1,4 +1,4 @@
-import ./descriptions { any_description }
+import ./descriptions { any_description, invisible }
 import ./tangles { closure_sets }
 
 const parts = "port a\nport b\nport c\nline one\nline two\n"
@@ -77,6 +77,29 @@ test "each mistake is explained" {
 
   var wiring = Wiring.new()
   expect wiring.read_line([0xff]) fails :not_utf8
+}
+
+test "a word may have any character that isn't a control character or invisible" {
+  for code in 0x80..=0x10ffff {
+    char = Char.of(u32(code)) else continue
+    is_refused = {
+      _ = split_line("port a{char}")
+      false
+    } catch _ {
+      true
+    }
+
+    expect is_refused == (char.is_unsafe_to_print() or invisible.contains("{char}"))
+  }
+}
+
+test "an invisible character is named after a line's other faults of that sort" {
+  expect complaint("\u{3000}patch \u{a0}") == "the line has an invisible character, U+3000"
+  expect complaint("port \u{a0} \u{1b}") == "the line has a control character"
+  expect complaint("port \u{a0} # a\rb") == "the line has a break in it that isn't LF or CR LF"
+
+  var wiring = Wiring.new()
+  expect wiring.read_line(concat(["port \u{a0} ", [0xff]])) fails :not_utf8
 }
 
 table Word | text: Str {
