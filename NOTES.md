@@ -60,6 +60,8 @@
   and nor does `join FROM MEMBER`.
 - A `move` from a line to the same line is accepted if the member is on it, and changes no set.
 - A statement that carries no sound, such as a port's key to itself, can still be taken away once.
+- A line's characters are judged before its words: bad UTF-8 first, then a control character, a stray
+  line break, and last an invisible character.
 - A byte-order mark is dropped at the start of the events, as it is in a description.
 - On the centre of 4,000 ports, a key, a release or a port's move averages under 5 ms, however many
   events came before it. Keys that are still held may slow it, as README.md says.

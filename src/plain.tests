@@ -1,5 +1,6 @@
 // The plain versions of `show` and `live`, which the tuned ones have to match byte for byte. They
 // share nothing with the program but the wording of a description's mistakes.
+import ./descriptions { invisible }
 import ./wiring { Kind, Mistake, Statement }
 
 data Part {
@@ -45,6 +46,12 @@ fn words_of(line: [u8]) -> List<Str> {
 
   if line.trim().utf8_lossy().chars.any(char => Int(char) is 0x0a..=0x0d | 0x85 | 0x2028 | 0x2029) {
     fail Mistake.stray_break
+  }
+
+  for word in words {
+    for char in word.chars {
+      if invisible.contains("{char}") { fail Mistake.invisible(char) }
+    }
   }
 
   words

@@ -73,6 +73,7 @@ pub type Mistake =
   | not_utf8
   | unprintable
   | stray_break
+  | invisible(Char)
   | unknown_statement(Text)
   | malformed(Statement)
   | declared_twice(Text)
@@ -89,6 +90,7 @@ pub fn Mistake.message(self) -> Text {
     :not_utf8 => "the line isn't UTF-8"
     :unprintable => "the line has a control character"
     :stray_break => "the line has a break in it that isn't LF or CR LF"
+    :invisible(char) => "the line has an invisible character, U+{Int(char).hex(4).upper_ascii()}"
     :unknown_statement(word) =>
       "\"{word}\" isn't one of {Statement.all.map(statement => statement.name).join(", ")}"
     :malformed(statement) => "expected \"{statement.form}\""
@@ -119,6 +121,7 @@ pub fn Wiring.read_line(edit self, line: [u8]) {
       or fails :not_utf8
       or fails :unprintable
       or (fails :stray_break and has_stray_break(line))
+      or (fails :invisible(char) and is_invisible(char))
   }
 
   claim if (old self).allows(words_in(line)) and every byte in line { byte is ' '..='~' | '\t' } {
@@ -162,7 +165,16 @@ pub fn split_line(line: [u8]) -> List<Str> {
   }
 
   if has_stray_break(line) { fail Mistake.stray_break }
+  if not text.is_ascii() and text.chars.first_where(is_invisible) is some(char) {
+    fail Mistake.invisible(char)
+  }
+
   words
+}
+
+// These show as a space or as nothing, so a word that has one isn't what it looks like.
+fn is_invisible(char: Char) -> Bool {
+  Int(char) is 0xa0 | 0xad | 0x1680 | 0x2000..=0x200b | 0x202f | 0x205f | 0x2060 | 0x3000 | 0xfeff
 }
 
 // Whether a line is more than blanks and a comment.
