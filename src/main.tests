@@ -244,6 +244,51 @@ test "a # inside a word or at its end doesn't hide a mistake" with scenarios {
   })
 }
 
+test "a name can't pass for the report's punctuation" with scenarios {
+  (description, message) = each(
+    (
+      "port a\nport b\nline (dimmed)\njoin a (dimmed)\njoin b (dimmed)\n",
+      `line 3: "(dimmed)" can't be a name`,
+    ),
+    (
+      "port anna,\nport ben\nport dir\nkey anna, dir\nkey ben dir\n",
+      `line 1: "anna," can't be a name`,
+    ),
+  )
+
+  with_tool(() => {
+    expect run_command("show -", input: description)
+      == CommandResult { exit_code: 1, stderr: "reach: {message}\n" }
+  })
+}
+
+test "a name may have the report's punctuation in it" with scenarios {
+  description = """
+    port a->b loopback
+    port a,b
+    port pgm
+    line (spare)
+    join a,b (spare)
+    listen a->b (spare)
+    feed --> from pgm to a,b
+    key a->b -->
+
+    """
+  expected = """
+    a->b hears 2 sources: a->b, a,b
+      a->b -> a->b (loopback)
+      a,b -> (spare) -> a->b
+    a,b hears 2 sources: a->b, pgm
+      a->b -> --> -> a,b
+      pgm -> --> (dimmed) -> a,b
+    pgm hears no sources
+
+    """
+  with_tool(() => {
+    expect run_command("show -", input: description) == CommandResult { stdout: expected }
+  })
+}
+
 // A sign that another format might give a meaning is just one more letter of a name.
 test "no sign in a name changes what a description means" (seed: Int) with scenarios {
   sign = each("#", "##", ";", "//", "\\", "\"", ",", "=")
