@@ -289,6 +289,44 @@ test "a name may have the report's punctuation in it" with scenarios {
   })
 }
 
+// The words of a report that a reader takes for punctuation, and "word" for each of the others.
+fn punctuation(report: Str) -> List<Str> {
+  report.words().map(word => {
+    if word is "->" | "(dimmed)" | "(loopback)" {
+      word
+    } else if word.ends_with(",") {
+      ","
+    } else {
+      "word"
+    }
+  })
+}
+
+test "a name is refused just if it would change a report's punctuation" with scenarios {
+  pieces = ["", "a", ",", "-", "->", "(dimmed)", "(loopback)", "a-name-that-is-long"]
+  statements = each(
+    "port NAME loopback\nkey NAME a1\n",
+    "line NAME\njoin a1 NAME\njoin a2 NAME\n",
+    "feed NAME from a1 to a2\n",
+    "feed NAME from a1 to a1 a2\n",
+  )
+
+  // With enough after it, a line is first tried by the reader of blocks.
+  description = "port a1\nport a2\n{statements}{"\n".repeat(each(0, 100))}"
+  report = plain.show(description)
+  with_tool(() => {
+    for name in pieces.flat_map(first => pieces[1..].map(second => "{first}{second}")) {
+      expected = report.replace("NAME", name)
+      expect run_command("show -", input: description.replace("NAME", name))
+        == if punctuation(expected) == punctuation(report) {
+          CommandResult { stdout: expected }
+        } else {
+          CommandResult { exit_code: 1, stderr: "reach: line 3: \"{name}\" can't be a name\n" }
+        }
+    }
+  })
+}
+
 // A sign that another format might give a meaning is just one more letter of a name.
 test "no sign in a name changes what a description means" (seed: Int) with scenarios {
   sign = each("#", "##", ";", "//", "\\", "\"", ",", "=")

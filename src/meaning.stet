@@ -63,20 +63,27 @@ spec fn Wiring.is_declared(self, name: [u8]) -> Bool {
   @is_port(name) or @bus_names.list().has(name)
 }
 
+// Whether a word, wherever a report prints it, can be told from the report's own punctuation.
+spec fn is_name(word: [u8]) -> Bool {
+  word != "->" and word != "(dimmed)" and word != "(loopback)" and word.last() != ','
+}
+
+spec fn Wiring.can_declare(self, name: [u8]) -> Bool { is_name(name) and not @is_declared(name) }
+
 // Whether a statement may come next.
 pub spec fn Wiring.allows(self, words: [List<u8>]) -> Bool {
   if words.size < 2 { return words.size == 0 }
 
   (keyword, name) = (words[0], words[1])
   if keyword == "port" {
-    not @is_declared(name) and are_switches(words[2..])
+    @can_declare(name) and are_switches(words[2..])
   } else if keyword == "line" {
-    words.size == 2 and not @is_declared(name)
+    words.size == 2 and @can_declare(name)
   } else if keyword == "feed" {
     words.size >= 6
       and words[2] == "from"
       and words[4] == "to"
-      and not @is_declared(name)
+      and @can_declare(name)
       and (@is_port(words[3]) or @is_line(words[3]))
       and every presenter in words[5..] { @is_port(presenter) }
   } else if keyword == "join" or keyword == "listen" {
