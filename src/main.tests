@@ -329,7 +329,7 @@ test "a name is refused just if it would change a report's punctuation" with sce
 
 // A sign that another format might give a meaning is just one more letter of a name.
 test "no sign in a name changes what a description means" (seed: Int) with scenarios {
-  sign = each("#", "##", ";", "//", "\\", "\"", ",", "=")
+  sign = each("#", "##", ";", "//", "\\", "\"", ",;", "=")
   var with_letter = Author(seed, "Z"), with_sign = Author(seed, sign)
   expected = plain.show(with_letter.description(40)).replace("Z", sign)
   description = with_sign.description(40)

@@ -272,6 +272,13 @@ pub inline fn Short.at_start(block: [u8], size: Size) -> Short {
   short
 }
 
+pub inline fn Short.last_byte(self) -> u8 {
+  proved require @name().size > 0
+  claim @name().last() == result
+
+  @block()[@size() - 1]
+}
+
 inline fn Short.from_block(block: [u8]) -> Short {
   require block.size == block_size
   claim never panics

@@ -97,6 +97,10 @@ fn Studio.read_line(edit self, line: [u8]) {
 }
 
 fn Studio.declare(edit self, take part: Part) {
+  if ["->", "(dimmed)", "(loopback)"].has(part.name) or part.name.bytes.last() == ',' {
+    fail Mistake.not_a_name(part.name)
+  }
+
   if @positions.has(part.name) { fail Mistake.declared_twice(part.name) }
   @positions[part.name] = @parts.size
   @parts.push(part)

@@ -223,6 +223,7 @@ inline fn Wiring.short_port(edit self, name: Short, edit switches: Words) -> ()?
     port.has_loopback |= switch == loopback_word
   }
 
+  if not is_surely_a_name(name) { return none }
   if @bus_names.find_short(name) is not none or not @port_names.add_short(name) { return none }
   _ = @matrix.add_port(port)
 }
@@ -236,6 +237,7 @@ simd fn Wiring.short_bus(edit self, name: Short, bus: Bus) -> ()? {
     @has_new_bus(old self, name.name(), bus)
   }
 
+  if not is_surely_a_name(name) { return none }
   if @port_names.find_short(name) is not none or not @bus_names.add_short(name) { return none }
   @buses.push(bus)
   _ = @matrix.add_bus()
@@ -262,6 +264,14 @@ simd fn Wiring.short_feed(edit self, name: Short, take words: Words) -> ()? {
   // Taking these parts one at a time keeps the search short.
   prove (old self).allows(said)
   prove @adds_wires(old self, said)
+}
+
+// Any word that ends as the report's punctuation does is left for `check_name` to judge.
+inline fn is_surely_a_name(word: Short) -> Bool {
+  proved require word.name().size > 0
+  claim if result { is_name(word.name()) }
+
+  word.last_byte() is not ',' | '>' | ')'
 }
 
 inline fn Wiring.short_line_named(self, name: Short) -> Size? {

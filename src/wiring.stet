@@ -76,6 +76,7 @@ pub type Mistake =
   | invisible(Char)
   | unknown_statement(Text)
   | malformed(Statement)
+  | not_a_name(Text)
   | declared_twice(Text)
   | undeclared(Text)
   | wrong_kind(name: Text, kind: Kind, allowed: List<Kind>)
@@ -94,6 +95,7 @@ pub fn Mistake.message(self) -> Text {
     :unknown_statement(word) =>
       "\"{word}\" isn't one of {Statement.all.map(statement => statement.name).join(", ")}"
     :malformed(statement) => "expected \"{statement.form}\""
+    :not_a_name(word) => "\"{word}\" can't be a name"
     :declared_twice(name) => "\"{name}\" is already declared"
     :undeclared(name) => "\"{name}\" hasn't been declared"
     :wrong_kind(name, kind, allowed) =>
@@ -233,6 +235,15 @@ pub inline fn Wiring.is_dimmed(self, from: Node, bus: Size) -> Bool {
   feed.is_interrupted and from == feed.programme and not feed.is_keyed_by_programme
 }
 
+// A report's own punctuation can't be a name.
+fn check_name(word: Str) {
+  claim succeeds == is_name(word)
+
+  if word is "->" | "(dimmed)" | "(loopback)" or word.ends_with(",") {
+    fail Mistake.not_a_name(word)
+  }
+}
+
 fn Wiring.add_port(edit self, name: Str, switches: [Str], words: ProofOnly<List<List<u8>>>) {
   proved require declares_port(words), words[1] == name, words[2..] == switches
   claim succeeds == (old self).allows(words)
@@ -249,6 +260,7 @@ fn Wiring.add_port(edit self, name: Str, switches: [Str], words: ProofOnly<List<
     }
   }
 
+  check_name(name)
   if @bus_names.find(name) is not none or not @port_names.add(name) {
     fail Mistake.declared_twice(name)
   }
@@ -258,13 +270,14 @@ fn Wiring.add_port(edit self, name: Str, switches: [Str], words: ProofOnly<List<
 
 fn Wiring.add_bus(edit self, name: Str, bus: Bus) -> Size {
   proved require @can_add(bus)
-  claim succeeds == not (old self).is_declared(name)
+  claim succeeds == (old self).can_declare(name)
   claim if succeeds {
     @has_new_bus(old self, name, bus) and result == old @buses.size
   } else {
     identical(self, old self)
   }
 
+  check_name(name)
   if @port_names.find(name) is not none or not @bus_names.add(name) {
     fail Mistake.declared_twice(name)
   }

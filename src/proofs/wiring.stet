@@ -22,7 +22,7 @@ spec fn Wiring.can_add(self, bus: Bus) -> Bool {
 }
 
 spec fn Wiring.has_new_bus(self, before: Wiring, name: [u8], bus: Bus) -> Bool {
-  not before.is_declared(name)
+  before.can_declare(name)
     and @bus_names.list() == before.bus_names.list() + [name]
     and @buses == before.buses + [bus]
     and @port_names.list() == before.port_names.list()
