@@ -26,6 +26,10 @@ spec fn declared_port(words: [List<u8>]) -> Port {
   }
 }
 
+pub spec fn says_listen_only(words: [List<u8>], name: [u8]) -> Bool {
+  declares_port(words) and words[1] == name and words[2..].has("listen-only")
+}
+
 spec fn are_switches(words: [List<u8>]) -> Bool {
   every word in words { word == "listen-only" or word == "loopback" }
 }
@@ -93,11 +97,20 @@ pub spec fn Wiring.allows(self, words: [List<u8>]) -> Bool {
   }
 }
 
+// Only a listen-only port is silent. This mustn't call the code's `can_send`, or a slip there would
+// change the code and its claims alike.
+spec fn Wiring.may_talk(self, node: Node) -> Bool {
+  match node {
+    :port(port) => @matrix.ports.get(port) is some(Port { is_listen_only: false, .. })
+    :bus(_) => true
+  }
+}
+
 // Whether a statement is a key that cuts into a bus from this port.
 spec fn Wiring.cuts_in(self, words: [List<u8>], port: Node, bus: Size) -> Bool {
   port is :port(_)
     and @matrix.has(port)
-    and @matrix.can_send(port)
+    and @may_talk(port)
     and says(words, "key", @name_of(port), @name_of(:bus(bus)))
 }
 
@@ -134,7 +147,7 @@ spec fn Wiring.adds_wires(self, before: Wiring, words: [List<u8>]) -> Bool {
       if @matrix.has(from) and @matrix.has(to) {
         @matrix.has_wire(from, to)
           == (before.matrix.has_wire(from, to)
-            or (@matrix.can_send(from) and asks_for_wire(words, @name_of(from), @name_of(to))))
+            or (@may_talk(from) and asks_for_wire(words, @name_of(from), @name_of(to))))
       }
     }
   }
@@ -197,7 +210,7 @@ spec fn Wiring.has_wires_of(self, statements: [List<List<u8>>]) -> Bool {
     every to: Node {
       if @matrix.has(from) and @matrix.has(to) {
         @matrix.has_wire(from, to)
-          == (@matrix.can_send(from)
+          == (@may_talk(from)
             and any words in statements { asks_for_wire(words, @name_of(from), @name_of(to)) })
       }
     }

@@ -47,6 +47,41 @@ pub proof fn nobody_else_hears_a_listen_only_port(
   claim if entry.has_right_set(matrix) and entry.listener == other { not entry.sources.has(port) }
 }
 
+// Unless its own statement says listen-only, a port is heard where it talks, and its key cuts in.
+pub proof fn every_other_port_can_talk(
+  description: Description,
+  studio: Wiring,
+  talker: Size,
+  bus: Size,
+  entry: Entry,
+) {
+  spec (statements, matrix) = (description.statements, studio.matrix)
+  spec (name, bus_name) = (studio.name_of(:port(talker)), studio.name_of(:bus(bus)))
+
+  require studio.is_described_by(statements), entry.has_right_set(matrix)
+  require talker < matrix.ports.size
+  require not any words in statements { wiring.says_listen_only(words, name) }
+
+  spec is_another = entry.listener < matrix.ports.size and entry.listener != talker
+  spec has_keyed = bus < matrix.bus_count and statements.has(["key", name, bus_name])
+  spec has_joined = bus < matrix.bus_count and statements.has(["join", name, bus_name])
+  claim if is_another and statements.has(["key", name, studio.name_of(:port(entry.listener))]) {
+    entry.sources.has(talker)
+  }
+
+  claim if is_another
+      and (has_keyed or has_joined)
+      and matrix.has_wire(:bus(bus), :port(entry.listener)) {
+    entry.sources.has(talker)
+  }
+
+  claim if has_keyed and studio.is_feed(:bus(bus)) { studio.is_interrupted(bus) }
+
+  wiring.a_talker_is_wired(studio, statements, talker, :port(entry.listener))
+  wiring.a_talker_is_wired(studio, statements, talker, :bus(bus))
+  if matrix.has_wire(:port(talker), :bus(bus)) { hearing.carries_its_talkers(matrix, bus, talker) }
+}
+
 // A private word stays private. A port that talks into no line or feed is heard only by the ports
 // that it has keyed, however those are wired.
 pub proof fn a_direct_key_is_private(matrix: Matrix, talker: Size, other: Size, entry: Entry) {

@@ -189,6 +189,30 @@ pub proof fn dimming_follows_the_statements(
   }
 }
 
+pub proof fn a_talker_is_wired(
+  wiring: Wiring,
+  statements: [List<List<u8>>],
+  talker: Size,
+  target: Node,
+) {
+  spec (name, target_name) = (wiring.name_of(:port(talker)), wiring.name_of(target))
+
+  require wiring.is_described_by(statements), talker < wiring.matrix.ports.size
+  require not any words in statements { says_listen_only(words, name) }
+
+  spec has_keyed = wiring.matrix.has(target) and statements.has(["key", name, target_name])
+  spec has_joined = wiring.matrix.has(target) and statements.has(["join", name, target_name])
+  claim if has_keyed or has_joined { wiring.matrix.has_wire(:port(talker), target) }
+  claim if has_keyed and wiring.is_feed(target) and target is :bus(bus) {
+    wiring.is_interrupted(bus)
+  }
+
+  declarations = statements.filter(words => declares_port(words))
+  prove statements.has(declarations[talker])
+  prove wiring.may_talk(:port(talker))
+  prove if has_keyed and target is :bus(bus) { wiring.is_cut_by(statements, :port(talker), bus) }
+}
+
 pub proof fn more_statements_keep_the_matrix(
   before: Wiring,
   after: Wiring,

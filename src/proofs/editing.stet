@@ -9,7 +9,7 @@ spec fn keyword_of(how: How) -> List<u8> {
   }
 }
 
-spec fn Wiring.is_feed(self, node: Node) -> Bool {
+pub spec fn Wiring.is_feed(self, node: Node) -> Bool {
   node is :bus(bus) and @buses.get(bus) is some(:feed(_))
 }
 
