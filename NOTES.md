@@ -1,12 +1,7 @@
 # Notes
 
 ## Open questions about the spec
-- Should a `move` list a change that its second step undoes or alters? The ticket asks for the
-  changes of both steps, so a producer who's on both lines would get `loses cam` and then
-  `gains cam`. That breaks rule 9, which the ticket doesn't name, so the rule is kept: the answer
-  has the differences between before and after the whole move. That producer gets no line, and a
-  source that's lost at full level and comes back dimmed gets one, `now hears cam dimmed`. The two
-  readings differ only where both steps change what one port hears of one source.
+None.
 
 ## Rules that must always hold
 1. A port hears exactly the sources that its wiring brings to it, however deep the lines nest.
@@ -41,7 +36,10 @@
 - Ports, lines and feeds share one set of names. Case matters, and control characters are refused.
 - A listen-only port may have keys and join lines, but sends nothing and dims nothing. With loopback
   it still hears itself.
-- A port that's a feed's programme and also keys that feed counts as cutting in, and isn't dimmed.
+- A port that's a feed's programme and also keys that feed counts as cutting in, and isn't dimmed,
+  even while another port cuts in.
+- A presenter who keys her own feed counts as cutting in. That dims her programme, though she hears
+  nobody cut in.
 - Lines may nest in a loop. A repeated key or join, a key from a port to itself and a line that joins
   itself are accepted, and change no set.
 - Reading stops at the first mistake, and then no sets are printed.
@@ -50,6 +48,7 @@
 - Ports and buses are numbered in 32 bits, so a wiring can have about 1.6 billion of each.
 - `live` reads FILE once, and never writes it. A mistake in FILE or a bad `--port` ends it before
   any event is read.
+- Events from a file are read as it was at the start. A log that's still growing needs a pipe.
 - An event's words are counted first, then its names are checked from the left, and only then can
   there be nothing to release or leave. `release` takes the names that `key` does, and `leave` those
   of `join`. A `move` has all three of its names checked, then that it's on FROM, and last that it
@@ -58,10 +57,14 @@
   feed whose programme it is.
 - Only `join MEMBER FROM`, with the names in that order, makes a `move` join. A key to FROM doesn't,
   and nor does `join FROM MEMBER`.
+- A move's answer is the net difference. A loss that its second step makes good isn't listed, and a
+  source that comes back at another level gets one line.
+- A key stays on the old line after a move, so those on that line still hear the member.
 - A `move` from a line to the same line is accepted if the member is on it, and changes no set.
 - A statement that carries no sound, such as a port's key to itself, can still be taken away once.
 - A line's characters are judged before its words: bad UTF-8 first, then a control character, a stray
   line break, and last an invisible character.
 - A byte-order mark is dropped at the start of the events, as it is in a description.
-- On the centre of 4,000 ports, a key, a release or a port's move averages under 5 ms, however many
-  events came before it. Keys that are still held may slow it, as README.md says.
+- On a wiring of the centre's size, with 4,000 ports, a key, a release or a port's move averages under
+  5 ms, however many events came before it. More memberships slow an event, as keys that are still
+  held do.

@@ -1,5 +1,8 @@
 # Reviews
 
+The owner has decided all ten cases below. Cases 1, 2, 7 and 10 and the gap in the proofs are mended.
+The others, and the question about `move`, are now rules in NOTES.md.
+
 ## 2027-01-07, of e15e552
 
 **No bug was found.**
