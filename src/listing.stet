@@ -177,6 +177,7 @@ simd fn Listing.put_paths(
   edit buffer = @buffer[..@write_size + margin]
   var at = @used, next = first
   while next < sources.size and at <= buffer.size - margin {
+    // Once a path has been put, the text so far has the lines of just the sources before `next`.
     invariant if next == first {
       at == old @used and buffer == (old @buffer)[..buffer.size]
     } else {

@@ -363,13 +363,7 @@ inline fn Words.of(bytes: [u8]) -> Words? {
 
   prove masks.first_set_bit(line_ends) == bytes.find_or_end('\n')
   spec line = bytes[..masks.first_set_bit(line_ends)]
-  prove code.word_list() == words_in(line) by {
-    prove every k in 0..line.size { has_bit(in_line, k) } by {
-      bits_below_the_first(line_ends, line.size, k)
-    }
-
-    words_end_at_the_comment(line, size)
-  }
+  prove code.word_list() == words_in(line) by { words_end_at_the_comment(line, size) }
 
   proof edges_of_words(in_words, code)
   Words {

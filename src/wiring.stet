@@ -304,10 +304,6 @@ fn Wiring.add_feed(
   @matrix.connect(programme, :bus(feed))
   spec fed = @matrix
   for at, presenter in presenters {
-    invariant @matrix.has_all_of(fed)
-      and @matrix.links == fed.links
-      and @matrix.ports == fed.ports
-      and @matrix.bus_count == fed.bus_count
     invariant every from: Node {
       every to: Node {
         @matrix.has_wire(from, to)

@@ -19,18 +19,6 @@ spec fn group_carries(matrix: Matrix, groups: Groups, row: Int, source: Int) -> 
   }
 }
 
-proof fn one_bus_speaks_for_its_group(matrix: Matrix, groups: Groups, bus: Int, source: Int) {
-  require groups.are_of(matrix.links, matrix.bus_count), 0 <= bus < matrix.bus_count
-  require carries(matrix, bus, source)
-  claim group_carries(matrix, groups, groups.of_bus[bus], source)
-
-  prove every other, group in groups.of_bus {
-    if group == groups.of_bus[bus] { carries(matrix, other, source) }
-  } by {
-    hearing.carries_along(matrix, bus, other, source)
-  }
-}
-
 proof fn arrivals_are_carried(
   talkers: BitRows,
   matrix: Matrix,
@@ -47,9 +35,6 @@ proof fn arrivals_are_carried(
     if wire.from == source {
       group_carries(matrix, groups, groups.of_bus[wire.to], source)
     }
-  } by {
-    hearing.carries_its_talkers(matrix, wire.to, source)
-    one_bus_speaks_for_its_group(matrix, groups, wire.to, source)
   }
 
   // and each link passes it on.
@@ -59,7 +44,6 @@ proof fn arrivals_are_carried(
     }
   } by {
     hearing.carries_along(matrix, wire.from, wire.to, source)
-    one_bus_speaks_for_its_group(matrix, groups, wire.to, source)
   }
 
   sweep.holds_on_arrival(

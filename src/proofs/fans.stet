@@ -56,8 +56,6 @@ proof fn placed_wires_are_fans(fans: Fans, wires: [Wire], end: Int) {
   // Each wire is in its run,
   prove every i in 0..wires.size {
     if first <= wires[i].to < end { fans.has(wires[i].from, wires[i].to) }
-  } by {
-    place_is_in_run(wires, first, i)
   }
 
   // and each place in a run has a wire.

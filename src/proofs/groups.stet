@@ -46,6 +46,6 @@ proof fn joining_keeps_the_forest(parents: [u32], roots: [Int], links: [Wire], l
     hearing.flows_along(links, x, link.from, link.to)
     hearing.flows_on(links, x, link.to, y)
     hearing.flows_along(links, y, link.to, link.from)
-    hearing.flows_on(links, y, link.from, x)
+    hearing.flows_on(links, y, link.from, x)  // This completes the way back.
   }
 }

@@ -46,8 +46,6 @@ pub proof fn flows_on(links: [Wire], from: Int, middle: Int, to: Int) {
   // Being reached from `from` is something that every link passes on.
   prove every link in links {
     if flows(links, from, link.from) { flows(links, from, link.to) }
-  } by {
-    flows_along(links, from, link.from, link.to)
   }
 
   holds_downstream(links, middle, to, bus => flows(links, from, bus))
@@ -85,8 +83,6 @@ pub proof fn carries_along(matrix: Matrix, from: Int, to: Int, source: Int) {
   // The chain from wherever the source talks goes on to `to`.
   prove every first in 0..matrix.bus_count {
     if flows(matrix.links, first, from) { flows(matrix.links, first, to) }
-  } by {
-    flows_on(matrix.links, first, from, to)
   }
 }
 

@@ -15,8 +15,9 @@ proof fn words_end_at_the_comment(line: [u8], end: Int) {
   start = line.word_start(0)
   prove code.word_start(0) == start
   if start < end {
-    // The first word is whole, since no comment begins inside it or right after it.
     stop = line.word_end(start + 1)
+
+    // The first word is whole, since no comment begins inside it or right after it.
     prove stop <= end and code.word_end(start + 1) == stop
     words_end_at_the_comment(line[stop..], end - stop)
   }
