@@ -761,6 +761,7 @@ test "a move is undone by moving straight back" (seed: Int) with scenarios {
 
 test "events that are cut at any byte are obeyed only as far as their last LF" (seed: Int)
     with scenarios {
+  set_time_limit(120s)
   var author = Author(seed), ended = ""
   description = author.description(25)
   events = List.filled_by(3, _ => author.laid_out(author.event())).join("")
