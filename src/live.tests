@@ -2,8 +2,8 @@
 import random
 import server/scenarios { CommandResult, becomes_true, run_command, start_command }
 import ./descriptions { Author, any_description, invisible }
-import ./main
 import ./plain
+import ./scenes { expect_answers, port_options, stopped_by, with_wiring }
 
 const studio = """
   port director
@@ -28,22 +28,6 @@ const two_studios = """
   join dir-b studio-b
 
   """
-
-// Runs a scene in which the file `w` has this description, and must still have it afterward.
-fn with_wiring(description: [u8], scene: fn()) {
-  scenarios.run(main.main, autostart: false, () => {
-    scenarios.write_file("w", description)
-    scene()
-    expect scenarios.read_file_bytes("w") == description
-  })
-}
-
-fn expect_answers(description: Str, events: Str, answers: Str, exit_code: Int = 0) {
-  with_wiring(description, () => {
-    expect run_command("live w", input: events)
-      == CommandResult { exit_code, stdout: "{answers}\n" }
-  })
-}
 
 test "a bad event is refused, and reading goes on" with scenarios {
   events =
@@ -77,10 +61,8 @@ test "an event with an invisible character in a word is refused" with scenarios 
 
 test "no event is read if FILE can't be used" with scenarios {
   with_wiring("port a\nport b\nkey a b\nrelease a b\n", () => {
-    expect run_command("live w", input: "key b a\n") == CommandResult {
-      exit_code: 1,
-      stderr: "reach: line 4: \"release\" isn't one of port, line, feed, join, listen, key\n",
-    }
+    expect run_command("live w", input: "key b a\n")
+      == stopped_by("line 4: \"release\" isn't one of port, line, feed, join, listen, key")
 
     expect run_command("live x", input: "show a\n") == run_command("show x")
     dash = run_command(each("live -", "live -- -"), input: "port a\n")
@@ -119,12 +101,9 @@ test "an event that's cut short isn't obeyed" with scenarios {
     release cam studio-12: 1 change
       b loses cam
     line 3 refused: the line has no line end
-
     """
-  with_wiring(description, () => {
-    events = "key cam studio-12\nrelease cam studio-12\nkey cam studio-1"
-    expect run_command("live w", input: events) == CommandResult { exit_code: 1, stdout: answers }
-  })
+  events = "key cam studio-12\nrelease cam studio-12\nkey cam studio-1"
+  expect_answers(description, events, answers, exit_code: 1)
 }
 
 test "a last line with no end is refused for that, unless it has no words" with scenarios {
@@ -189,7 +168,7 @@ test "live matches the plain version on any events" (seed: Int) with scenarios {
   ports = if seed % 5 == 0 { author.some_ports() } else { [] }
   (answers, has_refused) = plain.live(description, events, ports)
   with_wiring(description, () => {
-    expect run_command("live w{ports.map(name => " --port {name}").join("")}", input: events)
+    expect run_command("live w{port_options(ports)}", input: events)
       == CommandResult { exit_code: Int(has_refused), stdout: answers }
   })
 }
@@ -507,20 +486,15 @@ test "--port limits and orders a move's changes" with scenarios {
       cam loses dir-a
       cam gains dir-b
       dir-a loses cam
-
     """
-  with_wiring(two_studios + "join cam studio-a\n", () => {
-    expect run_command("live w --port cam --port dir-a", input: "move cam studio-a studio-b\n")
-      == CommandResult { stdout: answers }
-  })
+  description = two_studios + "join cam studio-a\n"
+  expect_answers(description, "move cam studio-a studio-b\n", answers, ports: ["cam", "dir-a"])
 }
 
 test "move isn't a statement" with scenarios {
   with_wiring(two_studios + "join cam studio-a\nmove cam studio-a studio-b\n", () => {
-    expect run_command(each("live w", "show w"), input: "show cam\n") == CommandResult {
-      exit_code: 1,
-      stderr: "reach: line 9: \"move\" isn't one of port, line, feed, join, listen, key\n",
-    }
+    expect run_command(each("live w", "show w"), input: "show cam\n")
+      == stopped_by("line 9: \"move\" isn't one of port, line, feed, join, listen, key")
   })
 }
 
@@ -554,11 +528,9 @@ test "a source that a move brings back at another level is one change" with scen
 
 test "a listener stays one, though it has keyed its line or that has joined it" with scenarios {
   crew = "line crew\njoin cam crew\nlisten crew studio-a\njoin studio-a crew\n"
-  with_wiring(two_studios + crew + "listen cam studio-a\nkey cam studio-a\n", () => {
-    member = each("cam", "crew")
-    expect run_command("live w --port dir-b", input: "move {member} studio-a studio-b\n")
-      == CommandResult { stdout: "move {member} studio-a studio-b: no change\n" }
-  })
+  description = two_studios + crew + "listen cam studio-a\nkey cam studio-a\n"
+  move = "move {each("cam", "crew")} studio-a studio-b"
+  expect_answers(description, "{move}\n", "{move}: no change", ports: ["dir-b"])
 }
 
 test "a move to a bad name leaves the member where it was" with scenarios {
@@ -799,8 +771,7 @@ test "an invisible character is refused anywhere in a line but its comment" (see
     }
 
     for command in ["show w", "live w"] {
-      expect run_command(command)
-        == CommandResult { exit_code: 1, stderr: "reach: line 21: {reason}\n" }
+      expect run_command(command) == stopped_by("line 21: {reason}")
     }
 
     scenarios.write_file("start", start)

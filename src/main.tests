@@ -3,15 +3,9 @@ import random
 import server/scenarios { CommandResult, run_command }
 import ./descriptions { Author, any_description }
 import ./plain
+import ./scenes { expect_mistake, expect_report, port_options, stopped_by, with_wiring }
 
 const studio: [u8] = embed "../examples/studio.wiring"
-
-fn with_tool(scene: fn()) {
-  scenarios.run(main, autostart: false, () => {
-    scenarios.write_file("studio", studio)
-    scene()
-  })
-}
 
 test "show prints each port's set and paths" with scenarios {
   expected = """
@@ -35,13 +29,13 @@ test "show prints each port's set and paths" with scenarios {
       guest -> programme -> green-room
 
     """
-  with_tool(() => {
-    expect run_command("show studio") == CommandResult { stdout: expected }
+  with_wiring(studio, () => {
+    expect run_command("show w") == CommandResult { stdout: expected }
   })
 }
 
 test "show reads standard input, and can pick ports" with scenarios {
-  with_tool(() => {
+  with_wiring(studio, () => {
     expect run_command("show - -p c --port a", input: "port a\r\nport b\r\nport c\r\nkey b c")
       == CommandResult { stdout: "c hears 1 source: b\n  b -> c\na hears no sources\n" }
     expect run_command("show -", input: "") == CommandResult {}
@@ -49,15 +43,14 @@ test "show reads standard input, and can pick ports" with scenarios {
 }
 
 test "show prints nothing but the reason when it can't answer" with scenarios {
-  with_tool(() => {
-    expect run_command("show -", input: "port a\n\nkey a b\n")
-      == CommandResult { exit_code: 1, stderr: "reach: line 3: \"b\" hasn't been declared\n" }
-    expect run_command("show studio -p anna -p cameras") == CommandResult {
+  expect_mistake("port a\n\nkey a b\n", `line 3: "b" hasn't been declared`)
+  with_wiring(studio, () => {
+    expect run_command("show w -p anna -p cameras") == CommandResult {
       exit_code: 2,
       stderr: "reach: --port: \"cameras\" is a line, not a port\n",
     }
 
-    expect run_command("show studio --port=")
+    expect run_command("show w --port=")
       == CommandResult { exit_code: 2, stderr: "reach: --port: \"\" hasn't been declared\n" }
     expect run_command("show x")
       == CommandResult { exit_code: 2, stderr: "reach: \"x\": no such file or folder\n" }
@@ -66,11 +59,10 @@ test "show prints nothing but the reason when it can't answer" with scenarios {
 
 fn expect_plain_answer(description: [u8], ports: [Text] = []) {
   answer = plain.show(description, ports)
-  with_tool(() => {
-    scenarios.write_file("wiring", description)
-    expect run_command("show wiring{ports.map(name => " --port {name}").join("")}")
+  with_wiring(description, () => {
+    expect run_command("show w{port_options(ports)}")
       == if answer.starts_with("line ") {
-        CommandResult { exit_code: 1, stderr: "reach: {answer}\n" }
+        stopped_by(answer)
       } else {
         CommandResult { stdout: answer }
       }
@@ -112,7 +104,7 @@ test "one more key or join takes no source out of the report" (seed: Int) with s
   var author = Author(seed)
   description = author.description(120)
   words = author.key_or_join() else return
-  with_tool(() => {
+  with_wiring(description, () => {
     before = printed_sets(description)
     after = printed_sets("{description}{words.join(" ")}\n")
     expect after.keys() == before.keys()
@@ -144,22 +136,12 @@ test "an invisible character doesn't pass as part of a word" with scenarios {
     ("\u{feff}port anna\n\u{feff}port guest\n", "U+FEFF"),
   )
 
-  with_tool(() => {
-    expect run_command("show -", input: description) == CommandResult {
-      exit_code: 1,
-      stderr: "reach: line 2: the line has an invisible character, {code}\n",
-    }
-  })
+  expect_mistake(description, "line 2: the line has an invisible character, {code}")
 }
 
 test "a comment doesn't swallow the lines after a lone carriage return" with scenarios {
   description = each(studio.replace("\n", "\r"), concat(["port a # first\rport b\nkey a a\n"]))
-  with_tool(() => {
-    expect run_command("show -", input: description) == CommandResult {
-      exit_code: 1,
-      stderr: "reach: line 1: the line has a break in it that isn't LF or CR LF\n",
-    }
-  })
+  expect_mistake(description, "line 1: the line has a break in it that isn't LF or CR LF")
 }
 
 // These are all the other breaks that Unicode has. An editor may show each as the end of a line.
@@ -176,7 +158,7 @@ test "no statement is quietly lost to the way that a line ends" (seed: Int) with
     retyped.add(if is_throughout or at == chosen { other_end } else { "\n" })
   }
 
-  with_tool(() => {
+  with_wiring(retyped, () => {
     run = run_command("show -", input: retyped)
     if run.exit_code == 1 {
       expect run.stdout == "" and run.stderr.starts_with("reach: line ")
@@ -196,9 +178,7 @@ test "a # inside a name doesn't cut its statement short" with scenarios {
     pgm hears no sources
 
     """
-  with_tool(() => {
-    expect run_command("show -", input: description) == CommandResult { stdout: expected }
-  })
+  expect_report(description, expected)
 }
 
 test "names that differ only from a # on are different names" with scenarios {
@@ -223,9 +203,8 @@ test "names that differ only from a # on are different names" with scenarios {
       mic#2 -> pl# -> mic#1
 
     """
-  with_tool(() => {
-    scenarios.write_file("show.wiring", description)
-    expect run_command("show show.wiring --port mic#2 --port mic --port mic#1")
+  with_wiring(description, () => {
+    expect run_command("show w --port mic#2 --port mic --port mic#1")
       == CommandResult { stdout: expected }
   })
 }
@@ -238,10 +217,7 @@ test "a # inside a word or at its end doesn't hide a mistake" with scenarios {
     ("port #1\n", `line 1: expected "port NAME [listen-only] [loopback]"`),
   )
 
-  with_tool(() => {
-    expect run_command("show -", input: description)
-      == CommandResult { exit_code: 1, stderr: "reach: {message}\n" }
-  })
+  expect_mistake(description, message)
 }
 
 test "a name can't pass for the report's punctuation" with scenarios {
@@ -256,10 +232,7 @@ test "a name can't pass for the report's punctuation" with scenarios {
     ),
   )
 
-  with_tool(() => {
-    expect run_command("show -", input: description)
-      == CommandResult { exit_code: 1, stderr: "reach: {message}\n" }
-  })
+  expect_mistake(description, message)
 }
 
 test "a name may have the report's punctuation in it" with scenarios {
@@ -284,9 +257,7 @@ test "a name may have the report's punctuation in it" with scenarios {
     pgm hears no sources
 
     """
-  with_tool(() => {
-    expect run_command("show -", input: description) == CommandResult { stdout: expected }
-  })
+  expect_report(description, expected)
 }
 
 // The words of a report that a reader takes for punctuation, and "word" for each of the others.
@@ -314,14 +285,14 @@ test "a name is refused just if it would change a report's punctuation" with sce
   // With enough after it, a line is first tried by the reader of blocks.
   description = "port a1\nport a2\n{statements}{"\n".repeat(each(0, 100))}"
   report = plain.show(description)
-  with_tool(() => {
+  with_wiring(description, () => {
     for name in pieces.flat_map(first => pieces[1..].map(second => "{first}{second}")) {
       expected = report.replace("NAME", name)
       expect run_command("show -", input: description.replace("NAME", name))
         == if punctuation(expected) == punctuation(report) {
           CommandResult { stdout: expected }
         } else {
-          CommandResult { exit_code: 1, stderr: "reach: line 3: \"{name}\" can't be a name\n" }
+          stopped_by("line 3: \"{name}\" can't be a name")
         }
     }
   })
@@ -333,16 +304,7 @@ test "no sign in a name changes what a description means" (seed: Int) with scena
   var with_letter = Author(seed, "Z"), with_sign = Author(seed, sign)
   expected = plain.show(with_letter.description(40)).replace("Z", sign)
   description = with_sign.description(40)
-  with_tool(() => {
-    expect run_command("show -", input: description) == CommandResult { stdout: expected }
-  })
-}
-
-fn expect_entries(description: Str, options: Str, entries: Str) {
-  with_tool(() => {
-    expect run_command("show - {options}", input: description)
-      == CommandResult { stdout: "{entries}\n" }
-  })
+  expect_report(description, expected)
 }
 
 test "a source that also arrives at full level isn't called dimmed" with scenarios {
@@ -352,9 +314,10 @@ test "a source that also arrives at full level isn't called dimmed" with scenari
     anna hears 2 sources: guest, director
       guest -> pgm -> green -> anna
       director -> ear -> anna
+
     """
   wires = each(feed + listens, listens + feed)
-  expect_entries("{parts}{wires}key director ear\n", "--port anna", entries)
+  expect_report("{parts}{wires}key director ear\n", entries, ["anna"])
 }
 
 test "a longer path at full level is preferred, for each port and source apart" with scenarios {
@@ -387,8 +350,9 @@ test "a longer path at full level is preferred, for each port and source apart" 
       guest -> pgm -> ear (dimmed) -> ben
       music -> pgm -> ear (dimmed) -> ben
       director -> ear -> ben
+
     """
-  expect_entries(description, "--port anna --port ben", entries)
+  expect_report(description, entries, ["anna", "ben"])
 }
 
 test "a feed that only a listen-only port keys is at full level" with scenarios {
@@ -411,8 +375,9 @@ test "a feed that only a listen-only port keys is at full level" with scenarios 
     anna hears 2 sources: guest, director
       guest -> pgm -> delay -> right -> anna
       director -> left -> anna
+
     """
-  expect_entries(description, "--port anna", entries)
+  expect_report(description, entries, ["anna"])
 }
 
 test "a source whose paths are all dimmed has the shortest of them" with scenarios {
@@ -437,8 +402,9 @@ test "a source whose paths are all dimmed has the shortest of them" with scenari
       guest -> pgm -> left (dimmed) -> anna
       director -> left -> anna
       producer -> right -> anna
+
     """
-  expect_entries(description, "--port anna", entries)
+  expect_report(description, entries, ["anna"])
 }
 
 test "a port that's a feed's programme is dimmed only if it has no other way" with scenarios {
@@ -450,8 +416,8 @@ test "a port that's a feed's programme is dimmed only if it has no other way" wi
     ("key guest a\nfeed other from a to anna\nkey desk other\n", "ear (dimmed)"),
   )
 
-  entries = "anna hears 2 sources: guest, desk\n  guest -> {path} -> anna\n  desk -> ear -> anna"
-  expect_entries("{feed}key desk ear\n{more}", "--port anna", entries)
+  entries = "anna hears 2 sources: guest, desk\n  guest -> {path} -> anna\n  desk -> ear -> anna\n"
+  expect_report("{feed}key desk ear\n{more}", entries, ["anna"])
 }
 
 // The same statements in another order, in which each name is still declared before it's used.
@@ -492,7 +458,7 @@ test "a source is dimmed just if cutting the programme would silence it" (seed: 
   var author = Author(seed), rng = random.stream(seed, 1)
   statements = List.filled_by(rng.below(80), _ => author.statement())
   description = shuffled(statements, edit rng)
-  with_tool(() => {
+  with_wiring(description, () => {
     at_full_level = printed_sets(with_programmes_cut(statements))
     run = run_command("show -", input: description)
     expect run.exit_code == 0
