@@ -1,5 +1,16 @@
-// Wiring descriptions that are written at random, in all the ways that the format allows.
+// Wiring descriptions for the tests. An Author writes them at random, in all the ways that the
+// format allows.
 import random
+import ./wiring { Wiring }
+
+// A line for each statement or event, with nothing but its words.
+pub fn text_of(lines: [List<Text>]) -> Text { lines.map(words => "{words.join(" ")}\n").join("") }
+
+pub fn wiring_of(description: Str) -> Wiring {
+  var wiring = Wiring.new()
+  for line in description.lines() { wiring.read_line(line) }
+  wiring
+}
 
 pub type Author {
   rng: random.Rng,
@@ -100,6 +111,10 @@ pub fn Author.event(edit self) -> List<Text> {
 fn Author.remember(edit self, words: [Text]) {
   if words is ["key" | "join" | "listen", first, second] { @pairs.push((first, second)) }
   if words is ["move", member, _, to] { @pairs.push((member, to)) }
+}
+
+pub fn Author.statements(edit self, count: Size) -> List<List<Text>> {
+  List.filled_by(count, _ => @statement())
 }
 
 // The words of one more statement.

@@ -1,18 +1,12 @@
 import random
-import ./descriptions { Author }
+import ./descriptions { Author, text_of, wiring_of }
 import ./plain
-
-fn wired(statements: [List<Text>]) -> Wiring {
-  var wiring = Wiring.new()
-  for words in statements { wiring.read_line(words.join(" ")) }
-  wiring
-}
 
 // For each listener and source, the level in the plain version's report, without the direct keys.
 fn plain_levels(statements: [List<Text>]) -> List<List<Level>> {
   ports = statements.filter(words => words[0] == "port").map(words => words[1])
   kept = statements.filter(words => not (words is ["key", _, target] and ports.has(target)))
-  entries = plain.read_back(plain.show(kept.map(words => words.join(" ")).join("\n")))
+  entries = plain.read_back(plain.show(text_of(kept)))
   ports.map(listener => ports.map(source => match entries[listener].get(source) {
     none => Level.silent
     some(is_dimmed) => if is_dimmed { :dimmed } else { :full }
@@ -21,9 +15,10 @@ fn plain_levels(statements: [List<Text>]) -> List<List<Level>> {
 
 test "levels and their changes are those of the plain version's reports" (seed: Int) {
   var author = Author(seed), rng = random.stream(seed, 1)
-  statements = List.filled_by(if seed % 8 == 0 { 600 } else { 60 }, _ => author.statement())
+  statements = author.statements(if seed % 8 == 0 { 600 } else { 60 })
   fewer = statements.filter(words => words[0] is "port" | "line" | "feed" or rng.chance(0.7))
-  (before, after) = (Levels.of(wired(statements)), Levels.of(wired(fewer)))
+  before = Levels.of(wiring_of(text_of(statements)))
+  after = Levels.of(wiring_of(text_of(fewer)))
   (was, now) = (plain_levels(statements), plain_levels(fewer))
   for listener, row in now {
     var changes = List<Change>()

@@ -1,8 +1,9 @@
+import ./descriptions { wiring_of }
 import ./plain
 
 fn expect_plain_report(description: Str) {
-  var wiring = Wiring.new(), report = List<u8>()
-  for line in description.lines() { wiring.read_line(line) }
+  wiring = wiring_of(description)
+  var report = List<u8>()
   listeners = List.filled_by(wiring.port_names.count(), port => u32(port))
   _ = describe(wiring, listeners, bytes => report.extend(bytes))
   expect report.utf8() == plain.show(description)

@@ -1,7 +1,7 @@
 // These tests run the real main on a simulated machine.
 import random
 import server/scenarios { CommandResult, becomes_true, run_command, start_command }
-import ./descriptions { Author, any_description, invisible }
+import ./descriptions { Author, any_description, invisible, text_of }
 import ./plain
 import ./scenes { expect_answers, port_options, stopped_by, with_wiring }
 
@@ -629,7 +629,7 @@ test "a key to a line, or a join the other way round, doesn't stop a move there"
 test "adding loses nothing, and taking away gains nothing" (seed: Int) with scenarios {
   var author = Author(seed), verb = ""
   description = author.description(60)
-  events = List.filled_by(100, _ => "{author.event().join(" ")}\n").join("")
+  events = text_of(List.filled_by(100, _ => author.event()))
   with_wiring(description, () => {
     for line in run_command("live w", input: events).stdout.lines() {
       words = line.words().list()
@@ -643,26 +643,25 @@ test "adding loses nothing, and taking away gains nothing" (seed: Int) with scen
 test "a refused event changes no later answer" (seed: Int) with scenarios {
   var author = Author(seed), others = ""
   description = author.description(60)
-  var events = List.filled_by(100, _ => "{author.event().join(" ")}\n")
+  var events = List.filled_by(100, _ => author.event())
   with_wiring(description, () => {
-    for line in run_command("live w", input: events.join("")).stdout.lines() {
+    for line in run_command("live w", input: text_of(events)).stdout.lines() {
       if line.words().list() is ["line", number, "refused:", ..] and number.to_int() is some(n) {
-        events[n - 1] = "\n"
+        events[n - 1] = []
       } else {
         others.add("{line}\n")
       }
     }
 
-    expect run_command("live w", input: events.join("")) == CommandResult { stdout: others }
+    expect run_command("live w", input: text_of(events)) == CommandResult { stdout: others }
   })
 }
 
 // A drawn description, and its joins and listens.
 fn with_memberships(seed: Int) -> (Text, List<List<Text>>) {
   var author = Author(seed)
-  statements = List.filled_by(40, _ => author.statement())
-  description = statements.map(words => "{words.join(" ")}\n").join("")
-  (description, statements.filter(words => words[0] is "join" | "listen"))
+  statements = author.statements(40)
+  (text_of(statements), statements.filter(words => words[0] is "join" | "listen"))
 }
 
 test "after a move, every port hears what it would after the two events" (seed: Int)
@@ -756,7 +755,7 @@ fn obeyed(events: [u8]) -> Text {
 test "an invisible character is refused anywhere in a line but its comment" (seed: Int)
     with scenarios {
   var author = Author(seed), rng = random.stream(seed, 1)
-  start = List.filled_by(20, _ => "{author.statement().join(" ")}\n").join("")
+  start = text_of(author.statements(20))
   code = "{author.statement().join(" ")} "
   chars = "{code}# so".char_list()
   (at, char) = (rng.below(chars.size + 1), rng.choice(invisible.char_list()) else return)

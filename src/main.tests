@@ -1,7 +1,7 @@
 // These tests run the real main on a simulated machine.
 import random
 import server/scenarios { CommandResult, run_command }
-import ./descriptions { Author, any_description }
+import ./descriptions { Author, any_description, text_of }
 import ./plain
 import ./scenes { expect_mistake, expect_report, port_options, stopped_by, with_wiring }
 
@@ -81,23 +81,10 @@ test "show matches the plain version on some ports of a description" (seed: Int)
   expect_plain_answer(description, author.some_ports())
 }
 
-// Each port's sources, read back from the report that `show` prints.
-fn printed_sets(description: Str) -> Map<Text, Set<Text>> {
+fn shown_entries(description: Str) -> Map<Text, Map<Text, Bool>> {
   run = run_command("show -", input: description)
   expect run.exit_code == 0
-
-  var sets = Map<Text, Set<Text>>()
-  for line in run.stdout.lines() {
-    if line.starts_with(" ") { continue }
-
-    (listener, _) = line.cut(' ')
-    edit set = sets.get_or_insert(listener, Set())
-    if line.cut_text(": ").1 is some(sources) {
-      for source in sources.split_text(", ") { set.add(source) }
-    }
-  }
-
-  sets
+  plain.read_back(run.stdout)
 }
 
 test "one more key or join takes no source out of the report" (seed: Int) with scenarios {
@@ -105,16 +92,18 @@ test "one more key or join takes no source out of the report" (seed: Int) with s
   description = author.description(120)
   words = author.key_or_join() else return
   with_wiring(description, () => {
-    before = printed_sets(description)
-    after = printed_sets("{description}{words.join(" ")}\n")
+    before = shown_entries(description)
+    after = shown_entries(description + text_of([words]))
     expect after.keys() == before.keys()
-    for listener, sources in before { expect after[listener].has_all(sources) }
+    for listener, sources in before {
+      expect sources.all((source, _) => after[listener].has(source))
+    }
 
     // A key to a port adds at most its talker, and only to that port's set.
     if words is ["key", talker, target] and before.has(target) {
       for listener, sources in after {
-        expect sources.difference(before[listener])
-          .all(source => source == talker and listener == target)
+        gained = sources.keys().filter(source => not before[listener].has(source))
+        expect gained.all(source => source == talker and listener == target)
       }
     }
   })
@@ -430,7 +419,7 @@ fn shuffled(take statements: List<List<Text>>, edit rng: random.Rng) -> Text {
     else => 1
   })
 
-  statements.map(words => "{words.join(" ")}\n").join("")
+  text_of(statements)
 }
 
 // The description that results if each feed that's cut into has silence for its programme.
@@ -440,34 +429,26 @@ fn with_programmes_cut(statements: [List<Text>]) -> Text {
     if words is ["key", talker, target] and not mute.has(talker) { target } else { none }
   })
 
-  var text = "line silence\n"
-  for words in statements {
-    if words[0] == "feed" and keyed.has(words[1]) {
-      text.add("feed {words[1]} from silence {words[4..].join(" ")}\n")
-    } else {
-      text.add("{words.join(" ")}\n")
-    }
+  var edited = copy statements
+  for edit words in edited {
+    if words[0] == "feed" and keyed.has(words[1]) { words[3] = "silence" }
   }
 
-  text
+  "line silence\n{text_of(edited)}"
 }
 
 // This needs no search for paths, and so shares no mistake with the plain version's.
 test "a source is dimmed just if cutting the programme would silence it" (seed: Int)
     with scenarios {
   var author = Author(seed), rng = random.stream(seed, 1)
-  statements = List.filled_by(rng.below(80), _ => author.statement())
+  statements = author.statements(rng.below(80))
   description = shuffled(statements, edit rng)
   with_wiring(description, () => {
-    at_full_level = printed_sets(with_programmes_cut(statements))
-    run = run_command("show -", input: description)
-    expect run.exit_code == 0
-    for line in run.stdout.lines() {
-      if not line.starts_with(" ") or line.ends_with("(loopback)") { continue }
-
-      words = line.words().list()
-      (source, listener) = (words[0], words[words.size - 1])
-      expect words.has("(dimmed)") == not at_full_level[listener].has(source)
+    at_full_level = shown_entries(with_programmes_cut(statements))
+    for listener, sources in shown_entries(description) {
+      for source, is_dimmed in sources {
+        expect is_dimmed == not at_full_level[listener].has(source)
+      }
     }
   })
 }

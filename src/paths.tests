@@ -1,4 +1,5 @@
 import random
+import ./descriptions { wiring_of }
 import ./matrix { Node }
 import ./tangles { Tangle, Wire, tangle, wide_tangle }
 import ./walk
@@ -11,20 +12,20 @@ fn name_of(node: Node) -> Text {
 }
 
 // Every bus is a line, so nothing is dimmed.
-fn wiring_of(wired: Tangle) -> Wiring {
-  var wiring = Wiring.new()
+fn description_of(wired: Tangle) -> Text {
+  var text = ""
   for at, port in wired.ports {
     listen_only = if port.is_listen_only { "listen-only" } else { "" }
-    wiring.read_line("port p{at} {listen_only} {if port.has_loopback { "loopback" } else { "" }}")
+    text.add("port p{at} {listen_only} {if port.has_loopback { "loopback" } else { "" }}\n")
   }
 
-  for bus in 0..wired.buses { wiring.read_line("line l{bus}") }
+  for bus in 0..wired.buses { text.add("line l{bus}\n") }
   for wire in wired.wires {
     (from, to) = (name_of(wire.from), name_of(wire.to))
-    wiring.read_line(if wire.from is :port(_) { "key {from} {to}" } else { "listen {to} {from}" })
+    text.add(if wire.from is :port(_) { "key {from} {to}\n" } else { "listen {to} {from}\n" })
   }
 
-  wiring
+  text
 }
 
 fn expect_shortest_wired_path(paths: Paths, wired: Tangle, source: Size, listener: Size) {
@@ -49,7 +50,7 @@ fn expect_shortest_wired_path(paths: Paths, wired: Tangle, source: Size, listene
 
 test "every source that's heard has a wired path, and none is shorter" (seed: Int) {
   wired = tangle(seed)
-  wiring = wiring_of(wired)
+  wiring = wiring_of(description_of(wired))
   matrix = wiring.matrix
   var paths = Paths.new(matrix, 0, matrix.ports.size)
   for listener, sources in wired.expected_sets() {
@@ -62,7 +63,7 @@ test "every source that's heard has a wired path, and none is shorter" (seed: In
 // The model is too slow for every source here, so the sets are the walk's.
 test "any range of a wide matrix's ports can be traced, in any order" (seed: Int) {
   wired = wide_tangle(seed)
-  wiring = wiring_of(wired)
+  wiring = wiring_of(description_of(wired))
   matrix = wiring.matrix
   sets = walk.audible_sets(matrix)
   var rng = random.stream(seed, 1)

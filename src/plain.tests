@@ -164,9 +164,10 @@ fn Studio.describe(self, listener: Size) -> Text {
   "{name} hears {sources.size.with_noun("source", "sources")}: {sources.join(", ")}\n{paths}"
 }
 
-// For each port in a report, its sources, and whether each is marked as dimmed.
+// For each port in a report, its sources, and whether each is marked as dimmed. The line that has a
+// port's set must name just the sources whose paths follow it.
 pub fn read_back(report: Str) -> Map<Text, Map<Text, Bool>> {
-  var entries = Map<Text, Map<Text, Bool>>(), listener = ""
+  var entries = Map<Text, Map<Text, Bool>>(), sets = Map<Text, Text>(), listener = ""
   for line in report.lines() {
     words = line.words().list()
     if line.starts_with(" ") {
@@ -174,8 +175,11 @@ pub fn read_back(report: Str) -> Map<Text, Map<Text, Bool>> {
     } else {
       listener = words[0]
       entries[listener] = Map()
+      sets[listener] = words[4..].join(" ")
     }
   }
+
+  for port, set in sets { expect set == entries[port].keys().join(", ") }
 
   entries
 }

@@ -1,13 +1,9 @@
-import ./descriptions { any_description, invisible }
+import ./descriptions { any_description, invisible, wiring_of }
 import ./tangles { closure_sets }
 
 const parts = "port a\nport b\nport c\nline one\nline two\n"
 
-fn wired(statements: Str) -> Wiring {
-  var wiring = Wiring.new()
-  for line in (parts + statements).lines() { wiring.read_line(line) }
-  wiring
-}
+fn wired(statements: Str) -> Wiring { wiring_of(parts + statements) }
 
 // What a, b and c hear, and then any further ports.
 fn heard(statements: Str) -> List<Text> {
