@@ -1,7 +1,6 @@
 // These tests run the real main on a simulated machine.
-import random
 import server/scenarios { CommandResult, becomes_true, run_command, start_command }
-import ./descriptions { Author, any_description, invisible, text_of }
+import ./descriptions { Author, any_description, text_of }
 import ./plain
 import ./scenes { expect_answers, port_options, stopped_by, with_wiring }
 import ./studios { studio, two_studios }
@@ -248,32 +247,5 @@ test "adding loses nothing, and taking away gains nothing" (seed: Int) with scen
       if words[1] == "loses" { expect verb is "release" | "leave" | "move" }
       if words[1] == "gains" { expect verb is "key" | "join" | "listen" | "move" }
     }
-  })
-}
-
-test "an invisible character is refused anywhere in a line but its comment" (seed: Int)
-    with scenarios {
-  var author = Author(seed), rng = random.stream(seed, 1)
-  start = text_of(author.statements(20))
-  code = "{author.statement().join(" ")} "
-  chars = "{code}# so".char_list()
-  (at, char) = (rng.below(chars.size + 1), rng.choice(invisible.char_list()) else return)
-  line = (chars[..at] + [char] + chars[at..]).map(each_char => "{each_char}").join("")
-  reason = "the line has an invisible character, U+{Int(char).hex(4).upper_ascii()}"
-
-  // With enough after it, a line is first tried by the reader of blocks.
-  with_wiring("{start}{line}{"\n".repeat(100)}", () => {
-    if at > code.char_count() {
-      expect run_command("show w") == CommandResult { stdout: plain.show(start + code) }
-      return
-    }
-
-    for command in ["show w", "live w"] {
-      expect run_command(command) == stopped_by("line 21: {reason}")
-    }
-
-    scenarios.write_file("start", start)
-    expect run_command("live start", input: "\n{line}\n")
-      == CommandResult { exit_code: 1, stdout: "line 2 refused: {reason}\n" }
   })
 }

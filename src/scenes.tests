@@ -1,6 +1,7 @@
 // Runs the real main on a simulated machine, for the tests of the commands.
 import server/scenarios { CommandResult, run_command }
 import ./main
+import ./plain
 
 // Runs a scene in which the file `w` has this description, and must still have it afterward.
 pub fn with_wiring(description: [u8], scene: fn()) {
@@ -30,6 +31,25 @@ pub fn expect_mistake(description: [u8], message: Str) {
   with_wiring(description, () => {
     expect run_command("show -", input: description) == stopped_by(message)
   })
+}
+
+pub fn expect_plain_answer(description: [u8], ports: [Text] = []) {
+  answer = plain.show(description, ports)
+  with_wiring(description, () => {
+    expect run_command("show w{port_options(ports)}")
+      == if answer.starts_with("line ") {
+        stopped_by(answer)
+      } else {
+        CommandResult { stdout: answer }
+      }
+  })
+}
+
+// Call this inside a scene.
+pub fn shown_entries(description: Str) -> Map<Text, Map<Text, Bool>> {
+  run = run_command("show -", input: description)
+  expect run.exit_code == 0
+  plain.read_back(run.stdout)
 }
 
 // `answers` leaves out the last LF.

@@ -1,4 +1,6 @@
-// Small descriptions that the tests of `live` start from.
+// Small descriptions that the tests of the commands start from.
+
+pub const example_studio: [u8] = embed "../examples/studio.wiring"
 
 pub const studio = """
   port director
