@@ -1,9 +1,19 @@
-// These tests run the real main on a simulated machine.
+// How `live` reads its file, words its answers, and adds and takes away keys and memberships.
+// moves.tests and refusals.tests have the rest.
 import server/scenarios { CommandResult, becomes_true, run_command, start_command }
 import ./descriptions { Author, any_description, text_of }
 import ./plain
 import ./scenes { expect_answers, port_options, stopped_by, with_wiring }
 import ./studios { studio, two_studios }
+
+test "live reads any description as show does" (seed: Int) with scenarios {
+  with_wiring(any_description(seed), () => {
+    shown = run_command("show w")
+    ports = shown.stdout.lines().filter(line => not line.starts_with(" "))
+    events = ports.map(line => "show {line.cut(' ').0}\n").join("")
+    expect run_command("live w", input: events) == shown
+  })
+}
 
 test "no event is read if FILE can't be used" with scenarios {
   with_wiring("port a\nport b\nkey a b\nrelease a b\n", () => {
@@ -16,12 +26,10 @@ test "no event is read if FILE can't be used" with scenarios {
   })
 }
 
-test "live reads any description as show does" (seed: Int) with scenarios {
-  with_wiring(any_description(seed), () => {
-    shown = run_command("show w")
-    ports = shown.stdout.lines().filter(line => not line.starts_with(" "))
-    events = ports.map(line => "show {line.cut(' ').0}\n").join("")
-    expect run_command("live w", input: events) == shown
+test "move isn't a statement" with scenarios {
+  with_wiring(two_studios + "join cam studio-a\nmove cam studio-a studio-b\n", () => {
+    expect run_command(each("live w", "show w"), input: "show cam\n")
+      == stopped_by("line 9: \"move\" isn't one of port, line, feed, join, listen, key")
   })
 }
 
@@ -66,41 +74,6 @@ test "a large count has commas" with scenarios {
   expect_answers(description, "key a l\n", "key a l: 1,204 changes{changes}")
 }
 
-test "live matches the plain version on any events" (seed: Int) with scenarios {
-  var author = Author(seed)
-  description = author.description(if seed % 3 == 0 { 60 } else { 25 })
-  var events = List.filled_by(40, _ => author.laid_out(author.event())).join("")
-  if seed % 7 == 0 { events = events.first_bytes(events.size - 1) }
-  ports = if seed % 5 == 0 { author.some_ports() } else { [] }
-  (answers, has_refused) = plain.live(description, events, ports)
-  with_wiring(description, () => {
-    expect run_command("live w{port_options(ports)}", input: events)
-      == CommandResult { exit_code: Int(has_refused), stdout: answers }
-  })
-}
-
-test "an interrupt dims the programme until it's released" with scenarios {
-  events = "key director ear\nshow anna\nrelease guest pgm\nkey guest pgm\nrelease director ear\n"
-  answers = """
-    key director ear: 2 changes
-      anna gains director
-      anna now hears guest dimmed
-    anna hears 2 sources: director, guest
-      director -> ear -> anna
-      guest -> pgm -> ear (dimmed) -> anna
-    release guest pgm: 2 changes
-      anna loses guest
-      green loses guest
-    key guest pgm: 2 changes
-      anna gains guest (dimmed)
-      green gains guest
-    release director ear: 2 changes
-      anna loses director
-      anna now hears guest at full level
-    """
-  expect_answers(studio, events, answers)
-}
-
 test "sound that another statement brings stays" with scenarios {
   description = "port a\nport b\nline l\njoin a l\njoin b l\nkey a b\nkey a b\n"
   events = """
@@ -130,6 +103,69 @@ test "sound that another statement brings stays" with scenarios {
     line 9 refused: nothing to release
     """
   expect_answers(description, events, answers, exit_code: 1)
+}
+
+test "lines that nest in a loop are left one statement at a time" with scenarios {
+  description = """
+    port a
+    port b
+    port c loopback
+    line x
+    line y
+    line z
+    join a x
+    join b y
+    join c z
+    join x y
+    join y z
+    """
+  events = "join z x\nleave x y\nleave z y\nleave y z\nlisten y x\nkey c c\n"
+  answers = """
+    join z x: no change
+    leave x y: no change
+    line 3 refused: nothing to leave
+    leave y z: 4 changes
+      a loses b
+      b loses a
+      b loses c
+      c loses b
+    listen y x: 2 changes
+      b gains a
+      b gains c
+    key c c: no change
+    """
+  expect_answers(description, events, answers, exit_code: 1)
+}
+
+test "after a leave, show picks the path that it would for the edited file" with scenarios {
+  parts = "port a\nport b\nline x\nline y\nline z\nline out\nkey a x\nkey a z\nlisten b out\n"
+  others = each("listen out x\nlisten out z\n", "listen out z\njoin out x\n")
+  with_wiring("{parts}join x out\n{others}", () => {
+    expect run_command("live w", input: "leave x out\nshow b\n").stdout
+      == "leave x out: no change\n{plain.show(parts + others, ["b"])}"
+  })
+}
+
+test "an interrupt dims the programme until it's released" with scenarios {
+  events = "key director ear\nshow anna\nrelease guest pgm\nkey guest pgm\nrelease director ear\n"
+  answers = """
+    key director ear: 2 changes
+      anna gains director
+      anna now hears guest dimmed
+    anna hears 2 sources: director, guest
+      director -> ear -> anna
+      guest -> pgm -> ear (dimmed) -> anna
+    release guest pgm: 2 changes
+      anna loses guest
+      green loses guest
+    key guest pgm: 2 changes
+      anna gains guest (dimmed)
+      green gains guest
+    release director ear: 2 changes
+      anna loses director
+      anna now hears guest at full level
+    """
+  expect_answers(studio, events, answers)
 }
 
 test "a feed is dimmed while anyone but its programme cuts in" with scenarios {
@@ -172,38 +208,6 @@ test "a feed is dimmed while anyone but its programme cuts in" with scenarios {
   expect_answers(description, events, answers)
 }
 
-test "lines that nest in a loop are left one statement at a time" with scenarios {
-  description = """
-    port a
-    port b
-    port c loopback
-    line x
-    line y
-    line z
-    join a x
-    join b y
-    join c z
-    join x y
-    join y z
-    """
-  events = "join z x\nleave x y\nleave z y\nleave y z\nlisten y x\nkey c c\n"
-  answers = """
-    join z x: no change
-    leave x y: no change
-    line 3 refused: nothing to leave
-    leave y z: 4 changes
-      a loses b
-      b loses a
-      b loses c
-      c loses b
-    listen y x: 2 changes
-      b gains a
-      b gains c
-    key c c: no change
-    """
-  expect_answers(description, events, answers, exit_code: 1)
-}
-
 test "a source that also arrives at full level isn't dimmed by an interrupt" with scenarios {
   events = "listen anna pgm\nrelease director ear\nkey director ear\nleave anna pgm\n"
   answers = """
@@ -219,22 +223,6 @@ test "a source that also arrives at full level isn't dimmed by an interrupt" wit
   expect_answers(studio + "key director ear\n", events, answers)
 }
 
-test "after a leave, show picks the path that it would for the edited file" with scenarios {
-  parts = "port a\nport b\nline x\nline y\nline z\nline out\nkey a x\nkey a z\nlisten b out\n"
-  others = each("listen out x\nlisten out z\n", "listen out z\njoin out x\n")
-  with_wiring("{parts}join x out\n{others}", () => {
-    expect run_command("live w", input: "leave x out\nshow b\n").stdout
-      == "leave x out: no change\n{plain.show(parts + others, ["b"])}"
-  })
-}
-
-test "move isn't a statement" with scenarios {
-  with_wiring(two_studios + "join cam studio-a\nmove cam studio-a studio-b\n", () => {
-    expect run_command(each("live w", "show w"), input: "show cam\n")
-      == stopped_by("line 9: \"move\" isn't one of port, line, feed, join, listen, key")
-  })
-}
-
 // These two rules are checked on the answers alone, and so share no mistake with the plain version.
 test "adding loses nothing, and taking away gains nothing" (seed: Int) with scenarios {
   var author = Author(seed), verb = ""
@@ -247,5 +235,18 @@ test "adding loses nothing, and taking away gains nothing" (seed: Int) with scen
       if words[1] == "loses" { expect verb is "release" | "leave" | "move" }
       if words[1] == "gains" { expect verb is "key" | "join" | "listen" | "move" }
     }
+  })
+}
+
+test "live matches the plain version on any events" (seed: Int) with scenarios {
+  var author = Author(seed)
+  description = author.description(if seed % 3 == 0 { 60 } else { 25 })
+  var events = List.filled_by(40, _ => author.laid_out(author.event())).join("")
+  if seed % 7 == 0 { events = events.first_bytes(events.size - 1) }
+  ports = if seed % 5 == 0 { author.some_ports() } else { [] }
+  (answers, has_refused) = plain.live(description, events, ports)
+  with_wiring(description, () => {
+    expect run_command("live w{port_options(ports)}", input: events)
+      == CommandResult { exit_code: Int(has_refused), stdout: answers }
   })
 }
