@@ -31,6 +31,11 @@ test "a comment doesn't swallow the lines after a lone carriage return" with sce
   expect_mistake(description, "line 1: the line has a break in it that isn't LF or CR LF")
 }
 
+test "a lone carriage return is a mistake on a later line too" with scenarios {
+  description = "port a\nport b # spare\rkey a b\n"
+  expect_mistake(description, "line 2: the line has a break in it that isn't LF or CR LF")
+}
+
 // These are all the other breaks that Unicode has. An editor may show each as the end of a line.
 test "no statement is quietly lost to the way that a line ends" (seed: Int) with scenarios {
   other_end = each("\r", "\u{b}", "\u{c}", "\u{85}", "\u{2028}", "\u{2029}")
@@ -154,6 +159,45 @@ test "no sign in a name changes what a description means" (seed: Int) with scena
   expected = plain.show(with_letter.description(40)).replace("Z", sign)
   description = with_sign.description(40)
   expect_report(description, expected)
+}
+
+test "names around a block's size that differ only at their end are different" with scenarios {
+  description = """
+    port camera-studio-1
+    port camera-studio-12
+    port camera-studio-13
+    port camera-studio-123
+    line production-north
+    line production-north2
+    join camera-studio-1 production-north
+    join camera-studio-12 production-north
+    listen production-north2 production-north
+    join camera-studio-123 production-north2
+    key camera-studio-13 camera-studio-123
+    # These names have 15, 16 and 17 bytes.
+    # Each differs from another only at its end, and they're all different names.
+
+    """
+  expected = """
+    camera-studio-1 hears 1 source: camera-studio-12
+      camera-studio-12 -> production-north -> camera-studio-1
+    camera-studio-12 hears 1 source: camera-studio-1
+      camera-studio-1 -> production-north -> camera-studio-12
+    camera-studio-13 hears no sources
+    camera-studio-123 hears 3 sources: camera-studio-1, camera-studio-12, camera-studio-13
+      camera-studio-1 -> production-north -> production-north2 -> camera-studio-123
+      camera-studio-12 -> production-north -> production-north2 -> camera-studio-123
+      camera-studio-13 -> camera-studio-123
+
+    """
+  with_wiring(description, () => {
+    expect run_command("show w") == CommandResult { stdout: expected }
+  })
+}
+
+test "a feed can't have a line's name" with scenarios {
+  description = "port anna\nline crew\nfeed crew from anna to anna\n"
+  expect_mistake(description, `line 3: "crew" is already declared`)
 }
 
 test "a name can't pass for the report's punctuation" with scenarios {

@@ -4,7 +4,7 @@ import server/scenarios { CommandResult, becomes_true, run_command, start_comman
 import ./descriptions { Author, any_description, text_of }
 import ./plain
 import ./scenes { expect_answers, port_options, stopped_by, with_wiring }
-import ./studios { studio, two_studios }
+import ./studios { earpiece, studio, two_studios }
 
 test "live reads any description as show does" (seed: Int) with scenarios {
   with_wiring(any_description(seed), () => {
@@ -23,6 +23,20 @@ test "no event is read if FILE can't be used" with scenarios {
     expect run_command("live x", input: "show a\n") == run_command("show x")
     dash = run_command(each("live -", "live -- -"), input: "port a\n")
     expect dash.exit_code == 2 and dash.stdout == ""
+  })
+}
+
+test "no event is read if FILE has a feed listen to a line" with scenarios {
+  with_wiring("{earpiece}listen ear crew\n", () => {
+    expect run_command("live w", input: "show anna\n")
+      == stopped_by(`line 5: "ear" is a feed, not a port or a line`)
+  })
+}
+
+test "no event is read if --port names a line" with scenarios {
+  with_wiring("port anna\nline crew\n", () => {
+    expect run_command("live w --port crew", input: "show anna\n")
+      == CommandResult { exit_code: 2, stderr: "reach: --port: \"crew\" is a line, not a port\n" }
   })
 }
 
@@ -206,6 +220,32 @@ test "a feed is dimmed while anyone but its programme cuts in" with scenarios {
     release booth ear: no change
     """
   expect_answers(description, events, answers)
+}
+
+test "a presenter's own key dims her feed, and only a key can be released" with scenarios {
+  events = """
+    key anna ear
+    show anna
+    release guest ear
+    release guest crew
+    release anna anna
+    release anna anna
+    release anna ear
+
+    """
+  answers = """
+    key anna ear: 1 change
+      anna now hears guest dimmed
+    anna hears 1 source: guest
+      guest -> ear (dimmed) -> anna
+    line 3 refused: nothing to release
+    line 4 refused: nothing to release
+    release anna anna: no change
+    line 6 refused: nothing to release
+    release anna ear: 1 change
+      anna now hears guest at full level
+    """
+  expect_answers(earpiece + "join guest crew\nkey anna anna\n", events, answers, exit_code: 1)
 }
 
 test "a source that also arrives at full level isn't dimmed by an interrupt" with scenarios {

@@ -1,7 +1,7 @@
 // What `show` prints. Dimming is in dimming.tests, and the description's format in format.tests.
 import server/scenarios { CommandResult, run_command }
 import ./descriptions { Author, any_description, text_of }
-import ./scenes { expect_mistake, expect_plain_answer, shown_entries, with_wiring }
+import ./scenes { expect_mistake, expect_plain_answer, expect_report, shown_entries, with_wiring }
 import ./studios { example_studio }
 
 test "show prints each port's set and paths" with scenarios {
@@ -37,6 +37,25 @@ test "show reads standard input, and can pick ports" with scenarios {
       == CommandResult { stdout: "c hears 1 source: b\n  b -> c\na hears no sources\n" }
     expect run_command("show -", input: "") == CommandResult {}
   })
+}
+
+test "repeats and wires to oneself change no set, but --port may repeat" with scenarios {
+  description = "\u{feff}port anna\r\nport Anna\r\nport booth loopback listen-only\r\nline pl\r\n"
+    + "join pl pl\r\njoin anna pl\r\njoin anna pl\r\njoin booth pl\r\n"
+    + "key anna anna\r\nkey booth Anna\r\nkey Anna anna"
+  expected = """
+    booth hears 2 sources: anna, booth
+      anna -> pl -> booth
+      booth -> booth (loopback)
+    Anna hears no sources
+    anna hears 1 source: Anna
+      Anna -> anna
+    booth hears 2 sources: anna, booth
+      anna -> pl -> booth
+      booth -> booth (loopback)
+
+    """
+  expect_report(description, expected, ["booth", "Anna", "anna", "booth"])
 }
 
 test "show prints nothing but the reason when it can't answer" with scenarios {

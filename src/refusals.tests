@@ -2,7 +2,7 @@
 import server/scenarios { CommandResult, run_command }
 import ./descriptions { Author, text_of }
 import ./scenes { expect_answers, with_wiring }
-import ./studios { air_and_crew, cam_in_both, studio, two_studios }
+import ./studios { air_and_crew, cam_in_both, earpiece, studio, two_studios }
 
 // The answers to the events that were accepted.
 fn obeyed(events: [u8]) -> Text {
@@ -40,6 +40,33 @@ test "each refusal gives its line and its reason" with scenarios {
     line 10 refused: the line has no line end
     """
   expect_answers(studio, events, answers, exit_code: 1)
+}
+
+test "an event's words are counted, and then its names checked from the left" with scenarios {
+  events = """
+    key nobody crew now
+    key crew nobody
+    listen crew
+    listen ear nobody
+    listen anna ear
+    join nobody guest
+    join anna guest
+    release crew anna
+    key anna \u{1b}
+
+    """
+  answers = """
+    line 1 refused: expected "key PORT TARGET"
+    line 2 refused: "crew" is a line, not a port
+    line 3 refused: expected "listen LISTENER LINE"
+    line 4 refused: "ear" is a feed, not a port or a line
+    line 5 refused: "ear" is a feed, not a line
+    line 6 refused: "nobody" hasn't been declared
+    line 7 refused: "guest" is a port, not a line
+    line 8 refused: "crew" is a line, not a port
+    line 9 refused: the line has a control character
+    """
+  expect_answers(earpiece, events, answers, exit_code: 1)
 }
 
 test "an event with an invisible character in a word is refused" with scenarios {

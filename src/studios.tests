@@ -15,6 +15,8 @@ pub const studio = """
 
   """
 
+pub const earpiece = "port guest\nport anna\nline crew\nfeed ear from guest to anna\n"
+
 pub const two_studios = """
   port dir-a
   port dir-b
