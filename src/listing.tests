@@ -24,8 +24,15 @@ fn chain(lines: Size, ports: Size, padding: Size) -> Text {
   text + "port end loopback\nfeed ear from {line}0 to end\nkey {port}0 ear\n"
 }
 
-test "names on each side of a block's size, and longer than a tail or a write" {
-  expect_plain_report(chain(3, 4, each(0, 29, 30, 31, 250, 504, 505, 506, 20_000)))
+// A name in such a short chain is a letter, its padding and one digit.
+fn expect_plain_report_of_names(size: Size) { expect_plain_report(chain(3, 4, size - 2)) }
+
+test "names on each side of a block's size" {
+  expect_plain_report_of_names(name_block + each(-1, 0, 1))
+}
+
+test "names from the shortest to longer than a tail or a write" {
+  expect_plain_report_of_names(each(2, 31, 32, 33, 252, 506, 507, 508, 20_002))
 }
 
 test "paths of every length up to several blocks" { expect_plain_report(chain(40, 40, 12)) }
