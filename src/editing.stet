@@ -51,14 +51,7 @@ pub fn LiveWiring.new() -> LiveWiring {
 pub fn LiveWiring.read_line(edit self, line: [u8]) {
   claim if succeeds { @statements == old @statements + [words_in(line)] }
 
-  words = split_line(line)
-  tie = if words is [keyword, first, second] and How.from_name(keyword) is some(how) {
-    @wiring.tie_named(how, first, second)
-  } else {
-    none
-  }
-
-  @wiring.read_line(line)
+  tie = @wiring.carry_out(split_line(line))
   if tie is some(new) { _ = hold(edit @keys, edit @memberships, new) }
   proof one_more_is_tied(@wiring, old self, words_in(line), tie, @keys, @memberships)
   @statements = proof_only(@statements + [words_in(line)])
@@ -121,7 +114,7 @@ fn LiveWiring.add(edit self, tie: Tie) {
   }
 
   if hold(edit @keys, edit @memberships, tie) {
-    @wiring.add(tie)
+    @wiring.add_tie(tie)
   } else {
     proof a_repeat_changes_nothing(old self, tie)
   }
@@ -260,25 +253,6 @@ fn Wiring.nest_again(edit self, memberships: Set<Tie>) {
       }
     }
 
-    if tie.first is :bus(_) { @add(tie) }
-  }
-}
-
-fn Wiring.add(edit self, tie: Tie) {
-  proved require @can_tie(tie)
-  claim @follows(old self, (old self).spells(:add(tie)))
-  claim @has_same_parts(old self) and (@buses == old @buses or @is_feed(tie.second))
-  claim every from: Node {
-    every to: Node {
-      @matrix.has_wire(from, to)
-        == ((old @matrix).has_wire(from, to) or (tie.wires(from, to) and @matrix.can_send(from)))
-    }
-  }
-
-  match (tie.how, tie.first, tie.second) {
-    (:key, :port(talker), target) => @press(talker, target)
-    (:join, member, :bus(line)) => @matrix.join(member, line)
-    (:listen, listener, line) => @matrix.connect(line, listener)
-    else => panic("a tie's names were checked as it was read")
+    if tie.first is :bus(_) { @add_tie(tie) }
   }
 }

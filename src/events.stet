@@ -11,26 +11,11 @@ pub table Verb | form: Str {
   show         | "show PORT"
 }
 
-// A statement that only makes wires, with the two parts that it names.
-pub data Tie { how: How, first: Node, second: Node }
-pub type How = key | join | listen
-
 // A `leave` is known by its join, and takes away the listen of the same names too. A `move` is
 // known by the join that it leaves, and the line that it goes to.
 pub type Edit = add(Tie) | remove(Tie) | move(Tie, to: Node)
 
 pub type Event = change(Edit) | show(Size)
-
-// Whether a tie's parts are of the kinds that its statement takes.
-pub spec fn Wiring.can_tie(self, tie: Tie) -> Bool {
-  @matrix.has(tie.first)
-    and @matrix.has(tie.second)
-    and if tie.how is :key {
-      tie.first is :port(_)
-    } else {
-      not @is_feed(tie.first) and tie.second is :bus(_) and not @is_feed(tie.second)
-    }
-}
 
 pub spec fn Wiring.can_apply(self, change: Edit) -> Bool {
   @can_tie(change.tie())
@@ -68,22 +53,6 @@ pub fn Wiring.event_in(self, words: [Str]) -> Event {
       :change(:move(@tie_named(:join, member, from), @find(to, [:line]).node()))
     (:show, [port]) => :show(@port_named(port))
     else => fail Mistake.malformed_event(verb)
-  }
-}
-
-fn Wiring.tie_named(self, how: How, first: Str, second: Str) -> Tie {
-  claim succeeds == @allows([keyword_of(how), first, second])
-  claim if succeeds {
-    @can_tie(result)
-      and result.how == how
-      and @name_of(result.first) == first
-      and @name_of(result.second) == second
-  }
-
-  if how is :key {
-    Tie { how, first: @find(first, [:port]).node(), second: @find(second, Kind.all).node() }
-  } else {
-    Tie { how, first: @find(first, [:port, :line]).node(), second: @find(second, [:line]).node() }
   }
 }
 

@@ -69,6 +69,10 @@ pub table Statement | form: Str {
   key               | "key PORT TARGET"
 }
 
+// A statement that only makes wires, with the two parts that it names.
+pub data Tie { how: How, first: Node, second: Node }
+pub type How = key | join | listen
+
 pub type Mistake =
   | not_utf8
   | unprintable
@@ -137,25 +141,40 @@ pub fn Wiring.read_line(edit self, line: [u8]) {
     hearing.growing_loses_no_source(old @matrix, @matrix)
   }
 
-  words = split_line(line)
-  spec said = words_in(line)
-  prove words == said
-  keyword = words.first() else return
+  _ = @carry_out(split_line(line))
+}
+
+// Returns the statement as a tie, if it's a key, a join or a listen. This and the tie's two steps
+// are inline because every line with a long name comes this way.
+inline fn Wiring.carry_out(edit self, words: [Str]) -> Tie? {
+  spec said = words.map(word => word.bytes)
+  claim succeeds == (old self).allows(said)
+  claim if succeeds { @follows(old self, said) } else { identical(self, old self) }
+  claim if succeeds {
+    if result is some(tie) {
+      (old self).can_tie(tie) and said == (old self).spells(:add(tie))
+    } else {
+      not is_addition(said)
+    }
+  }
+
+  keyword = try words.first()
+  if words is [_, first, second] and How.from_name(keyword) is some(how) {
+    tie = @tie_named(how, first, second)
+    @add_tie(tie)
+    return tie
+  }
+
   statement = Statement.from_name(keyword) else fail Mistake.unknown_statement(keyword)
   match (statement, words[1..]) {
     (:port, [name, ..]) => @add_port(name, words[2..], proof_only(said))
     (:line, [name]) => _ = @add_bus(name, :line)
     (:feed, [name, "from", programme, "to", _, ..]) =>
       @add_feed(name, programme, words[5..], proof_only(said))
-    (:join, [member, party_line]) =>
-      @matrix.join(@find(member, [:port, :line]).node(), @find(party_line, [:line]).index)
-    (:listen, [listener, party_line]) => {
-      to = @find(listener, [:port, :line]).node()
-      @matrix.connect(@find(party_line, [:line]).node(), to)
-    }
-    (:key, [talker, target]) => @press(@port_named(talker), @find(target, Kind.all).node())
     else => fail Mistake.malformed(statement)
   }
+
+  none
 }
 
 // The words of a statement or an event.
@@ -316,6 +335,52 @@ fn Wiring.add_feed(
   }
 
   proof feed_asks_for(self, words, programme, feed, presenters)
+}
+
+// Whether a tie's parts are of the kinds that its statement takes.
+pub spec fn Wiring.can_tie(self, tie: Tie) -> Bool {
+  @matrix.has(tie.first)
+    and @matrix.has(tie.second)
+    and if tie.how is :key {
+      tie.first is :port(_)
+    } else {
+      not @is_feed(tie.first) and tie.second is :bus(_) and not @is_feed(tie.second)
+    }
+}
+
+inline fn Wiring.tie_named(self, how: How, first: Str, second: Str) -> Tie {
+  claim succeeds == @allows([keyword_of(how), first, second])
+  claim if succeeds {
+    @can_tie(result)
+      and result.how == how
+      and @name_of(result.first) == first
+      and @name_of(result.second) == second
+  }
+
+  if how is :key {
+    Tie { how, first: @find(first, [:port]).node(), second: @find(second, Kind.all).node() }
+  } else {
+    Tie { how, first: @find(first, [:port, :line]).node(), second: @find(second, [:line]).node() }
+  }
+}
+
+inline fn Wiring.add_tie(edit self, tie: Tie) {
+  proved require @can_tie(tie)
+  claim @follows(old self, (old self).spells(:add(tie)))
+  claim @has_same_parts(old self) and (@buses == old @buses or @is_feed(tie.second))
+  claim every from: Node {
+    every to: Node {
+      @matrix.has_wire(from, to)
+        == ((old @matrix).has_wire(from, to) or (tie.wires(from, to) and @matrix.can_send(from)))
+    }
+  }
+
+  match (tie.how, tie.first, tie.second) {
+    (:key, :port(talker), target) => @press(talker, target)
+    (:join, member, :bus(line)) => @matrix.join(member, line)
+    (:listen, listener, line) => @matrix.connect(line, listener)
+    else => panic("a tie's names were checked as it was read")
+  }
 }
 
 fn Wiring.press(edit self, talker: Size, target: Node) {
