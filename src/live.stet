@@ -5,9 +5,10 @@ import ./hearing { are_differences, level_of }
 import ./levels { Change, Level, Levels, bus_level }
 import ./listing
 import ./wiring {
-  Edit, LiveWiring, Mistake, Tie, Wiring, edited, has_words, is_addition, is_move, is_removal,
-  is_ruled_out, moves_a_listener, split_line, words_in,
+  Edit, LiveWiring, Mistake, Tie, Wiring, edited, is_addition, is_move, is_removal, is_ruled_out,
+  moves_a_listener, words_in,
 }
+import ./words { has_words, split_line }
 
 pub type Rehearsal {
   studio: LiveWiring,

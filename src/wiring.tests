@@ -75,20 +75,6 @@ test "each mistake is explained" {
   expect wiring.read_line([0xff]) fails :not_utf8
 }
 
-test "a word may have any character that isn't a control character or invisible" {
-  for code in 0x80..=0x10ffff {
-    char = Char.of(u32(code)) else continue
-    is_refused = {
-      _ = split_line("port a{char}")
-      false
-    } catch _ {
-      true
-    }
-
-    expect is_refused == (char.is_unsafe_to_print() or invisible.contains("{char}"))
-  }
-}
-
 test "an invisible character is named after a line's other faults of that sort" {
   expect complaint("\u{3000}patch \u{a0}") == "the line has an invisible character, U+3000"
   expect complaint("port \u{a0} \u{1b}") == "the line has a control character"
