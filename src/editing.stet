@@ -137,7 +137,7 @@ fn LiveWiring.release(edit self, key: Tie) {
 
   proof described_is_tied(self)
   proof ties_are_found(self, key)
-  if not @keys.swap_remove(key) { fail Mistake.nothing_to(:release) }
+  if not @keys.swap_remove(key) { fail Refusal.nothing_to(:release) }
 
   @wiring.cut_port(key, @memberships.has(Tie { ..key, how: :join }))
   proof cut_port_is_tied(@wiring, old self, key, @keys, @memberships)
@@ -159,7 +159,7 @@ fn LiveWiring.leave(edit self, tie: Tie) {
 
   proof described_is_tied(self)
   proof ties_are_found(self, tie)
-  if not @is_on(tie.first, tie.second) { fail Mistake.nothing_to(:leave) }
+  if not @is_on(tie.first, tie.second) { fail Refusal.nothing_to(:leave) }
 
   (join, listen) = (Tie { ..tie, how: :join }, Tie { ..tie, how: :listen })
   @memberships.retain(other => other != join and other != listen)
@@ -196,7 +196,7 @@ fn LiveWiring.move(edit self, join: Tie, to: Node) {
   proof ties_are_found(self, join)
   proof ties_are_found(self, Tie { ..join, second: to })
   if to != from and @is_on(member, from) and @is_on(member, to) {
-    fail Mistake.already_on(@wiring.name_text(member), @wiring.name_text(to))
+    fail Refusal.already_on(@wiring.name_text(member), @wiring.name_text(to))
   }
 
   how: How = if @memberships.has(join) { :join } else { :listen }

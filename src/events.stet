@@ -42,7 +42,7 @@ pub fn Wiring.event_in(self, words: [Str]) -> Event {
     }
   }
 
-  verb = Verb.from_name(words[0]) else fail Mistake.unknown_event(words[0])
+  verb = Verb.from_name(words[0]) else fail Refusal.unknown_verb(words[0])
   match (verb, words[1..]) {
     (:key, [talker, target]) => :change(:add(@tie_named(:key, talker, target)))
     (:release, [talker, target]) => :change(:remove(@tie_named(:key, talker, target)))
@@ -52,7 +52,9 @@ pub fn Wiring.event_in(self, words: [Str]) -> Event {
     (:move, [member, from, to]) =>
       :change(:move(@tie_named(:join, member, from), @find(to, [:line]).node()))
     (:show, [port]) => :show(@port_named(port))
-    else => fail Mistake.malformed_event(verb)
+    else => fail Refusal.malformed(verb)
+  } catch Mistake(mistake) {
+    fail Refusal.mistake(mistake)
   }
 }
 

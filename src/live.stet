@@ -4,8 +4,9 @@ part proofs/live
 import ./hearing { are_differences, level_of }
 import ./levels { Change, Level, Levels, bus_level }
 import ./listing
+import ./refusals { Refusal }
 import ./wiring {
-  Edit, LiveWiring, Mistake, Tie, Wiring, edited, is_addition, is_move, is_removal, is_ruled_out,
+  Edit, LiveWiring, Tie, Wiring, edited, is_addition, is_move, is_removal, is_ruled_out,
   moves_a_listener, words_in,
 }
 import ./words { has_words, split_line }
@@ -37,17 +38,17 @@ pub fn Rehearsal.new(take studio: LiveWiring, listeners: [u32]) -> Rehearsal {
   Rehearsal { studio, levels, listeners: Set.of(listeners).keys() }
 }
 
-// Fails with a Mistake, and writes nothing, if the event is refused.
+// Fails with a Refusal, and writes nothing, if the event is refused.
 pub fn Rehearsal.answer<E>(edit self, line: [u8], has_end: Bool, write: fn([u8]) fails E) {
   spec event = words_in(line)
   claim if succeeds { @studio.statements == edited(old @studio.statements, event) }
   spec is_good =
     (has_end or event.is_empty()) and (old @studio).wiring.accepts(event, old @studio.statements)
   claim if succeeds { is_good }
-  claim if is_good and every byte in line { byte is ' '..='~' | '\t' } { never fails Mistake(_) }
+  claim if is_good and every byte in line { byte is ' '..='~' | '\t' } { never fails Refusal(_) }
 
   // A refused event changes no later answer.
-  claim if fails Mistake(_) { identical(self, old self) }
+  claim if fails Refusal(_) { identical(self, old self) }
 
   // A move never puts a listener on air.
   claim if succeeds and moves_a_listener(event, old @studio.statements) {
@@ -75,9 +76,9 @@ pub fn Rehearsal.answer<E>(edit self, line: [u8], has_end: Bool, write: fn([u8])
   }
 
   // What's left of an event that was cut short may be another event.
-  if not has_end and has_words(line) { fail Mistake.no_line_end }
+  if not has_end and has_words(line) { fail Refusal.no_line_end }
 
-  words = split_line(line)
+  words = split_line(line) catch mistake { fail Refusal.mistake(mistake) }
   if words.is_empty() { return }
 
   match @studio.wiring.event_in(words) {

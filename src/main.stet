@@ -4,7 +4,9 @@ import system
 import ./bench
 import ./listing
 import ./live { Rehearsal }
-import ./wiring { LiveWiring, Mistake, Wiring, statements_in, without_mark }
+import ./mistakes { Mistake }
+import ./refusals { Refusal }
+import ./wiring { LiveWiring, Wiring, statements_in, without_mark }
 
 // Works out which sources each port of an intercom matrix hears.
 data Options { command: Command }
@@ -145,9 +147,9 @@ fn run_live(file: cli.File, options: Live) -> Bool {
     line_number += 1
 
     // Each answer is written out by itself, so that a panel can wait for it.
-    io.with_stdout(add => rehearsal.answer(line, has_end, add) catch Mistake(mistake) {
+    io.with_stdout(add => rehearsal.answer(line, has_end, add) catch Refusal(refusal) {
       is_all_accepted = false
-      add("line {line_number} refused: {mistake.message()}\n")
+      add("line {line_number} refused: {refusal.message()}\n")
     }) catch e {
       fail lost_output(e)
     }

@@ -1,7 +1,8 @@
 // The plain versions of `show` and `live`, which the tuned ones have to match byte for byte. They
 // share nothing with the program but the wording of a description's mistakes.
 import ./descriptions { invisible }
-import ./wiring { Kind, Mistake, Statement }
+import ./mistakes { Mistake }
+import ./wiring { Kind, Statement }
 
 data Part {
   name: Text,

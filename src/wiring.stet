@@ -14,7 +14,9 @@ import masks
 import system
 import ./hearing
 import ./matrix { Matrix, Node, Port }
+import ./mistakes { Mistake }
 import ./names { Names, Short }
+import ./refusals { Refusal }
 import ./words { has_stray_break, is_invisible, split_line, words_end_at_the_comment }
 
 pub type Kind = port | line | feed
@@ -73,45 +75,6 @@ pub table Statement | form: Str {
 // A statement that only makes wires, with the two parts that it names.
 pub data Tie { how: How, first: Node, second: Node }
 pub type How = key | join | listen
-
-pub type Mistake =
-  | not_utf8
-  | unprintable
-  | stray_break
-  | invisible(Char)
-  | unknown_statement(Text)
-  | malformed(Statement)
-  | not_a_name(Text)
-  | declared_twice(Text)
-  | undeclared(Text)
-  | wrong_kind(name: Text, kind: Kind, allowed: List<Kind>)
-  | no_line_end
-  | unknown_event(Text)
-  | malformed_event(Verb)
-  | nothing_to(Verb)
-  | already_on(member: Text, line: Text)
-
-pub fn Mistake.message(self) -> Text {
-  match self {
-    :not_utf8 => "the line isn't UTF-8"
-    :unprintable => "the line has a control character"
-    :stray_break => "the line has a break in it that isn't LF or CR LF"
-    :invisible(char) => "the line has an invisible character, U+{Int(char).hex(4).upper_ascii()}"
-    :unknown_statement(word) =>
-      "\"{word}\" isn't one of {Statement.all.map(statement => statement.name).join(", ")}"
-    :malformed(statement) => "expected \"{statement.form}\""
-    :not_a_name(word) => "\"{word}\" can't be a name"
-    :declared_twice(name) => "\"{name}\" is already declared"
-    :undeclared(name) => "\"{name}\" hasn't been declared"
-    :wrong_kind(name, kind, allowed) =>
-      "\"{name}\" is a {kind.name}, not a {allowed.map(other => other.name).join(" or a ")}"
-    :no_line_end => "the line has no line end"
-    :unknown_event(word) => "\"{word}\" isn't one of {Verb.all.map(verb => verb.name).join(", ")}"
-    :malformed_event(verb) => "expected \"{verb.form}\""
-    :nothing_to(verb) => "nothing to {verb.name}"
-    :already_on(member, line) => "\"{member}\" is already on \"{line}\""
-  }
-}
 
 pub fn Wiring.new() -> Wiring {
   claim result.is_described_by([])

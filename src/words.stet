@@ -1,7 +1,8 @@
 // Splits a line of a description or an event into its words, and judges its characters.
 part proofs/words
 
-import ./wiring { Mistake, words_in }
+import ./mistakes { Mistake }
+import ./wiring { words_in }
 
 // The words of a statement or an event.
 pub fn split_line(line: [u8]) -> List<Str> {

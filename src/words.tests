@@ -1,4 +1,4 @@
-import ./descriptions
+import ./descriptions { invisible }
 
 test "a word may have any character that isn't a control character or invisible" {
   for code in 0x80..=0x10ffff {
@@ -10,6 +10,6 @@ test "a word may have any character that isn't a control character or invisible"
       true
     }
 
-    expect is_refused == (char.is_unsafe_to_print() or descriptions.invisible.contains("{char}"))
+    expect is_refused == (char.is_unsafe_to_print() or invisible.contains("{char}"))
   }
 }
