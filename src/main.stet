@@ -2,6 +2,7 @@ import cli
 import io
 import system
 import ./bench
+import ./event_lines { each_event_line }
 import ./listing
 import ./live { Rehearsal }
 import ./mistakes { Mistake }
@@ -39,6 +40,20 @@ Bench is cli.Cli { sizes as "-n --ports N" }
 // used, 3 for lost output, and 4 if the two methods differ.
 data Failure { exit_code: u8, message: Text }
 
+// Gives `read` a line number to count up, and turns what stops it into a Failure.
+fn read_description(read: fn(edit Int) fails Mistake | io.Error) {
+  var line_number = 0
+  read(edit line_number) catch e {
+    fail match e {
+      Mistake(mistake) => Failure {
+        exit_code: 1,
+        message: "line {line_number}: {mistake.message()}",
+      }
+      io.Error(reason) => unreadable(reason)
+    }
+  }
+}
+
 fn read_wiring(file: cli.FileOrDash) -> Wiring {
   // The wiring is the one that the file describes, if nothing changes that while it's being read.
   claim never uses files except [files.read]
@@ -52,14 +67,10 @@ fn read_wiring(file: cli.FileOrDash) -> Wiring {
     }
   }
 
-  var wiring = Wiring.new(), line_number = 0
-  wiring.read_all(edit line_number, io.reader_or_stdin(file.path())) catch e {
-    fail match e {
-      Mistake(mistake) => bad_wiring(line_number, mistake)
-      io.Error(reason) => unreadable(reason)
-    }
-  }
-
+  var wiring = Wiring.new()
+  read_description(
+    (edit line_number) => wiring.read_all(edit line_number, io.reader_or_stdin(file.path()))
+  )
   wiring
 }
 
@@ -103,39 +114,13 @@ fn show(file: cli.FileOrDash, options: Show) {
 
 // A line at a time, and only once, since the file may be a pipe.
 fn read_live_wiring(file: cli.File) -> LiveWiring {
-  var studio = LiveWiring.new(), line_number = 0
-  io.reader(file.path()).each_line(line => {
+  var studio = LiveWiring.new()
+  read_description((edit line_number) => io.reader(file.path()).each_line(line => {
     line_number += 1
     studio.read_line(line)
-  }) catch e {
-    fail match e {
-      Mistake(mistake) => bad_wiring(line_number, mistake)
-      io.Error(reason) => unreadable(reason)
-    }
-  }
+  }))
 
   studio
-}
-
-// Passes on each line of standard input, and whether its LF came, which `each_line` doesn't tell.
-fn each_event_line<E>(handle: fn([u8], Bool) fails E) {
-  var input = io.stdin()
-  loop {
-    has_end = wait_for_line_end(edit input)
-    line = input.read_line() else return
-    handle(line, has_end)
-  }
-}
-
-// Returns false if the input ends first.
-fn wait_for_line_end(edit input: io.Reader) -> Bool {
-  var searched: Size = 0
-  while input.fill(searched + 1) > searched {
-    if input.buffered()[searched..].has('\n') { return true }
-    searched = input.buffered().size
-  }
-
-  false
 }
 
 // Returns whether every event was accepted.
@@ -172,10 +157,6 @@ fn run_bench(options: Bench) {
   }
 
   io.with_stdout(add => add(bench.summary(measurements))) catch e { fail lost_output(e) }
-}
-
-fn bad_wiring(line_number: Int, mistake: Mistake) -> Failure {
-  Failure { exit_code: 1, message: "line {line_number}: {mistake.message()}" }
 }
 
 fn unreadable(error: io.Error) -> Failure { Failure { exit_code: 2, message: "{error}" } }
