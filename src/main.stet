@@ -41,7 +41,7 @@ Bench is cli.Cli { sizes as "-n --ports N" }
 data Failure { exit_code: u8, message: Text }
 
 // Gives `read` a line number to count up, and turns what stops it into a Failure.
-fn read_description(read: fn(edit Int) fails Mistake | io.Error) {
+fn read_description<T>(read: fn(edit Int) -> T fails Mistake | io.Error) -> T {
   var line_number = 0
   read(edit line_number) catch e {
     fail match e {
@@ -67,11 +67,9 @@ fn read_wiring(file: cli.FileOrDash) -> Wiring {
     }
   }
 
-  var wiring = Wiring.new()
-  read_description(
-    (edit line_number) => wiring.read_all(edit line_number, io.reader_or_stdin(file.path()))
-  )
-  wiring
+  read_description((edit line_number) => {
+    Wiring.read_all(edit line_number, io.reader_or_stdin(file.path()))
+  })
 }
 
 // Whether these are the ports that are named, in that order, or every port if none is.

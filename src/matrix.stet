@@ -44,8 +44,9 @@ pub spec fn Matrix.has_wire(self, from: Node, to: Node) -> Bool {
   }
 }
 
-// Whether this matrix has every port, bus and wire of an earlier one.
-pub spec fn Matrix.has_all_of(self, earlier: Matrix) -> Bool {
+// Whether this matrix has every port, bus and wire of an earlier one, with any new ones after them.
+// The order of the wires decides which of two equally good paths is printed.
+pub spec fn Matrix.keeps_in_order(self, earlier: Matrix) -> Bool {
   earlier.ports.is_prefix_of(@ports)
     and earlier.bus_count <= @bus_count
     and earlier.keys.is_prefix_of(@keys)
@@ -54,8 +55,8 @@ pub spec fn Matrix.has_all_of(self, earlier: Matrix) -> Bool {
     and earlier.listens.is_prefix_of(@listens)
 }
 
-// The same, in whatever order the wires were made.
-pub spec fn Matrix.keeps(self, earlier: Matrix) -> Bool {
+// The same, in whatever order the wires were made. That's enough for no source to be lost.
+pub spec fn Matrix.keeps_in_any_order(self, earlier: Matrix) -> Bool {
   earlier.ports.is_prefix_of(@ports) and earlier.bus_count <= @bus_count and every from: Node {
     every to: Node {
       if earlier.has_wire(from, to) { @has_wire(from, to) }
@@ -90,7 +91,7 @@ pub fn Matrix.can_send(self, node: Node) -> Bool {
 }
 
 pub fn Matrix.add_port(edit self, port: Port) -> Size {
-  claim @has_all_of(old self)
+  claim @keeps_in_order(old self)
   claim result == old @ports.size and @ports == old @ports + [port]
 
   @ports.push(port)
@@ -98,7 +99,7 @@ pub fn Matrix.add_port(edit self, port: Port) -> Size {
 }
 
 pub fn Matrix.add_bus(edit self) -> Size {
-  claim @has_all_of(old self)
+  claim @keeps_in_order(old self)
 
   @bus_count += 1
   @bus_count - 1
@@ -107,7 +108,7 @@ pub fn Matrix.add_bus(edit self) -> Size {
 // Wires sound one way, as a talk key does, unless it's from a listen-only port.
 pub inline fn Matrix.connect(edit self, from: Node, to: Node) {
   require @has(from), @has(to)
-  claim @has_all_of(old self)
+  claim @keeps_in_order(old self)
   claim every a: Node {
     every b: Node {
       @has_wire(a, b) == ((old self).has_wire(a, b) or (a == from and b == to and @can_send(from)))
@@ -126,7 +127,7 @@ pub inline fn Matrix.connect(edit self, from: Node, to: Node) {
 // Makes a port or a nested line a member of a party line, so that it both talks and listens.
 pub inline fn Matrix.join(edit self, member: Node, line: Size) {
   require @has(member), line < @bus_count
-  claim @has_all_of(old self)
+  claim @keeps_in_order(old self)
   claim @has_wire(:bus(line), member) and (@has_wire(member, :bus(line)) or not @can_send(member))
 
   @connect(member, :bus(line))

@@ -118,7 +118,7 @@ spec fn Wiring.cuts_in(self, words: [List<u8>], port: Node, bus: Size) -> Bool {
 pub spec fn Wiring.follows(self, before: Wiring, words: [List<u8>]) -> Bool {
   opaque
   before.allows(words)
-    and @matrix.has_all_of(before.matrix)
+    and @matrix.keeps_in_order(before.matrix)
     and @adds_declaration(before, words)
     and @adds_wires(before, words)
     and @adds_interrupt(before, words)

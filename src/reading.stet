@@ -11,7 +11,7 @@ const line_block = 64
 const line_reach = line_block + names.block_size
 
 // `line_number` ends up at the line that has the mistake, if there's one.
-pub fn Wiring.read_all(edit self, edit line_number: Int, take input: io.Reader) {
+pub fn Wiring.read_all(edit line_number: Int, take input: io.Reader) -> Wiring {
   proved require line_number == 0,
     input.position() == 0,
     input.buffered().is_empty(),
@@ -19,16 +19,13 @@ pub fn Wiring.read_all(edit self, edit line_number: Int, take input: io.Reader) 
   claim never uses files except [files.read]
   claim every contents: List<u8> {
     if succeeds and io.holds((old input).name, contents) {
-      @continues(old self, statements_in(without_mark(contents)))
+      result.is_described_by(statements_in(without_mark(contents)))
     }
   }
 
-  // No statement takes a source away from anyone, whether it's a key, a join or any other.
-  claim hearing.loses_no_source(old @matrix, @matrix) by {
-    hearing.growing_loses_no_source(old @matrix, @matrix)
-  }
-
-  @make_room(input.size() else 0)
+  var wiring = Wiring.new()
+  spec empty = wiring
+  wiring.make_room(input.size() else 0)
 
   var searched: Size = 0
   spec var text = List<u8>()
@@ -36,8 +33,7 @@ pub fn Wiring.read_all(edit self, edit line_number: Int, take input: io.Reader) 
     invariant input.name == (old input).name
       and input.end == system.no_limit
       and searched == input.buffered().size
-    invariant @matrix.has_all_of(old @matrix)
-      and @continues(old self, statements_in(without_mark(text)))
+    invariant wiring.continues(empty, statements_in(without_mark(text)))
     invariant line_number >= 0
       and (line_number == 0) == text.is_empty()
       and is_line_start(text, text.size)
@@ -47,10 +43,10 @@ pub fn Wiring.read_all(edit self, edit line_number: Int, take input: io.Reader) 
     }
 
     if input.buffered()[searched..].find_last('\n') is some(at) {
-      spec before = self
+      spec before = wiring
       spec lines = input.buffered()[..=searched + at]
-      @read_lines(edit line_number, input.buffered()[..=searched + at])
-      proof text_adds_up(self, before, old self, text, lines)
+      wiring.read_lines(edit line_number, input.buffered()[..=searched + at])
+      proof text_adds_up(wiring, before, empty, text, lines)
       spec text = text + lines
       input.skip(searched + at + 1)
     }
@@ -58,18 +54,20 @@ pub fn Wiring.read_all(edit self, edit line_number: Int, take input: io.Reader) 
     searched = input.buffered().size
   }
 
-  spec before = self
-  @read_lines(edit line_number, input.buffered())
-  proof text_adds_up(self, before, old self, text, input.buffered())
+  spec before = wiring
+  wiring.read_lines(edit line_number, input.buffered())
+  proof text_adds_up(wiring, before, empty, text, input.buffered())
   prove every contents: List<u8> {
     if io.holds(input.name, contents) { text + input.buffered() == contents }
   }
+
+  wiring
 }
 
 // Growing a list copies it, and touches pages that are then wasted, so guess its size from the
 // file's. Room that's never used costs nothing.
 fn Wiring.make_room(edit self, file_size: Size) {
-  claim @matrix.has_all_of(old @matrix) and @continues(old self, [])
+  claim @continues(old self, [])
 
   statements = min(file_size / 24, 16_000)
   @port_names.reserve(statements / 3)
@@ -80,7 +78,6 @@ fn Wiring.make_room(edit self, file_size: Size) {
 }
 
 fn Wiring.read_lines(edit self, edit line_number: Int, bytes: [u8]) {
-  claim @matrix.has_all_of(old @matrix)
   claim if succeeds {
     @continues(
       old self,
@@ -128,13 +125,12 @@ fn Wiring.read_lines(edit self, edit line_number: Int, bytes: [u8]) {
 
 // Returns how many bytes it read, before it came to a line that it has to leave.
 simd fn Wiring.read_short_lines(edit self, edit line_number: Int, bytes: [u8]) -> Size {
-  claim @matrix.has_all_of(old @matrix)
   claim is_line_start(bytes, result) and @continues(old self, statements_in(bytes[..result]))
   claim line_number > old line_number or (line_number == old line_number and result == 0)
 
   var at: Size = 0, count = 0
   while at <= bytes.size - line_reach {
-    invariant @matrix.has_all_of(old @matrix) and (count > 0 or (count == 0 and at == 0))
+    invariant count > 0 or (count == 0 and at == 0)
     invariant is_line_start(bytes, at) and @continues(old self, statements_in(bytes[..at]))
 
     var words = Words.of(bytes[at..][..line_reach]) else break

@@ -92,8 +92,8 @@ pub proof fn a_direct_key_is_private(matrix: Matrix, talker: Size, other: Size, 
   claim if entry.has_right_set(matrix) and entry.listener == other { not entry.sources.has(talker) }
 }
 
-// Whatever is added to a description, whether keys, joins or other statements, each port's entry
-// still has all of its sources, under the same names.
+// Whatever is added to a description, whether keys, joins or other statements, each port still
+// hears all that it did, and its entry still has those sources, under the same names.
 pub proof fn more_statements_take_no_source_away(
   description: Description,
   more: Description,
@@ -104,8 +104,13 @@ pub proof fn more_statements_take_no_source_away(
 ) {
   require before.is_described_by(description.statements)
   require after.is_described_by(description.statements + more.statements)
-  require was.is_right(before), now.is_right(after), was.listener == now.listener
-  claim every source in was.sources { now.sources.has(source) }
+  claim hearing.loses_no_source(before.matrix, after.matrix)
+  claim if was.has_right_set(before.matrix)
+      and now.has_right_set(after.matrix)
+      and was.listener == now.listener {
+    every source in was.sources { now.sources.has(source) }
+  }
+
   claim before.port_names.list().is_prefix_of(after.port_names.list())
 
   wiring.more_statements_keep_the_matrix(before, after, description.statements, more.statements)

@@ -98,13 +98,6 @@ pub fn Wiring.read_line(edit self, line: [u8]) {
     succeeds
   }
 
-  claim @matrix.has_all_of(old @matrix)
-
-  // No statement takes a source away from anyone, whether it's a key, a join or any other.
-  claim hearing.loses_no_source(old @matrix, @matrix) by {
-    hearing.growing_loses_no_source(old @matrix, @matrix)
-  }
-
   _ = @carry_out(split_line(line))
 }
 

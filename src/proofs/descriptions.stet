@@ -220,7 +220,7 @@ pub proof fn more_statements_keep_the_matrix(
   more: [List<List<u8>>],
 ) {
   require before.is_described_by(statements), after.is_described_by(statements + more)
-  claim after.matrix.keeps(before.matrix)
+  claim after.matrix.keeps_in_any_order(before.matrix)
   claim before.port_names.list().is_prefix_of(after.port_names.list())
 
   prove before.port_names.list().is_prefix_of(after.port_names.list())

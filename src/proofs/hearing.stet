@@ -147,7 +147,7 @@ pub proof fn hears_by_a_path(matrix: Matrix, listener: Size, source: Size) {
 }
 
 pub proof fn growing_loses_no_source(before: Matrix, after: Matrix) {
-  require after.has_all_of(before) or after.keeps(before)
+  require after.keeps_in_any_order(before)
   claim loses_no_source(before, after)
 
   prove every wire in before.keys { after.has_wire(:port(wire.from), :port(wire.to)) } by {
