@@ -18,7 +18,7 @@ fn shuffled(take statements: List<List<Text>>, edit rng: random.Rng) -> Text {
 }
 
 // The description that results if each feed that's cut into has silence for its programme.
-fn with_programmes_cut(statements: [List<Text>]) -> Text {
+fn with_programmes_silenced(statements: [List<Text>]) -> Text {
   mute = statements.filter(words => words.has("listen-only")).map(words => words[1])
   keyed = statements.filter_map(words => {
     if words is ["key", talker, target] and not mute.has(talker) { target } else { none }
@@ -146,13 +146,13 @@ test "a port that's a feed's programme is dimmed only if it has no other way" wi
 }
 
 // This needs no search for paths, and so shares no mistake with the plain version's.
-test "a source is dimmed just if cutting the programme would silence it" (seed: Int)
+test "a source is dimmed just if silencing the programme would take it away" (seed: Int)
     with scenarios {
   var author = Author(seed), rng = random.stream(seed, 1)
   statements = author.statements(rng.below(80))
   description = shuffled(statements, edit rng)
   with_wiring(description, () => {
-    at_full_level = shown_entries(with_programmes_cut(statements))
+    at_full_level = shown_entries(with_programmes_silenced(statements))
     for listener, sources in shown_entries(description) {
       for source, is_dimmed in sources {
         expect is_dimmed == not at_full_level[listener].has(source)

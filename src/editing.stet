@@ -139,8 +139,8 @@ fn LiveWiring.release(edit self, key: Tie) {
   proof ties_are_found(self, key)
   if not @keys.swap_remove(key) { fail Refusal.nothing_to(:release) }
 
-  @wiring.cut_port(key, @memberships.has(Tie { ..key, how: :join }))
-  proof cut_port_is_tied(@wiring, old self, key, @keys, @memberships)
+  @wiring.unwire_port(key, @memberships.has(Tie { ..key, how: :join }))
+  proof unwired_port_is_tied(@wiring, old self, key, @keys, @memberships)
   proof the_rest_are_described(@wiring, old self, key, @keys, @memberships)
   @statements = proof_only(edited(@statements, event))
 }
@@ -164,8 +164,8 @@ fn LiveWiring.leave(edit self, tie: Tie) {
   (join, listen) = (Tie { ..tie, how: :join }, Tie { ..tie, how: :listen })
   @memberships.retain(other => other != join and other != listen)
   if tie.first is :port(_) {
-    @wiring.cut_port(tie, @keys.has(Tie { ..tie, how: :key }))
-    proof cut_port_is_tied(@wiring, old self, tie, @keys, @memberships)
+    @wiring.unwire_port(tie, @keys.has(Tie { ..tie, how: :key }))
+    proof unwired_port_is_tied(@wiring, old self, tie, @keys, @memberships)
   } else {
     @wiring.nest_again(@memberships)
     proof nested_again_is_tied(@wiring, old self, tie, @keys, @memberships)
@@ -210,9 +210,9 @@ fn LiveWiring.move(edit self, join: Tie, to: Node) {
 
 // Takes away the wires of a port's key or join. It goes on talking if another statement has it talk
 // there, or if it's the programme of that feed.
-fn Wiring.cut_port(edit self, tie: Tie, is_still_talking: Bool) {
+fn Wiring.unwire_port(edit self, tie: Tie, is_still_talking: Bool) {
   proved require @can_tie(tie), tie.first is :port(_)
-  claim @has_port_cut(old self, tie, is_still_talking)
+  claim @has_port_unwired(old self, tie, is_still_talking)
 
   (port, target) = (tie.first, tie.second)
   if tie.how is not :key { @matrix.disconnect(target, port) }

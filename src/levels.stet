@@ -50,7 +50,7 @@ pub spec fn Levels.level(self, listener: Size, source: Size) -> Level {
   if @heard.has(listener, source) { :dimmed } else { :silent }
 }
 
-// A source is at full level if it's still heard when every dimmed wire is cut.
+// A source is at full level if it's still heard without the dimmed wires.
 pub fn Levels.of(wiring: Wiring) -> Levels {
   claim every listener: Size {
     every source: Size {

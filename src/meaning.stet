@@ -229,14 +229,19 @@ spec fn Wiring.has_feeds_of(self, statements: [List<List<u8>>]) -> Bool {
   opaque
   every at, bus in @buses {
     if bus is :feed(feed) {
-      feed.is_interrupted
-          == (any port in 0..@matrix.ports.size { @is_cut_by(statements, :port(port), at) })
-        and feed.is_keyed_by_programme == @is_cut_by(statements, feed.programme, at)
+      feed.is_interrupted == (any port in 0..@matrix.ports.size {
+        @a_statement_cuts_in(statements, :port(port), at)
+      }) and feed.is_keyed_by_programme == @a_statement_cuts_in(statements, feed.programme, at)
     }
   }
 }
 
-spec fn Wiring.is_cut_by(self, statements: [List<List<u8>>], port: Node, bus: Size) -> Bool {
+spec fn Wiring.a_statement_cuts_in(
+  self,
+  statements: [List<List<u8>>],
+  port: Node,
+  bus: Size,
+) -> Bool {
   any words in statements { @cuts_in(words, port, bus) }
 }
 
@@ -250,8 +255,8 @@ pub spec fn Wiring.is_interrupted_programme(
   (any words in statements {
     declares_feed(words) and words[1] == @name_of(:bus(feed)) and words[3] == @name_of(from)
   })
-    and (any port in 0..@matrix.ports.size { @is_cut_by(statements, :port(port), feed) })
-    and not @is_cut_by(statements, from, feed)
+    and (any port in 0..@matrix.ports.size { @a_statement_cuts_in(statements, :port(port), feed) })
+    and not @a_statement_cuts_in(statements, from, feed)
 }
 
 // Whether this is an earlier wiring, with more statements after those that described it.

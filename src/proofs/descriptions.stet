@@ -59,9 +59,9 @@ proof fn feeds_add_up(
   names_are_kept(after, before, words)
   prove every port: Node {
     every bus in 0..after.buses.size {
-      after.is_cut_by(statements + [words], port, bus)
+      after.a_statement_cuts_in(statements + [words], port, bus)
         == (after.cuts_in(words, port, bus)
-          or (bus < before.buses.size and before.is_cut_by(statements, port, bus)))
+          or (bus < before.buses.size and before.a_statement_cuts_in(statements, port, bus)))
     }
   }
 }
@@ -210,7 +210,9 @@ pub proof fn a_talker_is_wired(
   declarations = statements.filter(words => declares_port(words))
   prove statements.has(declarations[talker])
   prove wiring.may_talk(:port(talker))
-  prove if has_keyed and target is :bus(bus) { wiring.is_cut_by(statements, :port(talker), bus) }
+  prove if has_keyed and target is :bus(bus) {
+    wiring.a_statement_cuts_in(statements, :port(talker), bus)
+  }
 }
 
 pub proof fn more_statements_keep_the_matrix(
@@ -252,7 +254,7 @@ pub proof fn dimming_is_the_same(a: Wiring, b: Wiring, statements: [List<List<u8
   prove a.has_same_parts(b)
   prove every port: Node {
     every bus in 0..a.buses.size {
-      a.is_cut_by(statements, port, bus) == b.is_cut_by(statements, port, bus)
+      a.a_statement_cuts_in(statements, port, bus) == b.a_statement_cuts_in(statements, port, bus)
     }
   }
 

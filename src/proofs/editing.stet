@@ -71,7 +71,7 @@ spec fn Wiring.has_wires_for(self, keys: Set<Tie>, memberships: Set<Tie>) -> Boo
   }
 }
 
-spec fn Wiring.is_cut_from(self, keys: Set<Tie>, port: Node, bus: Size) -> Bool {
+spec fn Wiring.a_key_cuts_in(self, keys: Set<Tie>, port: Node, bus: Size) -> Bool {
   port is :port(_)
     and @matrix.has(port)
     and @matrix.can_send(port)
@@ -82,8 +82,8 @@ spec fn Wiring.has_interrupts_for(self, keys: Set<Tie>) -> Bool {
   every at, bus in @buses {
     if bus is :feed(feed) {
       feed.is_interrupted
-          == (any port in 0..@matrix.ports.size { @is_cut_from(keys, :port(port), at) })
-        and feed.is_keyed_by_programme == @is_cut_from(keys, feed.programme, at)
+          == (any port in 0..@matrix.ports.size { @a_key_cuts_in(keys, :port(port), at) })
+        and feed.is_keyed_by_programme == @a_key_cuts_in(keys, feed.programme, at)
     }
   }
 }
@@ -146,7 +146,7 @@ proof fn only_a_programme_is_fed_in(
   }
 }
 
-proof fn cuts_are_keys(
+proof fn interrupts_are_keys(
   wiring: Wiring,
   statements: [List<List<u8>>],
   keys: Set<Tie>,
@@ -157,7 +157,7 @@ proof fn cuts_are_keys(
 
   prove every port: Node {
     every bus in 0..wiring.buses.size {
-      wiring.is_cut_by(statements, port, bus) == wiring.is_cut_from(keys, port, bus)
+      wiring.a_statement_cuts_in(statements, port, bus) == wiring.a_key_cuts_in(keys, port, bus)
     }
   }
 }
@@ -165,7 +165,7 @@ proof fn cuts_are_keys(
 proof fn described_is_tied(studio: LiveWiring) {
   claim studio.wiring.is_tied_by(studio.keys, studio.memberships)
 
-  cuts_are_keys(studio.wiring, studio.statements, studio.keys, studio.memberships)
+  interrupts_are_keys(studio.wiring, studio.statements, studio.keys, studio.memberships)
   prove studio.wiring.has_wires_for(studio.keys, studio.memberships) by {
     prove every from: Node {
       every to: Node {
@@ -260,7 +260,7 @@ spec fn are_left(keys: Set<Tie>, memberships: Set<Tie>, before: LiveWiring, gone
   }
 }
 
-spec fn Wiring.has_port_cut(self, before: Wiring, tie: Tie, is_still_talking: Bool) -> Bool {
+spec fn Wiring.has_port_unwired(self, before: Wiring, tie: Tie, is_still_talking: Bool) -> Bool {
   @has_same_parts(before)
     and (every from: Node {
       every to: Node {
@@ -305,7 +305,7 @@ spec fn Wiring.is_nested_by(self, before: Wiring, memberships: Set<Tie>) -> Bool
   }
 }
 
-proof fn cut_port_is_tied(
+proof fn unwired_port_is_tied(
   after: Wiring,
   before: LiveWiring,
   gone: Tie,
@@ -315,7 +315,7 @@ proof fn cut_port_is_tied(
   require before.wiring.can_tie(gone),
     gone.first is :port(_),
     are_left(keys, memberships, before, gone)
-  require after.has_port_cut(
+  require after.has_port_unwired(
     before.wiring,
     gone,
     if gone.how is :key {
@@ -338,7 +338,7 @@ proof fn cut_port_is_tied(
   prove every at, bus in after.buses {
     every port in 0..after.matrix.ports.size {
       if bus is :feed(feed) and feed.programme != :port(port) {
-        after.matrix.has_wire(:port(port), :bus(at)) == after.is_cut_from(keys, :port(port), at)
+        after.matrix.has_wire(:port(port), :bus(at)) == after.a_key_cuts_in(keys, :port(port), at)
       }
     }
   }
@@ -416,7 +416,7 @@ proof fn the_rest_are_described(
 
   prove after.has_ties_of(rest, keys, memberships)
   prove after.has_parts_of(rest) by { declarations_stay(before.statements, event) }
-  cuts_are_keys(after, rest, keys, memberships)
+  interrupts_are_keys(after, rest, keys, memberships)
   prove every from: Node {
     every to: Node {
       if after.matrix.has(from) and after.matrix.has(to) {

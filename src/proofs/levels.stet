@@ -1,15 +1,15 @@
-// Why cutting the dimmed wires leaves just the sources that are at full level.
+// Why leaving out the dimmed wires gives just the sources that are at full level.
 part of levels
 
-spec fn is_cut_from(cut: Matrix, wiring: Wiring, may_be_dimmed: Bool) -> Bool {
-  cut.ports == wiring.matrix.ports
-    and cut.bus_count == wiring.matrix.bus_count
-    and cut.keys.is_empty()
-    and cut.listens == wiring.matrix.listens
+spec fn has_bus_wires_of(kept: Matrix, wiring: Wiring, may_be_dimmed: Bool) -> Bool {
+  kept.ports == wiring.matrix.ports
+    and kept.bus_count == wiring.matrix.bus_count
+    and kept.keys.is_empty()
+    and kept.listens == wiring.matrix.listens
     and every from: Node {
       every bus: Size {
-        cut.has_wire(from, :bus(bus))
-          == (bus < cut.bus_count
+        kept.has_wire(from, :bus(bus))
+          == (bus < kept.bus_count
             and wiring.matrix.has_wire(from, :bus(bus))
             and (may_be_dimmed or not wiring.is_dimmed(from, bus)))
       }
@@ -18,47 +18,47 @@ spec fn is_cut_from(cut: Matrix, wiring: Wiring, may_be_dimmed: Bool) -> Bool {
 
 proof fn path_is_kept(
   wiring: Wiring,
-  cut: Matrix,
+  kept: Matrix,
   may_be_dimmed: Bool,
   source: Size,
   route: Route,
   listener: Size,
 ) {
-  require is_cut_from(cut, wiring, may_be_dimmed)
-  claim is_path(cut, source, route, listener)
+  require has_bus_wires_of(kept, wiring, may_be_dimmed)
+  claim is_path(kept, source, route, listener)
     == (route.buses.size > 0
       and is_path(wiring.matrix, source, route, listener)
       and (may_be_dimmed or not is_dimmed_route(wiring, source, route)))
 
   buses = route.buses
-  if buses.size > 0 and every bus in buses { 0 <= bus < cut.bus_count } {
-    prove cut.has_wire(:port(source), :bus(Size(buses[0])))
+  if buses.size > 0 and every bus in buses { 0 <= bus < kept.bus_count } {
+    prove kept.has_wire(:port(source), :bus(Size(buses[0])))
       == (is_wired(wiring.matrix.talks, source, buses[0])
         and (may_be_dimmed or not wiring.is_dimmed(:port(source), Size(buses[0]))))
     prove every at in 1..buses.size {
-      is_wired(cut.links, buses[at - 1], buses[at])
+      is_wired(kept.links, buses[at - 1], buses[at])
         == (is_wired(wiring.matrix.links, buses[at - 1], buses[at])
           and (may_be_dimmed or not wiring.is_dimmed(:bus(Size(buses[at - 1])), Size(buses[at]))))
     }
   }
 }
 
-proof fn hearing_is_arriving(wiring: Wiring, cut: Matrix, may_be_dimmed: Bool) {
-  require is_cut_from(cut, wiring, may_be_dimmed)
+proof fn hearing_is_arriving(wiring: Wiring, kept: Matrix, may_be_dimmed: Bool) {
+  require has_bus_wires_of(kept, wiring, may_be_dimmed)
   claim every listener: Size {
     every source: Size {
-      hears(cut, listener, source) == arrives(wiring, listener, source, may_be_dimmed)
+      hears(kept, listener, source) == arrives(wiring, listener, source, may_be_dimmed)
     }
   } by {
     if source != listener {
-      hearing.hears_by_a_path(cut, listener, source)
+      hearing.hears_by_a_path(kept, listener, source)
       prove every route: Route {
-        is_path(cut, source, route, listener)
+        is_path(kept, source, route, listener)
           == (route.buses.size > 0
             and is_path(wiring.matrix, source, route, listener)
             and (may_be_dimmed or not is_dimmed_route(wiring, source, route)))
       } by {
-        path_is_kept(wiring, cut, may_be_dimmed, source, route, listener)
+        path_is_kept(wiring, kept, may_be_dimmed, source, route, listener)
       }
     }
   }
