@@ -1,7 +1,7 @@
 import random
 import ./descriptions { wiring_of }
 import ./matrix { Node }
-import ./tangles { Tangle, Wire, tangle, wide_tangle }
+import ./tangles { Strand, Tangle, tangle, wide_tangle }
 import ./walk
 
 fn name_of(node: Node) -> Text {
@@ -20,9 +20,9 @@ fn description_of(wired: Tangle) -> Text {
   }
 
   for bus in 0..wired.buses { text.add("line l{bus}\n") }
-  for wire in wired.wires {
-    (from, to) = (name_of(wire.from), name_of(wire.to))
-    text.add(if wire.from is :port(_) { "key {from} {to}\n" } else { "listen {to} {from}\n" })
+  for strand in wired.strands {
+    (from, to) = (name_of(strand.from), name_of(strand.to))
+    text.add(if strand.from is :port(_) { "key {from} {to}\n" } else { "listen {to} {from}\n" })
   }
 
   text
@@ -42,7 +42,7 @@ fn expect_shortest_wired_path(paths: Paths, wired: Tangle, source: Size, listene
 
   nodes.push(:port(listener))
   for at in 1..nodes.size {
-    expect wired.wires.has(Wire { from: nodes[at - 1], to: nodes[at] })
+    expect wired.strands.has(Strand { from: nodes[at - 1], to: nodes[at] })
   }
 
   expect wired.distances(source).get(:port(listener)) == nodes.size - 1

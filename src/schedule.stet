@@ -1,20 +1,21 @@
-// Chooses an order of the links in which a single sweep of the closure settles every bus.
+// Chooses an order of the links in which a single sweep of the closure settles every group. The
+// links are between the groups of buses that groups.stet makes.
 //
-// Buses that all reach each other form a group, and end up with the same sources. The order gathers
-// a group's sources in one bus, its root, and then spreads them to the rest, before it goes on
-// downstream. The groups are found by Kosaraju's algorithm.
+// Groups that all reach each other form a strongly connected component, and end up with the same
+// sources. The order gathers a component's sources in one group, its root, and then spreads them to
+// the rest, before it goes on downstream. The components are found by Kosaraju's algorithm.
 //
 // A poor order would only make the closure slower, since that sweeps on until nothing changes.
 import ./fans { Fans }
 import ./matrix { Wire, is_wired }
 import ./sweep { is_downstream }
 
-// Whether links need no other order, because none goes into a bus that an earlier one has left.
+// Whether links need no other order, because none goes into a group that an earlier one has left.
 // That's usual, since a line or a feed tends to be wired up as it's declared.
-pub fn runs_downstream(links: [Wire], bus_count: Size) -> Bool {
+pub fn runs_downstream(links: [Wire], group_count: Size) -> Bool {
   claim result == is_downstream(links)
 
-  var has_sent = List.filled(bus_count, false)
+  var has_sent = List.filled(group_count, false)
   for link in links {
     if has_sent[link.to] { return false }
     has_sent[link.from] = true
@@ -24,61 +25,61 @@ pub fn runs_downstream(links: [Wire], bus_count: Size) -> Bool {
 }
 
 // Each link appears once or twice.
-pub fn sweep_order(links: [Wire], bus_count: Size) -> List<Wire> {
+pub fn sweep_order(links: [Wire], group_count: Size) -> List<Wire> {
   claim every link in result { is_wired(links, link.from, link.to) }
 
-  inputs = Fans.of(links, 0, bus_count)
-  outputs = Fans.of(links.map(link => link.reversed()), 0, bus_count)
+  inputs = Fans.of(links, 0, group_count)
+  outputs = Fans.of(links.map(link => link.reversed()), 0, group_count)
   var order = List<Wire>()
-  for bus in bus_order(inputs, outputs, bus_count) {
-    for input in inputs.into(bus) { order.push(Wire(input, bus)) }
+  for group in group_order(inputs, outputs, group_count) {
+    for input in inputs.into(group) { order.push(Wire(input, group)) }
   }
 
   order
 }
 
-// The order in which the buses take in what their inputs carry.
-fn bus_order(inputs: Fans, outputs: Fans, bus_count: Size) -> List<Size> {
-  var order = List<Size>(), group = List<Size>()
-  var is_grouped = List.filled(bus_count, false)
+// The order in which the groups take in what their inputs carry.
+fn group_order(inputs: Fans, outputs: Fans, group_count: Size) -> List<Size> {
+  var order = List<Size>(), component = List<Size>()
+  var is_placed = List.filled(group_count, false)
 
-  // The order is built from its end. So when a root is met, the groups downstream of it have been
-  // found, and all else that it reaches is its own group.
-  for bus in reverse inputs_first(inputs, bus_count) {
-    if not is_grouped[bus] {
-      find_group(edit group, edit is_grouped, outputs, bus)
-      for member in reverse group[1..] { order.push(member) }
+  // The order is built from its end. So when a root is met, the components downstream of it have
+  // been found, and all else that it reaches is its own component.
+  for group in reverse inputs_first(inputs, group_count) {
+    if not is_placed[group] {
+      find_component(edit component, edit is_placed, outputs, group)
+      for member in reverse component[1..] { order.push(member) }
     }
 
-    order.push(bus)
+    order.push(group)
   }
 
   order.reverse()
   order
 }
 
-// A bus whose inputs are being searched, and the position of the next one.
-data Visit { bus: Size, next_input: Size = 0 }
+// A group whose inputs are being searched, and the position of the next one.
+data Visit { group: Size, next_input: Size = 0 }
 
-// Lists each bus after its inputs, except where a loop prevents it. A group's root is its last bus.
-// The search keeps its own stack, because lines can nest to any depth.
-fn inputs_first(links: Fans, bus_count: Size) -> List<Size> {
+// Lists each group after its inputs, except where a loop prevents it. A component's root is its
+// last group. The search keeps its own stack, because lines can nest to any depth.
+fn inputs_first(links: Fans, group_count: Size) -> List<Size> {
   var finished = List<Size>(), stack = List<Visit>()
-  var is_seen = List.filled(bus_count, false)
+  var is_seen = List.filled(group_count, false)
   for start in 0..is_seen.size {
     if is_seen[start] { continue }
 
     is_seen[start] = true
-    stack.push(Visit { bus: start })
+    stack.push(Visit { group: start })
     while stack.pop() is some(visit) {
-      inputs = links.into(visit.bus)
+      inputs = links.into(visit.group)
       if inputs[visit.next_input..].find_where(input => not is_seen[input]) is some(skipped) {
         at = visit.next_input + skipped
         is_seen[inputs[at]] = true
-        stack.push(Visit { bus: visit.bus, next_input: at + 1 })
-        stack.push(Visit { bus: inputs[at] })
+        stack.push(Visit { group: visit.group, next_input: at + 1 })
+        stack.push(Visit { group: inputs[at] })
       } else {
-        finished.push(visit.bus)
+        finished.push(visit.group)
       }
     }
   }
@@ -86,19 +87,20 @@ fn inputs_first(links: Fans, bus_count: Size) -> List<Size> {
   finished
 }
 
-// Fills `group` with a root and the ungrouped buses that it reaches, each after one of its inputs.
-fn find_group(edit group: List<Size>, edit is_grouped: [Bool], outputs: Fans, root: Size) {
-  claim every bus in group { bus < is_grouped.size }
+// Fills `component` with a root and the groups that it reaches that aren't in a component yet, each
+// after one of its inputs.
+fn find_component(edit component: List<Size>, edit is_placed: [Bool], outputs: Fans, root: Size) {
+  claim every group in component { group < is_placed.size }
 
-  group.clear()
-  group.push(root)
-  is_grouped[root] = true
+  component.clear()
+  component.push(root)
+  is_placed[root] = true
   var next = 0
-  while next < group.size {
-    for bus in outputs.into(group[next]) {
-      if not is_grouped[bus] {
-        is_grouped[bus] = true
-        group.push(bus)
+  while next < component.size {
+    for group in outputs.into(component[next]) {
+      if not is_placed[group] {
+        is_placed[group] = true
+        component.push(group)
       }
     }
 

@@ -4,7 +4,7 @@ test "one sweep in this order leaves nothing more to pass on" (seed: Int) {
   matrix = tangle(seed).matrix()
   order = sweep_order(matrix.links, matrix.bus_count)
 
-  // Each bus starts with a source of its own, so that every missed wire shows.
+  // Each bus is a group here, and starts with a source of its own, so that every missed wire shows.
   var carried = List.filled_by(matrix.bus_count, bus => Set.of([bus]))
   for link in order {
     carried[link.to] = carried[link.to].union(carried[link.from])

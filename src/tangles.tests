@@ -4,8 +4,9 @@ import ./bit_rows { BitRows }
 import ./closure
 import ./matrix { Matrix, Node, Port }
 
-pub data Wire { from: Node, to: Node }
-pub data Tangle { ports: List<Port>, buses: Size, wires: List<Wire> }
+// A wire that's asked for. Unlike the matrix's, it says whether each end is a port or a bus.
+pub data Strand { from: Node, to: Node }
+pub data Tangle { ports: List<Port>, buses: Size, strands: List<Strand> }
 
 // Most are small. One in eight has more ports than fit in a word. Any node may be wired to any
 // other, to itself, twice over, or both ways as by a join.
@@ -16,12 +17,12 @@ pub fn tangle(seed: Int) -> Tangle {
     Port { is_listen_only: rng.chance(0.2), has_loopback: rng.chance(0.3) }
   })
 
-  var tangle = Tangle { ports, buses: rng.below(10), wires: [] }
+  var tangle = Tangle { ports, buses: rng.below(10), strands: [] }
   if ports.size + tangle.buses == 0 { return tangle }
   for _ in 0..rng.below(ports.size + 5 * tangle.buses + 1) {
     (from, to) = (tangle.any_node(edit rng), tangle.any_node(edit rng))
-    tangle.wires.push(Wire { from, to })
-    if rng.chance(0.2) { tangle.wires.push(Wire { from: to, to: from }) }
+    tangle.strands.push(Strand { from, to })
+    if rng.chance(0.2) { tangle.strands.push(Strand { from: to, to: from }) }
   }
 
   tangle
@@ -39,32 +40,32 @@ pub fn wide_tangle(seed: Int) -> Tangle {
 
   buses = rng.between(10, 150)
   is_downstream = rng.chance(0.5)
-  var wires = List<Wire>()
+  var strands = List<Strand>()
   for bus in 1..buses {
     if rng.chance(0.4) { continue }
     other = rng.below(if is_downstream { bus } else { buses })
-    wires.push(Wire { from: :bus(other), to: :bus(bus) })
-    if rng.chance(0.4) { wires.push(Wire { from: :bus(bus), to: :bus(other) }) }
+    strands.push(Strand { from: :bus(other), to: :bus(bus) })
+    if rng.chance(0.4) { strands.push(Strand { from: :bus(bus), to: :bus(other) }) }
   }
 
   for port in 0..port_count {
     if rng.chance(0.5) {
-      wires.push(Wire { from: :port(port), to: :bus(rng.below(buses)) })
+      strands.push(Strand { from: :port(port), to: :bus(rng.below(buses)) })
     }
 
     if rng.chance(0.3) {
-      wires.push(Wire { from: :port(port), to: :port(rng.below(port_count)) })
+      strands.push(Strand { from: :port(port), to: :port(rng.below(port_count)) })
     }
 
     for _ in 0..rng.below(6) {
-      wires.push(Wire {
+      strands.push(Strand {
         from: :bus(rng.below(if rng.chance(0.8) { 8 } else { buses })),
         to: :port(port),
       })
     }
   }
 
-  Tangle { ports, buses, wires }
+  Tangle { ports, buses, strands }
 }
 
 pub fn Tangle.any_node(self, edit rng: random.Rng) -> Node {
@@ -76,7 +77,7 @@ pub fn Tangle.matrix(self) -> Matrix {
   var matrix = Matrix.new()
   for port in @ports { _ = matrix.add_port(port) }
   for _ in 0..@buses { _ = matrix.add_bus() }
-  for wire in @wires { matrix.connect(wire.from, wire.to) }
+  for strand in @strands { matrix.connect(strand.from, strand.to) }
   matrix
 }
 
@@ -86,9 +87,9 @@ pub fn Tangle.distances(self, source: Size) -> Map<Node, Int> {
   var distances = Map<Node, Int>(), front: List<Node> = [:port(source)], distance = 0
   while not front.is_empty() {
     distance += 1
-    reached = @wires.filter(wire => front.has(wire.from) and not distances.has(wire.to))
-    for wire in reached { distances[wire.to] = distance }
-    front = reached.map(wire => wire.to).filter(node => node is :bus(_))
+    reached = @strands.filter(strand => front.has(strand.from) and not distances.has(strand.to))
+    for strand in reached { distances[strand.to] = distance }
+    front = reached.map(strand => strand.to).filter(node => node is :bus(_))
   }
 
   distances
