@@ -16,21 +16,21 @@ pub type LiveWiring {
   claim @wiring.has_ties_of(@statements, @keys, @memberships)
 
 // Whether an edit has added and taken away only the wires that it may.
-pub spec fn Wiring.differs_only_by(self, before: Wiring, change: Edit) -> Bool {
-  tie = change.tie()
+pub spec fn Wiring.differs_only_by(self, before: Wiring, rewiring: Rewiring) -> Bool {
+  tie = rewiring.tie()
   @has_same_parts(before)
     and (@buses == before.buses or tie.second is :bus(_))
     and every from: Node {
       every to: Node {
         if @matrix.has_wire(from, to) != before.matrix.has_wire(from, to) {
           if @matrix.has_wire(from, to) {
-            match change {
+            match rewiring {
               :add(_) => tie.spans(from, to)
               :remove(_) => false
               :move(_, line) => Tie { ..tie, second: line }.spans(from, to)
             }
           } else {
-            change is not :add(_) and tie.spans(from, to)
+            rewiring is not :add(_) and tie.spans(from, to)
           }
         }
       }
@@ -57,22 +57,22 @@ pub fn LiveWiring.read_line(edit self, line: [u8]) {
   @statements = proof_only(@statements + [words_in(line)])
 }
 
-pub fn LiveWiring.apply(edit self, change: Edit) {
-  proved require @wiring.can_apply(change)
-  spec event = (old @wiring).spells(change)
-  claim fails == is_ruled_out(event, old @statements)
+pub fn LiveWiring.apply(edit self, rewiring: Rewiring) {
+  proved require @wiring.can_apply(rewiring)
+  spec event_words = (old @wiring).spells(rewiring)
+  claim fails == is_ruled_out(event_words, old @statements)
   claim if succeeds {
-    @statements == edited(old @statements, event)
+    @statements == edited(old @statements, event_words)
   } else {
     identical(self, old self)
   }
 
-  claim @wiring.differs_only_by(old @wiring, change)
-  claim if moves_a_listener(event, old @statements) {
-    @wiring.puts_nothing_new_on(old @wiring, event[3])
+  claim @wiring.differs_only_by(old @wiring, rewiring)
+  claim if moves_a_listener(event_words, old @statements) {
+    @wiring.puts_nothing_new_on(old @wiring, event_words[3])
   }
 
-  match change {
+  match rewiring {
     :add(tie) => @add(tie)
     :remove(tie) => if tie.how is :key { @release(tie) } else { @leave(tie) }
     :move(tie, to) => @move(tie, to)
@@ -125,10 +125,10 @@ fn LiveWiring.add(edit self, tie: Tie) {
 
 fn LiveWiring.release(edit self, key: Tie) {
   proved require @wiring.can_tie(key), key.how is :key
-  spec event = (old @wiring).spells(:remove(key))
-  claim fails == finds_nothing(event, old @statements)
+  spec event_words = (old @wiring).spells(:remove(key))
+  claim fails == finds_nothing(event_words, old @statements)
   claim if succeeds {
-    @statements == edited(old @statements, event)
+    @statements == edited(old @statements, event_words)
   } else {
     identical(self, old self)
   }
@@ -142,15 +142,15 @@ fn LiveWiring.release(edit self, key: Tie) {
   @wiring.unwire_port(key, @memberships.has(Tie { ..key, how: :join }))
   proof unwired_port_is_tied(@wiring, old self, key, @keys, @memberships)
   proof the_rest_are_described(@wiring, old self, key, @keys, @memberships)
-  @statements = proof_only(edited(@statements, event))
+  @statements = proof_only(edited(@statements, event_words))
 }
 
 fn LiveWiring.leave(edit self, tie: Tie) {
   proved require @wiring.can_tie(tie), tie.how is not :key
-  spec event = (old @wiring).spells(:remove(tie))
-  claim fails == finds_nothing(event, old @statements)
+  spec event_words = (old @wiring).spells(:remove(tie))
+  claim fails == finds_nothing(event_words, old @statements)
   claim if succeeds {
-    @statements == edited(old @statements, event)
+    @statements == edited(old @statements, event_words)
   } else {
     identical(self, old self)
   }
@@ -172,23 +172,23 @@ fn LiveWiring.leave(edit self, tie: Tie) {
   }
 
   proof the_rest_are_described(@wiring, old self, tie, @keys, @memberships)
-  @statements = proof_only(edited(@statements, event))
+  @statements = proof_only(edited(@statements, event_words))
 }
 
 // Nothing is refused once the member has left, so a move is never left half done.
 fn LiveWiring.move(edit self, join: Tie, to: Node) {
   proved require @wiring.can_apply(:move(join, to))
-  spec event = (old @wiring).spells(:move(join, to))
-  claim fails == is_ruled_out(event, old @statements)
+  spec event_words = (old @wiring).spells(:move(join, to))
+  claim fails == is_ruled_out(event_words, old @statements)
   claim if succeeds {
-    @statements == edited(old @statements, event)
+    @statements == edited(old @statements, event_words)
   } else {
     identical(self, old self)
   }
 
   claim @wiring.differs_only_by(old @wiring, :move(join, to))
-  claim if moves_a_listener(event, old @statements) {
-    @wiring.puts_nothing_new_on(old @wiring, event[3])
+  claim if moves_a_listener(event_words, old @statements) {
+    @wiring.puts_nothing_new_on(old @wiring, event_words[3])
   }
 
   // Two memberships would merge into one, and moving back couldn't part them again.
@@ -200,9 +200,9 @@ fn LiveWiring.move(edit self, join: Tie, to: Node) {
   }
 
   how: How = if @memberships.has(join) { :join } else { :listen }
-  prove (how is :listen) == moves_a_listener(event, @statements)
+  prove (how is :listen) == moves_a_listener(event_words, @statements)
   @leave(join)
-  prove @statements == (old @statements).filter(words => not takes_away(event, words))
+  prove @statements == (old @statements).filter(words => not takes_away(event_words, words))
   prove every node: Node { @wiring.name_of(node) == (old @wiring).name_of(node) }
   @add(Tie { how, first: member, second: to })
   proof if how is :listen { listening_puts_nothing_on(old @wiring, @wiring, to) }

@@ -11,20 +11,20 @@ pub table Verb | form: Str {
   show         | "show PORT"
 }
 
-// A `leave` is known by its join, and takes away the listen of the same names too. A `move` is
-// known by the join that it leaves, and the line that it goes to.
-pub type Edit = add(Tie) | remove(Tie) | move(Tie, to: Node)
+// An edit of the wiring. A `leave` is known by its join, and takes away the listen of the same
+// names too. A `move` is known by the join that it leaves, and the line that it goes to.
+pub type Rewiring = add(Tie) | remove(Tie) | move(Tie, to: Node)
 
-pub type Event = change(Edit) | show(Size)
+pub type Event = rewire(Rewiring) | show(Size)
 
-pub spec fn Wiring.can_apply(self, change: Edit) -> Bool {
-  @can_tie(change.tie())
-    and if change is :move(tie, to) { tie.how is :join and @can_tie(Tie { ..tie, second: to }) }
+pub spec fn Wiring.can_apply(self, rewiring: Rewiring) -> Bool {
+  @can_tie(rewiring.tie())
+    and if rewiring is :move(tie, to) { tie.how is :join and @can_tie(Tie { ..tie, second: to }) }
 }
 
-pub spec fn Wiring.spells(self, change: Edit) -> List<List<u8>> {
-  (first, second) = (@name_of(change.tie().first), @name_of(change.tie().second))
-  match change {
+pub spec fn Wiring.spells(self, rewiring: Rewiring) -> List<List<u8>> {
+  (first, second) = (@name_of(rewiring.tie().first), @name_of(rewiring.tie().second))
+  match rewiring {
     :add(tie) => [keyword_of(tie.how), first, second]
     :remove(tie) => [if tie.how is :key { "release" } else { "leave" }, first, second]
     :move(_, to) => ["move", first, second, @name_of(to)]
@@ -37,20 +37,20 @@ pub fn Wiring.event_in(self, words: [Str]) -> Event {
   claim succeeds == @allows_event(said)
   claim if succeeds {
     match result {
-      :change(change) => @can_apply(change) and said == @spells(change)
+      :rewire(rewiring) => @can_apply(rewiring) and said == @spells(rewiring)
       :show(port) => port < @matrix.ports.size and said == ["show", @name_of(:port(port))]
     }
   }
 
   verb = Verb.from_name(words[0]) else fail Refusal.unknown_verb(words[0])
   match (verb, words[1..]) {
-    (:key, [talker, target]) => :change(:add(@tie_named(:key, talker, target)))
-    (:release, [talker, target]) => :change(:remove(@tie_named(:key, talker, target)))
-    (:join, [member, line]) => :change(:add(@tie_named(:join, member, line)))
-    (:listen, [listener, line]) => :change(:add(@tie_named(:listen, listener, line)))
-    (:leave, [member, line]) => :change(:remove(@tie_named(:join, member, line)))
+    (:key, [talker, target]) => :rewire(:add(@tie_named(:key, talker, target)))
+    (:release, [talker, target]) => :rewire(:remove(@tie_named(:key, talker, target)))
+    (:join, [member, line]) => :rewire(:add(@tie_named(:join, member, line)))
+    (:listen, [listener, line]) => :rewire(:add(@tie_named(:listen, listener, line)))
+    (:leave, [member, line]) => :rewire(:remove(@tie_named(:join, member, line)))
     (:move, [member, from, to]) =>
-      :change(:move(@tie_named(:join, member, from), @find(to, [:line]).node()))
+      :rewire(:move(@tie_named(:join, member, from), @find(to, [:line]).node()))
     (:show, [port]) => :show(@port_named(port))
     else => fail Refusal.malformed(verb)
   } catch Mistake(mistake) {
@@ -58,7 +58,7 @@ pub fn Wiring.event_in(self, words: [Str]) -> Event {
   }
 }
 
-pub fn Edit.tie(self) -> Tie {
+pub fn Rewiring.tie(self) -> Tie {
   match self {
     :add(tie) | :remove(tie) | :move(tie, _) => tie
   }

@@ -6,7 +6,7 @@ import ./levels { Change, Level, Levels, bus_level }
 import ./listing
 import ./refusals { Refusal }
 import ./wiring {
-  Edit, LiveWiring, Tie, Wiring, edited, is_addition, is_move, is_removal, is_ruled_out,
+  LiveWiring, Rewiring, Tie, Wiring, edited, is_addition, is_move, is_removal, is_ruled_out,
   moves_a_listener, words_in,
 }
 import ./words { has_words, split_line }
@@ -40,10 +40,13 @@ pub fn Rehearsal.new(take studio: LiveWiring, listeners: [u32]) -> Rehearsal {
 
 // Fails with a Refusal, and writes nothing, if the event is refused.
 pub fn Rehearsal.answer<E>(edit self, line: [u8], has_end: Bool, write: fn([u8]) fails E) {
-  spec event = words_in(line)
-  claim if succeeds { @studio.statements == edited(old @studio.statements, event) }
-  spec is_good =
-    (has_end or event.is_empty()) and (old @studio).wiring.accepts(event, old @studio.statements)
+  spec event_words = words_in(line)
+  claim if succeeds {
+    @studio.statements == edited(old @studio.statements, event_words)
+  }
+
+  spec is_good = (has_end or event_words.is_empty())
+    and (old @studio).wiring.accepts(event_words, old @studio.statements)
   claim if succeeds { is_good }
   claim if is_good and every byte in line { byte is ' '..='~' | '\t' } { never fails Refusal(_) }
 
@@ -51,28 +54,29 @@ pub fn Rehearsal.answer<E>(edit self, line: [u8], has_end: Bool, write: fn([u8])
   claim if fails Refusal(_) { identical(self, old self) }
 
   // A move never puts a listener on air.
-  claim if succeeds and moves_a_listener(event, old @studio.statements) {
-    @studio.wiring.puts_nothing_new_on((old @studio).wiring, event[3])
+  claim if succeeds and moves_a_listener(event_words, old @studio.statements) {
+    @studio.wiring.puts_nothing_new_on((old @studio).wiring, event_words[3])
   }
 
   // What's worded is just what has changed, or the entry of the port that was named.
-  claim if succeeds and (is_addition(event) or is_removal(event) or is_move(event)) {
+  claim if succeeds
+      and (is_addition(event_words) or is_removal(event_words) or is_move(event_words)) {
     write_changes returned _
   }
 
   claim before write_changes(after, _, changes, _) {
-    after.is_described_by(edited(old @studio.statements, event))
+    after.is_described_by(edited(old @studio.statements, event_words))
       and are_differences(changes, (old @studio).wiring, after, old @listeners)
-      and (is_move(event) or every change in changes {
-        (if is_addition(event) { change.now } else { change.was }) != :silent
+      and (is_move(event_words) or every change in changes {
+        (if is_addition(event_words) { change.now } else { change.was }) != :silent
       })
   }
 
-  claim if succeeds and event.size == 2 { listing.describe returned _ }
+  claim if succeeds and event_words.size == 2 { listing.describe returned _ }
   claim before listing.describe(shown, ports, _) {
     identical(shown, (old @studio).wiring)
       and ports.size == 1
-      and event == ["show", shown.name_of(:port(ports[0]))]
+      and event_words == ["show", shown.name_of(:port(ports[0]))]
   }
 
   // What's left of an event that was cut short may be another event.
@@ -83,44 +87,47 @@ pub fn Rehearsal.answer<E>(edit self, line: [u8], has_end: Bool, write: fn([u8])
 
   match @studio.wiring.event_in(words) {
     :show(port) => _ = listing.describe(@studio.wiring, [u32(port)], write)
-    :change(change) => {
-      changes = @apply(change)
+    :rewire(rewiring) => {
+      changes = @apply(rewiring)
       write_changes(@studio.wiring, words, changes, write)
     }
   }
 }
 
-fn Rehearsal.apply(edit self, event: Edit) -> List<Change> {
-  proved require @studio.wiring.can_apply(event)
-  spec words = (old @studio).wiring.spells(event)
-  claim fails == is_ruled_out(words, old @studio.statements)
+fn Rehearsal.apply(edit self, rewiring: Rewiring) -> List<Change> {
+  proved require @studio.wiring.can_apply(rewiring)
+  spec event_words = (old @studio).wiring.spells(rewiring)
+  claim fails == is_ruled_out(event_words, old @studio.statements)
   claim if fails { identical(self, old self) }
-  claim if succeeds { @studio.statements == edited(old @studio.statements, words) }
+  claim if succeeds {
+    @studio.statements == edited(old @studio.statements, event_words)
+  }
+
   claim if succeeds {
     are_differences(result, (old @studio).wiring, @studio.wiring, @listeners)
   }
 
-  claim if succeeds and moves_a_listener(words, old @studio.statements) {
-    @studio.wiring.puts_nothing_new_on((old @studio).wiring, words[3])
+  claim if succeeds and moves_a_listener(event_words, old @studio.statements) {
+    @studio.wiring.puts_nothing_new_on((old @studio).wiring, event_words[3])
   }
 
   // Adding never reports a loss, and taking away never reports a gain. A move does both.
-  claim if succeeds and event is not :move(_, _) {
+  claim if succeeds and rewiring is not :move(_, _) {
     every change in result {
-      (if event is :add(_) { change.now } else { change.was }) != :silent
+      (if rewiring is :add(_) { change.now } else { change.was }) != :silent
     }
   } by {
-    edits_go_one_way((old @studio).wiring, @studio.wiring, event)
+    edits_go_one_way((old @studio).wiring, @studio.wiring, rewiring)
   }
 
   // A key from port to port changes at most what the one hears of the other.
-  if event.tie() is Tie { how: :key, first: :port(source), second: :port(listener) } {
+  if rewiring.tie() is Tie { how: :key, first: :port(source), second: :port(listener) } {
     was = @level(listener, source)
-    @studio.apply(event)
+    @studio.apply(rewiring)
     proof a_direct_key_changes_one_level(
       (old @studio).wiring,
       @studio.wiring,
-      event,
+      rewiring,
       listener,
       source,
     )
@@ -129,9 +136,9 @@ fn Rehearsal.apply(edit self, event: Edit) -> List<Change> {
     return [Change { listener: u32(listener), source: u32(source), was, now }]
   }
 
-  @studio.apply(event)
+  @studio.apply(rewiring)
   before = replace(edit @levels, Levels.of(@studio.wiring))
-  proof other_edits_change_bus_levels((old @studio).wiring, @studio.wiring, event)
+  proof other_edits_change_bus_levels((old @studio).wiring, @studio.wiring, rewiring)
   var changes = List<Change>()
   for at, listener in @listeners {
     invariant are_differences(changes, (old @studio).wiring, @studio.wiring, @listeners[..at])

@@ -270,79 +270,91 @@ pub spec fn Wiring.continues(self, before: Wiring, statements: [List<List<u8>>])
 }
 
 // Whether `live` carries out an event, on the wiring that these statements describe.
-pub spec fn Wiring.accepts(self, event: [List<u8>], statements: [List<List<u8>>]) -> Bool {
-  @allows_event(event) and not is_ruled_out(event, statements)
+pub spec fn Wiring.accepts(self, event_words: [List<u8>], statements: [List<List<u8>>]) -> Bool {
+  @allows_event(event_words) and not is_ruled_out(event_words, statements)
 }
 
 // Whether an event has the right words and names.
-pub spec fn Wiring.allows_event(self, event: [List<u8>]) -> Bool {
-  if event.size == 2 { return event[0] == "show" and @is_port(event[1]) }
-  if is_move(event) {
-    return @allows(["join", event[1], event[2]]) and @allows(["join", event[1], event[3]])
+pub spec fn Wiring.allows_event(self, event_words: [List<u8>]) -> Bool {
+  if event_words.size == 2 { return event_words[0] == "show" and @is_port(event_words[1]) }
+  if is_move(event_words) {
+    return @allows(["join", event_words[1], event_words[2]])
+      and @allows(["join", event_words[1], event_words[3]])
   }
 
-  if event.size != 3 { return event.size == 0 }
+  if event_words.size != 3 { return event_words.size == 0 }
 
-  if event[0] == "release" {
-    @allows(["key", event[1], event[2]])
-  } else if event[0] == "leave" {
-    @allows(["join", event[1], event[2]])
+  if event_words[0] == "release" {
+    @allows(["key", event_words[1], event_words[2]])
+  } else if event_words[0] == "leave" {
+    @allows(["join", event_words[1], event_words[2]])
   } else {
-    is_addition(event) and @allows(event)
+    is_addition(event_words) and @allows(event_words)
   }
 }
 
-pub spec fn is_addition(event: [List<u8>]) -> Bool {
-  event.size == 3 and (event[0] == "key" or event[0] == "join" or event[0] == "listen")
+pub spec fn is_addition(event_words: [List<u8>]) -> Bool {
+  event_words.size == 3
+    and (event_words[0] == "key" or event_words[0] == "join" or event_words[0] == "listen")
 }
 
-pub spec fn is_removal(event: [List<u8>]) -> Bool {
-  event.size == 3 and (event[0] == "release" or event[0] == "leave")
+pub spec fn is_removal(event_words: [List<u8>]) -> Bool {
+  event_words.size == 3 and (event_words[0] == "release" or event_words[0] == "leave")
 }
 
-pub spec fn is_move(event: [List<u8>]) -> Bool { event.size == 4 and event[0] == "move" }
+pub spec fn is_move(event_words: [List<u8>]) -> Bool {
+  event_words.size == 4 and event_words[0] == "move"
+}
 
 // Whether this is a move of a member that hasn't joined the line that it's moved from.
-pub spec fn moves_a_listener(event: [List<u8>], statements: [List<List<u8>>]) -> Bool {
-  is_move(event) and not any words in statements { says(words, "join", event[1], event[2]) }
+pub spec fn moves_a_listener(event_words: [List<u8>], statements: [List<List<u8>>]) -> Bool {
+  is_move(event_words)
+    and not any words in statements { says(words, "join", event_words[1], event_words[2]) }
 }
 
 // A move takes away what a `leave` of its first two names would.
-pub spec fn takes_away(event: [List<u8>], words: [List<u8>]) -> Bool {
-  (is_removal(event) or is_move(event))
-    and if event[0] == "release" {
-      says(words, "key", event[1], event[2])
+pub spec fn takes_away(event_words: [List<u8>], words: [List<u8>]) -> Bool {
+  (is_removal(event_words) or is_move(event_words))
+    and if event_words[0] == "release" {
+      says(words, "key", event_words[1], event_words[2])
     } else {
-      says(words, "join", event[1], event[2]) or says(words, "listen", event[1], event[2])
+      says(words, "join", event_words[1], event_words[2])
+        or says(words, "listen", event_words[1], event_words[2])
     }
 }
 
-pub spec fn finds_nothing(event: [List<u8>], statements: [List<List<u8>>]) -> Bool {
-  (is_removal(event) or is_move(event)) and not any words in statements { takes_away(event, words) }
+pub spec fn finds_nothing(event_words: [List<u8>], statements: [List<List<u8>>]) -> Bool {
+  (is_removal(event_words) or is_move(event_words))
+    and not any words in statements { takes_away(event_words, words) }
 }
 
 // Whether this is a move to another line, which the member has joined or listens to already.
-pub spec fn finds_it_there(event: [List<u8>], statements: [List<List<u8>>]) -> Bool {
-  is_move(event) and event[3] != event[2] and any words in statements {
-    says(words, "join", event[1], event[3]) or says(words, "listen", event[1], event[3])
+pub spec fn finds_it_there(event_words: [List<u8>], statements: [List<List<u8>>]) -> Bool {
+  is_move(event_words) and event_words[3] != event_words[2] and any words in statements {
+    says(words, "join", event_words[1], event_words[3])
+      or says(words, "listen", event_words[1], event_words[3])
   }
 }
 
 // Whether an event is refused although its words and names are right.
-pub spec fn is_ruled_out(event: [List<u8>], statements: [List<List<u8>>]) -> Bool {
-  finds_nothing(event, statements) or finds_it_there(event, statements)
+pub spec fn is_ruled_out(event_words: [List<u8>], statements: [List<List<u8>>]) -> Bool {
+  finds_nothing(event_words, statements) or finds_it_there(event_words, statements)
 }
 
 // A description as an event leaves it.
-pub spec fn edited(statements: [List<List<u8>>], event: List<List<u8>>) -> List<List<List<u8>>> {
-  if is_addition(event) { return statements + [event] }
-  if is_move(event) {
-    verb: List<u8> = if moves_a_listener(event, statements) { "listen" } else { "join" }
-    return statements.filter(words => not takes_away(event, words)) + [[verb, event[1], event[3]]]
+pub spec fn edited(
+  statements: [List<List<u8>>],
+  event_words: List<List<u8>>,
+) -> List<List<List<u8>>> {
+  if is_addition(event_words) { return statements + [event_words] }
+  if is_move(event_words) {
+    verb: List<u8> = if moves_a_listener(event_words, statements) { "listen" } else { "join" }
+    return statements.filter(words => not takes_away(event_words, words))
+      + [[verb, event_words[1], event_words[3]]]
   }
 
-  if is_removal(event) {
-    statements.filter(words => not takes_away(event, words))
+  if is_removal(event_words) {
+    statements.filter(words => not takes_away(event_words, words))
   } else {
     statements
   }

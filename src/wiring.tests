@@ -179,7 +179,7 @@ test "wires don't pile up, however often the same events come round" {
   for line in "{parts}feed ear from a to b".lines() { studio.read_line(line) }
   for _ in 0..3 {
     for line in round.lines() {
-      if studio.wiring.event_in(split_line(line)) is :change(event) { studio.apply(event) }
+      if studio.wiring.event_in(split_line(line)) is :rewire(rewiring) { studio.apply(rewiring) }
     }
 
     matrices.push(studio.wiring.matrix)

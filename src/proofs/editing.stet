@@ -371,8 +371,8 @@ proof fn ties_are_found(studio: LiveWiring, tie: Tie) {
     }
 }
 
-proof fn declarations_stay(statements: [List<List<u8>>], event: List<List<u8>>) {
-  spec rest = statements.filter(words => not takes_away(event, words))
+proof fn declarations_stay(statements: [List<List<u8>>], event_words: List<List<u8>>) {
+  spec rest = statements.filter(words => not takes_away(event_words, words))
   claim rest.filter(words => declares_port(words))
     == statements.filter(words => declares_port(words))
   claim rest.filter(words => declares_bus(words)) == statements.filter(words => declares_bus(words))
@@ -398,12 +398,12 @@ proof fn the_rest_are_described(
 
   require are_left(keys, memberships, before, gone)
 
-  spec event = before.wiring.spells(:remove(gone))
-  spec rest = edited(before.statements, event)
+  spec event_words = before.wiring.spells(:remove(gone))
+  spec rest = edited(before.statements, event_words)
   claim after.is_described_by(rest) and after.has_ties_of(rest, keys, memberships)
 
   names_tell_nodes_apart(after)
-  prove rest == before.statements.filter(words => not takes_away(event, words))
+  prove rest == before.statements.filter(words => not takes_away(event_words, words))
   prove every node: Node {
     after.name_of(node) == before.wiring.name_of(node)
       and after.is_feed(node) == before.wiring.is_feed(node)
@@ -415,7 +415,7 @@ proof fn the_rest_are_described(
   }
 
   prove after.has_ties_of(rest, keys, memberships)
-  prove after.has_parts_of(rest) by { declarations_stay(before.statements, event) }
+  prove after.has_parts_of(rest) by { declarations_stay(before.statements, event_words) }
   interrupts_are_keys(after, rest, keys, memberships)
   prove every from: Node {
     every to: Node {

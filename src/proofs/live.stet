@@ -4,12 +4,12 @@ part of live
 proof fn a_direct_key_changes_one_level(
   before: Wiring,
   after: Wiring,
-  event: Edit,
+  rewiring: Rewiring,
   keyed: Size,
   talker: Size,
 ) {
-  require before.can_apply(event), after.differs_only_by(before, event)
-  require event.tie() == Tie { how: :key, first: :port(talker), second: :port(keyed) }
+  require before.can_apply(rewiring), after.differs_only_by(before, rewiring)
+  require rewiring.tie() == Tie { how: :key, first: :port(talker), second: :port(keyed) }
   claim every listener: Size {
     every source: Size {
       bus_level(before, listener, source) == bus_level(after, listener, source)
@@ -28,9 +28,9 @@ proof fn a_direct_key_changes_one_level(
   }
 }
 
-proof fn other_edits_change_bus_levels(before: Wiring, after: Wiring, event: Edit) {
-  require before.can_apply(event), after.differs_only_by(before, event)
-  require event.tie().second is :bus(_)
+proof fn other_edits_change_bus_levels(before: Wiring, after: Wiring, rewiring: Rewiring) {
+  require before.can_apply(rewiring), after.differs_only_by(before, rewiring)
+  require rewiring.tie().second is :bus(_)
   claim every listener: Size {
     every source: Size {
       if after.matrix.has_wire(:port(source), :port(listener)) {
@@ -47,16 +47,16 @@ proof fn other_edits_change_bus_levels(before: Wiring, after: Wiring, event: Edi
   }
 }
 
-proof fn edits_go_one_way(before: Wiring, after: Wiring, event: Edit) {
-  require after.differs_only_by(before, event), event is not :move(_, _)
-  claim if event is :add(_) {
+proof fn edits_go_one_way(before: Wiring, after: Wiring, rewiring: Rewiring) {
+  require after.differs_only_by(before, rewiring), rewiring is not :move(_, _)
+  claim if rewiring is :add(_) {
     hearing.loses_no_source(before.matrix, after.matrix)
   } else {
     hearing.loses_no_source(after.matrix, before.matrix)
   }
 
   // Taking wires away is adding them, seen backward.
-  if event is :add(_) {
+  if rewiring is :add(_) {
     hearing.growing_loses_no_source(before.matrix, after.matrix)
   } else {
     hearing.growing_loses_no_source(after.matrix, before.matrix)

@@ -1,16 +1,16 @@
 // Why a move can be undone.
 part of wiring
 
-proof fn a_move_declares_nothing(statements: [List<List<u8>>], event: List<List<u8>>) {
-  require is_move(event)
+proof fn a_move_declares_nothing(statements: [List<List<u8>>], event_words: List<List<u8>>) {
+  require is_move(event_words)
 
-  spec moved = edited(statements, event)
+  spec moved = edited(statements, event_words)
   claim moved.filter(words => declares_port(words))
     == statements.filter(words => declares_port(words))
   claim moved.filter(words => declares_bus(words))
     == statements.filter(words => declares_bus(words))
 
-  declarations_stay(statements, event)
+  declarations_stay(statements, event_words)
 }
 
 pub proof fn moving_back_is_accepted(
