@@ -12,6 +12,9 @@ import ./paths { Hop, Paths, are_linked, buses_from, last_hop }
 import ./wiring { Wiring }
 import ./wording { Report, hears_count, is_report, onward, path_lines, set_line }
 
+const arrow = " -> "
+const dimmed_mark = " (dimmed)"
+
 const name_block = names.block_size
 const tail_block = 256
 
@@ -191,6 +194,9 @@ simd fn Listing.put_paths(
     proof tail_is_onward(wiring, @paths.hops, listener, :port(source), @paths.first_hops[source])
     (block, size) = wiring.port_names.in_block(source) else break
     edit line = buffer[at..][..margin]
+
+    // The buffer outgrows the nearest cache, so fetch the part that's a few paths ahead before it's
+    // written. A path on a large centre has about 150 bytes, which is three cache lines of 64.
     for ahead in 0..3 { line.prefetch(768 + 64 * ahead) }
     line[..2].copy_from("  ")
     line[2..][..name_block].copy_from(block)
@@ -245,14 +251,14 @@ fn Listing.add_path(edit self, wiring: Wiring, listener: Size, source: Size) {
     }
 
     hop = @paths.hops[at]
-    @add(" -> ")
+    @add(arrow)
     @add(wiring.bus_names.get(hop.bus))
-    if wiring.is_dimmed(from, hop.bus) { @add(" (dimmed)") }
+    if wiring.is_dimmed(from, hop.bus) { @add(dimmed_mark) }
     (from, at) = (:bus(hop.bus), hop.next)
   }
 
   if at == last_hop {
-    @add(" -> ")
+    @add(arrow)
     @add(wiring.port_names.get(listener))
     @add(if source == listener { " (loopback)\n" } else { "\n" })
   } else {
@@ -270,7 +276,7 @@ simd fn Listing.word_tails(edit self, wiring: Wiring, listener: Size) {
 
   @tails.clear()
   var used: Size = 0
-  put(edit @tail_bytes, edit used, " -> ")
+  put(edit @tail_bytes, edit used, arrow)
   put(edit @tail_bytes, edit used, wiring.port_names.get(listener))
   put(edit @tail_bytes, edit used, "\n")
   @tails.push(if used <= max_tail { Tail { size: used } } else { Tail {} })
@@ -281,16 +287,16 @@ simd fn Listing.word_tails(edit self, wiring: Wiring, listener: Size) {
     name = wiring.bus_names.get(hop.bus)
     is_dimmed = wiring.is_interrupted(hop.bus)
     rest = @tails[hop.next]
-    size = 4 + name.size + 9 * Int(is_dimmed) + rest.size
+    size = arrow.size + name.size + dimmed_mark.size * Int(is_dimmed) + rest.size
     if rest.size == 0 or size > max_tail {
       @tails.push(Tail {})
       continue
     }
 
     @tails.push(Tail { start: used, size, is_dimmed })
-    put(edit @tail_bytes, edit used, " -> ")
+    put(edit @tail_bytes, edit used, arrow)
     put(edit @tail_bytes, edit used, name)
-    if is_dimmed { put(edit @tail_bytes, edit used, " (dimmed)") }
+    if is_dimmed { put(edit @tail_bytes, edit used, dimmed_mark) }
     put_again(edit @tail_bytes, edit used, rest)
   }
 }

@@ -299,7 +299,9 @@ inline fn Short.size(self) -> Size {
   claim result <= block_size and (result == 0 or @byte(result - 1) != 0)
   claim every at in 0..block_size { at < result or @byte(at) == 0 }
 
-  (if @high == 0 { @low.bit_width() + 7 } else { @high.bit_width() + 71 }) / 8
+  // The name ends at its highest bit that's set. `high` comes after the 64 bits of `low`, and
+  // adding 7 rounds up to whole bytes.
+  (if @high == 0 { @low.bit_width() + 7 } else { @high.bit_width() + (64 + 7) }) / 8
 }
 
 // Both constants have a byte that UTF-8 never uses, so no name cancels one and zeroes the product.

@@ -65,11 +65,17 @@ pub fn Wiring.read_all(edit line_number: Int, take input: io.Reader) -> Wiring {
 }
 
 // Growing a list copies it, and touches pages that are then wasted, so guess its size from the
-// file's. Room that's never used costs nothing.
+// file's. The guesses are a little above what the centre in test/centre.awk needs, and a wrong one
+// only costs time.
 fn Wiring.make_room(edit self, file_size: Size) {
   claim @continues(old self, [])
 
+  // The centre has some 12,400 statements, of 27 bytes on average. Unused room in a list costs
+  // nothing, but a table of names is cleared as it's made. So the cap keeps a huge file that has
+  // few names from paying for many.
   statements = min(file_size / 24, 16_000)
+
+  // One in three declares a port, and one in 18 a bus. Under half make any one kind of wire.
   @port_names.reserve(statements / 3)
   @bus_names.reserve(statements / 16)
   @buses.reserve(statements / 16)
