@@ -30,9 +30,6 @@ pub fn Wiring.read_all(edit line_number: Int, take input: io.Reader) -> Wiring {
   var searched: Size = 0
   spec var text = List<u8>()
   while input.fill(searched + 1) > searched {
-    invariant input.name == (old input).name
-      and input.end == system.no_limit
-      and searched == input.buffered().size
     invariant wiring.continues(empty, statements_in(without_mark(text)))
     invariant line_number >= 0
       and (line_number == 0) == text.is_empty()

@@ -38,6 +38,7 @@ fn without_comment(line: [u8]) -> [u8] {
 
   var end = line.find_or_end('#')
   while 0 < end < line.size and not line[end - 1].is_space() {
+    // The search stops only at a #, and none that it has passed begins a comment.
     invariant end == line.size or line[end] == '#'
     invariant every at in 0..end { not begins_comment(line, at) }
 

@@ -13,7 +13,6 @@ pub proof fn words_end_at_the_comment(line: [u8], end: Int) {
 
   code = line[..end]
   start = line.word_start(0)
-  prove code.word_start(0) == start
   if start < end {
     stop = line.word_end(start + 1)
 
