@@ -1,4 +1,4 @@
-// Reads the events that `live` is given. They have a description's words, names and mistakes.
+// Turns an event's words into what it asks for. Its names are found as a statement's are.
 part of wiring
 
 pub table Verb | form: Str {
